@@ -1,0 +1,84 @@
+// Prices a stay as the lodge would.
+import ./calendar { Terms }
+import ./money { Money }
+import ./parties { Party }
+import ./tariff { ChildAge, ChildBand, Offer, Percent }
+
+// One party's night, before any offer.
+pub data NightCost { rate: Money, minimum: Money, park_fees: Money, offers: [Size] }
+
+// Each guest's fee for one night, with nothing taken off.
+pub spec fn full_park_fees(terms: Terms, party: Party) -> Money {
+  terms.adult_fee * party.adults + party.children.sum(age => terms.child_fee(age))
+}
+
+pub fn NightCost.of(bands: [ChildBand], terms: Terms, party: Party) -> NightCost {
+  claim result.park_fees == full_park_fees(terms, party)
+  claim result.minimum == terms.rate.minimum
+
+  var rate: Money = terms.rate.sharing * party.adults
+  var full_payers: Int = party.adults
+  for age in party.children {
+    percent = child_percent(bands, age)
+    rate += percent_of(terms.rate.sharing, percent)
+    if percent == 100 { full_payers += 1 }
+  }
+
+  if full_payers == 1 { rate += terms.rate.single_supplement }
+
+  park_fees = terms.adult_fee * party.adults + party.children.sum(age => terms.child_fee(age))
+  NightCost { rate, minimum: terms.rate.minimum, park_fees, offers: terms.offers }
+}
+
+// A child who is older than every band pays as an adult.
+fn child_percent(bands: [ChildBand], age: ChildAge) -> Percent {
+  bands.first_where(band => age <= band.up_to_age)?.percent else 100
+}
+
+fn percent_of(amount: Money, percent: Percent) -> Money {
+  amount.mul_div(percent.units, 100 * 100, :half_up) else panic("a part is at most the whole")
+}
+
+// `offer` is a position in the tariff's offers.
+pub data FreeNights { offer: Size, count: Size, saving: Money }
+
+pub data Quote {
+  rates: Money,
+  free_nights: FreeNights?,
+  top_up: Money,  // what's added to reach the lodge's minimum
+  park_fees: Money,
+}
+
+pub fn Quote.total(self) -> Money {
+  @rates - (@free_nights?.saving else 0) + @top_up + @park_fees
+}
+
+// Offers don't combine: the stay gets the one that saves the most, or the first of those that tie.
+pub fn quote(offers: [Offer], nights: [NightCost]) -> Quote {
+  // Whatever the offer, every night's park fees are paid, and the lodge is left with its minimum.
+  claim result.park_fees == nights.sum(night => night.park_fees)
+  claim result.total() - result.park_fees >= nights.sum(night => night.minimum)
+
+  var best: FreeNights? = none
+  for at, offer in offers {
+    free = free_nights(offer, at, nights) else continue
+    if free.saving > (best?.saving else 0) { best = free }
+  }
+
+  rates = nights.sum(night => night.rate)
+  shortfall = nights.sum(night => night.minimum) - (rates - (best?.saving else 0))
+  park_fees = nights.sum(night => night.park_fees)
+  Quote { rates, free_nights: best, top_up: max(shortfall, 0), park_fees }
+}
+
+// Only nights within the offer's dates count toward it, and the cheapest of those are the free
+// ones.
+fn free_nights(offer: Offer, position: Size, nights: [NightCost]) -> FreeNights? {
+  var rates = nights.filter_map(night => if night.offers.has(position) { night.rate } else { none })
+  if rates.size < offer.stay { return none }
+
+  times = if offer.repeats { rates.size / offer.stay } else { 1 }
+  count = times * (offer.stay - offer.pay)
+  rates.sort()
+  FreeNights { offer: position, count, saving: rates[..count].sum() }
+}
