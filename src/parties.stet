@@ -65,7 +65,7 @@ fn with_another_child(
   var larger = Map<List<ChildAge>, Int>()
   for children, ways in mixes {
     for group in groups {
-      larger.get_or_insert((children + [group.oldest]).sorted(), 0) += ways * group.ages
+      larger.get_or_insert((copy children + [group.oldest]).sorted(), 0) += ways * group.ages
     }
   }
 

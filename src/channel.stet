@@ -1,0 +1,102 @@
+// Prices a night as the channel would, and sets the lowest prices that are safe to give it.
+import ./calendar { Terms }
+import ./lodge { full_park_fees }
+import ./money { Money }
+import ./parties { Party }
+import ./tariff { ChildAge, Guests, adult_age }
+
+// All that the channel knows about one night of one room and plan. Park fees are included.
+pub data Prices { room: Money, extra_adult: Money, extra_child: Money }
+
+// How the channel counts a room's guests. It takes an older child for an adult.
+pub data Counting { included_guests: Guests, child_up_to_age: ChildAge }
+
+// The guests that the room price doesn't cover.
+pub data Extras { adults: Size, children: Size }
+
+// Adults take the included places first.
+pub fn Counting.extras(self, party: Party) -> Extras {
+  claim result.adults + result.children
+    == max(party.adults + party.children.size - @included_guests, 0)
+
+  children = party.children.count(age => age <= @child_up_to_age)
+  adults = party.adults + party.children.size - children
+  spare_places = max(@included_guests - adults, 0)
+  Extras { adults: max(adults - @included_guests, 0), children: max(children - spare_places, 0) }
+}
+
+pub fn Prices.for_night(self, extras: Extras) -> Money {
+  @room + @extra_adult * extras.adults + @extra_child * extras.children
+}
+
+// The room price pays for the minimum and for the park fees of whoever takes its places, and each
+// extra guest's charge pays for that guest's park fee.
+pub spec fn are_safe(prices: Prices, terms: Terms, counting: Counting) -> Bool {
+  prices.room >= terms.rate.minimum + terms.adult_fee * counting.included_guests
+    and prices.extra_adult >= terms.adult_fee
+    and every age in 0..adult_age {
+      charge = if age <= counting.child_up_to_age { prices.extra_child } else { prices.extra_adult }
+      charge >= terms.child_fee(age)
+        and prices.room >= terms.rate.minimum + terms.child_fee(age) * counting.included_guests
+    }
+}
+
+pub fn lowest_safe_prices(terms: Terms, counting: Counting) -> Prices {
+  claim are_safe(result, terms, counting)
+
+  var extra_adult: Money = terms.adult_fee, extra_child: Money = 0
+  for age in 0..adult_age {
+    if age <= counting.child_up_to_age {
+      extra_child = max(extra_child, terms.child_fee(age))
+    } else {
+      extra_adult = max(extra_adult, terms.child_fee(age))
+    }
+  }
+
+  room = terms.rate.minimum + max(extra_adult, extra_child) * counting.included_guests
+  Prices { room, extra_adult, extra_child }
+}
+
+// Whoever books, the lodge can pay every guest's park fee in full and still keep its minimum.
+pub proof fn safe_prices_never_undersell(
+  prices: Prices,
+  terms: Terms,
+  counting: Counting,
+  party: Party,
+) {
+  require are_safe(prices, terms, counting)
+  claim prices.for_night(counting.extras(party)) - full_park_fees(terms, party)
+    >= terms.rate.minimum
+
+  // No guest's fee is more than an included place allows for, or than that guest's extra charge.
+  place = (prices.room.units - terms.rate.minimum.units) / counting.included_guests
+  adult = min(prices.extra_adult.units, place)
+  child = min(prices.extra_child.units, place)
+  prove 0 <= terms.adult_fee.units <= adult
+  prove 0 <= terms.child_fee(0).units <= child
+  fees_are_at_most(terms, party.children, counting.child_up_to_age, adult, child)
+
+  children = party.children.count(age => age <= counting.child_up_to_age)
+  adults = party.adults + party.children.size - children
+  prove full_park_fees(terms, party).units <= adult * adults + child * children
+
+  extras = counting.extras(party)
+  prove adult * (adults - extras.adults) + child * (children - extras.children)
+    <= place * counting.included_guests
+  prove adult * extras.adults <= prices.extra_adult.units * extras.adults
+  prove child * extras.children <= prices.extra_child.units * extras.children
+}
+
+proof fn fees_are_at_most(terms: Terms, ages: [ChildAge], oldest: Int, adult: Int, child: Int) {
+  require every age in ages {
+    terms.child_fee(age).units <= if age <= oldest { child } else { adult }
+  }
+
+  spec children = ages.count(age => age <= oldest)
+  claim ages.sum(age => terms.child_fee(age)).units
+    <= adult * (ages.size - children) + child * children
+
+  if ages.size > 0 {
+    fees_are_at_most(terms, ages[..ages.size - 1], oldest, adult, child)
+  }
+}
