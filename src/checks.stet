@@ -1,0 +1,34 @@
+// The bounded set of parties and stays that one room is fitted to and checked with.
+import ./calendar { Calendar }
+import ./channel { Counting }
+import ./lodge { NightCost }
+import ./parties { Party, WeightedParty }
+import ./stays { Stays }
+import ./tariff { Room, Tariff }
+
+pub data Checks {
+  tariff: read Tariff,
+  counting: Counting,
+  calendar: Calendar,
+  parties: List<WeightedParty>,
+  stays: List<Stays>,
+}
+
+pub fn Checks.of(tariff: Tariff, room: Room) -> Checks {
+  calendar = Calendar.of(tariff, room)
+  Checks {
+    tariff,
+    counting: Counting {
+      included_guests: room.included_guests,
+      child_up_to_age: tariff.channel.child_up_to_age,
+    },
+    parties: parties.all_for(tariff, room),
+    stays: stays.all_in(calendar.nights, tariff.check_up_to_nights),
+    calendar,
+  }
+}
+
+// Returns what a night costs the party under each of the calendar's terms.
+pub fn Checks.costs_for(self, party: Party) -> List<NightCost> {
+  @calendar.terms.map(terms => NightCost.of(@tariff.child_bands, terms, party))
+}
