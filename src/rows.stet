@@ -1,0 +1,65 @@
+// Joins consecutive dates that have equal prices.
+import time { Date }
+import ./calendar { Night }
+import ./channel { Prices }
+
+// Both ends are nights, and both are included.
+pub data Row { from: Date, to: Date, prices: Prices }
+
+pub fn Row.covers(self, date: Date) -> Bool {
+  @from.day_number() <= date.day_number() <= @to.day_number()
+}
+
+// `prices` has an entry for each of the calendar's terms.
+pub fn join(nights: [Night], prices: [Prices]) -> List<Row> {
+  require every at in 1..nights.size {
+    nights[at - 1].date.day_number() < nights[at].date.day_number()
+  }
+
+  // An open date is in exactly one row, and any other date is in none.
+  claim every date: Date {
+    result.count(row => row.covers(date)) == if is_open(nights, date) { 1 } else { 0 }
+  }
+
+  // Each night keeps its own prices.
+  claim every night in nights {
+    every row in result {
+      if row.covers(night.date) { row.prices == prices.get(night.terms) }
+    }
+  }
+
+  var rows = List<Row>()
+  for at, night in nights {
+    invariant every date: Date {
+      rows.count(row => row.covers(date)) == if is_open(nights[..at], date) { 1 } else { 0 }
+    }
+
+    invariant every done in nights[..at] {
+      every row in rows {
+        if row.covers(done.date) { row.prices == prices.get(done.terms) }
+      }
+    }
+
+    invariant every row in rows {
+      at > 0 and row.from.day_number() <= row.to.day_number() <= nights[at - 1].date.day_number()
+    }
+
+    invariant every done in nights[..at] {
+      done.date.day_number() <= nights[at - 1].date.day_number()
+    }
+
+    if rows.last() is some(last)
+        and last.to.day_number() + 1 == night.date.day_number()
+        and last.prices == prices[night.terms] {
+      rows[rows.size - 1].to = night.date
+    } else {
+      rows.push(Row { from: night.date, to: night.date, prices: prices[night.terms] })
+    }
+  }
+
+  rows
+}
+
+pub spec fn is_open(nights: [Night], date: Date) -> Bool {
+  any night in nights { night.date.day_number() == date.day_number() }
+}
