@@ -1,0 +1,54 @@
+// Keeps count of how one plan's quotes compare with the lodge's.
+import ./money { Money }
+
+// One party's quotes for a group of stays. `party` and `stays` are positions in the room's checks.
+pub data Comparison { party: Size, stays: Size, lodge: Money, channel: Money }
+
+pub fn Comparison.difference(self) -> Money { @channel - @lodge }
+
+pub table Verdict | label: Str {
+  exact           | "exact"
+  approximate     | "approximate"
+  unchecked       | "not checked"
+}
+
+pub type Tally {
+  pub readonly quotes: Int = 0,
+  pub readonly matches: Int = 0,
+  pub readonly furthest_below: Comparison? = none,
+  pub readonly furthest_above: Comparison? = none,
+  cents_apart: i128 = 0,
+}
+  claim 0 <= @matches <= @quotes
+
+pub fn Tally.new() -> Tally {
+  claim result.verdict() == :unchecked
+
+  Tally {}
+}
+
+// `arrivals` is the number of stays that the comparison stands for.
+pub fn Tally.add(edit self, comparison: Comparison, arrivals: Size) {
+  require arrivals > 0
+
+  // One quote that's a cent out makes a plan approximate, and no later quote undoes that.
+  claim (@verdict() == :exact)
+    == (comparison.channel == comparison.lodge and (old self).verdict() != :approximate)
+
+  difference = comparison.difference()
+  @quotes += arrivals
+  if difference == 0 { @matches += arrivals }
+  if difference < (@furthest_below?.difference() else 0) { @furthest_below = comparison }
+  if difference > (@furthest_above?.difference() else 0) { @furthest_above = comparison }
+  @cents_apart += i128(difference.abs().units) * arrivals
+}
+
+pub fn Tally.verdict(self) -> Verdict {
+  if @quotes == 0 { :unchecked } else if @matches == @quotes { :exact } else { :approximate }
+}
+
+// Differences count whichever way they go. This rounds up, so that only an exact plan shows zero.
+pub fn Tally.mean_difference(self) -> Money? {
+  if @quotes == 0 { return none }
+  Money.units(Int((@cents_apart + @quotes - 1) / @quotes))
+}

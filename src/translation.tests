@@ -1,0 +1,39 @@
+import ./samples { date, mara }
+import ./tally { Verdict }
+import ./tariff { Dates, Plan }
+
+// With no price that depends on age, the channel's fields can express the tent's rates.
+fn without_child_prices(min_stays: [Int], longest: Int) -> Tariff {
+  var tariff = Tariff { ..mara(), child_bands: [], check_up_to_nights: longest }
+  for edit fees in tariff.park_fees { fees.children = [] }
+  tariff.channel.plans = min_stays.map(min_stay => Plan { name: "From {min_stay}", min_stay })
+  tariff
+}
+
+fn verdicts(tariff: Tariff) -> List<Verdict> {
+  Translation.of(tariff, tariff.rooms[0]).tallies.map(tally => tally.verdict())
+}
+
+test "a tariff that the channel can express is exact" {
+  expect verdicts(Tariff { ..without_child_prices([1, 4], 10), offers: [] }) == [:exact, :exact]
+}
+
+test "an offer's plan is exact only while it has one length of stay and one season" {
+  one_season = [Dates { from: date("2027-04-01"), to: date("2027-12-31") }]
+  expect verdicts(Tariff { ..without_child_prices([1, 4], 4), closed: one_season })
+    == [:exact, :exact]
+  expect verdicts(Tariff { ..without_child_prices([1, 4], 5), closed: one_season })
+    == [:exact, :approximate]
+  expect verdicts(without_child_prices([1, 4], 4)) == [:exact, :approximate]
+}
+
+test "a plan that nobody can book isn't called exact" {
+  closed = [Dates { from: date("2027-01-07"), to: date("2027-12-31") }]
+  expect verdicts(Tariff { ..without_child_prices([1, 4], 4), closed }) == [:exact, :unchecked]
+}
+
+test "a shorter plan is checked on a long stay only if it's cheaper" {
+  rooms: List<Money> = [80, 95, 90, 90]
+  bookable = rooms.map(room => List.filled(2, Prices { room, extra_adult: 0, extra_child: 0 }))
+  expect quotes_to_check(bookable, Extras { adults: 0, children: 0 }) == [(3, 180), (0, 160)]
+}
