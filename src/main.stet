@@ -3,6 +3,7 @@ import cli
 import io
 import system
 import ./rate_sheet
+import ./report
 import ./tariff { BadTariff, parse }
 import ./translation { Translation }
 
@@ -30,6 +31,10 @@ fn run(options: Options) {
   rooms = lodge.rooms.map(room => Translation.of(lodge, room))
   io.save_or_print(options.out.path(), add => add(rate_sheet.text(rooms))) catch e {
     fail Failure.write_failed("couldn't write the rate plans: {e}")
+  }
+
+  io.with_stdout(add => add(report.text(lodge, rooms))) catch e {
+    fail Failure.write_failed("couldn't print the report: {e}")
   }
 }
 

@@ -1,0 +1,46 @@
+// Tells the lodge how closely the channel follows its tariff.
+import unicode
+import ./money { Money, shown }
+import ./tariff { Tariff }
+import ./translation { Translation }
+
+pub fn text(tariff: Tariff, rooms: [Translation]) -> Text {
+  [scope(tariff, rooms), summary(rooms)].join("\n")
+}
+
+fn scope(tariff: Tariff, rooms: [Translation]) -> Text {
+  var out = "{tariff.lodge}, in {tariff.currency} with park fees included\n"
+  out += "Checked stays of up to {tariff.check_up_to_nights.with_noun("night")}, from every open date:\n"
+  for translation in rooms {
+    parties = translation.checks.parties.size.with_noun("party", "parties")
+    stays = translation.checks.stays.sum(group => group.arrivals.size).with_noun("stay")
+    out += "  {translation.room.name}: {parties} on each of {stays}\n"
+  }
+
+  out
+}
+
+fn summary(rooms: [Translation]) -> Text {
+  var table: List<List<Text>> = [
+    ["Room", "Plan", "Result", "Quotes", "Matching", "Mean gap", "Most under", "Most over"],
+  ]
+
+  for translation in rooms {
+    for plan, tally in translation.tallies {
+      table.push([
+        translation.room.name,
+        translation.plans[plan].plan.name,
+        tally.verdict().label,
+        tally.quotes.with_commas(),
+        tally.matches.with_commas(),
+        gap(tally.mean_difference()),
+        gap(tally.furthest_below?.difference()),
+        gap(tally.furthest_above?.difference()),
+      ])
+    }
+  }
+
+  unicode.format_table(table, [:left, :left, :left, :right, :right, :right, :right, :right])
+}
+
+fn gap(difference: Money?) -> Text { difference.map(amount => shown(amount.abs())) else "-" }
