@@ -17,14 +17,8 @@ pub fn NightCost.of(bands: [ChildBand], terms: Terms, party: Party) -> NightCost
   claim result.minimum == terms.rate.minimum
 
   var rate: Money = terms.rate.sharing * party.adults
-  var full_payers: Int = party.adults
-  for age in party.children {
-    percent = child_percent(bands, age)
-    rate += percent_of(terms.rate.sharing, percent)
-    if percent == 100 { full_payers += 1 }
-  }
-
-  if full_payers == 1 { rate += terms.rate.single_supplement }
+  for age in party.children { rate += child_rate(bands, terms, age) }
+  if pays_supplement(bands, party) { rate += terms.rate.single_supplement }
 
   park_fees = terms.adult_fee * party.adults + party.children.sum(age => terms.child_fee(age))
   NightCost { rate, minimum: terms.rate.minimum, park_fees, offers: terms.offers }
@@ -35,8 +29,15 @@ fn child_percent(bands: [ChildBand], age: ChildAge) -> Percent {
   bands.first_where(band => age <= band.up_to_age)?.percent else 100
 }
 
-fn percent_of(amount: Money, percent: Percent) -> Money {
-  amount.mul_div(percent.units, 100 * 100, :half_up) else panic("a part is at most the whole")
+pub fn child_rate(bands: [ChildBand], terms: Terms, age: ChildAge) -> Money {
+  sharing: Money = terms.rate.sharing
+  sharing.mul_div(child_percent(bands, age).units, 100 * 100, :half_up)
+    else panic("a part is at most the whole")
+}
+
+// The supplement is due when nobody else in the room pays the full rate.
+pub fn pays_supplement(bands: [ChildBand], party: Party) -> Bool {
+  party.adults == 1 and party.children.all(age => child_percent(bands, age) < 100)
 }
 
 // `offer` is a position in the tariff's offers.

@@ -1,4 +1,4 @@
-// lodge-rates TARIFF --out RATES
+// lodge-rates TARIFF --out RATES [--examples N]
 import cli
 import io
 import system
@@ -9,11 +9,14 @@ import ./translation { Translation }
 
 // Translates a lodge's per-person tariff into a booking channel's nightly room prices.
 data Options {
-  tariff: cli.File,  // the lodge's tariff, as JSON
-  out: cli.File,     // where to write the rate plans, as CSV
+  tariff: cli.File,    // the lodge's tariff, as JSON
+  out: cli.File,       // where to write the rate plans, as CSV
+  examples: Size = 3,  // how many of the largest differences to work through
 }
 
-Options is cli.Cli { tariff as "TARIFF", out as "-o --out RATES" }
+Options is cli.Cli {
+  tariff as "TARIFF", out as "-o --out RATES", examples as "-n --examples"
+}
 
 type Failure = cannot_start(Text) | write_failed(Text)
 
@@ -33,7 +36,7 @@ fn run(options: Options) {
     fail Failure.write_failed("couldn't write the rate plans: {e}")
   }
 
-  io.with_stdout(add => add(report.text(lodge, rooms))) catch e {
+  io.with_stdout(add => add(report.text(lodge, rooms, options.examples))) catch e {
     fail Failure.write_failed("couldn't print the report: {e}")
   }
 }

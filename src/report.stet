@@ -1,11 +1,19 @@
 // Tells the lodge how closely the channel follows its tariff.
 import unicode
 import ./money { Money, shown }
+import ./tally { Comparison }
 import ./tariff { Tariff }
 import ./translation { Translation }
+import ./working
 
-pub fn text(tariff: Tariff, rooms: [Translation]) -> Text {
-  [scope(tariff, rooms), summary(rooms)].join("\n")
+pub fn text(tariff: Tariff, rooms: [Translation], examples: Size) -> Text {
+  var sections: List<Text> = [scope(tariff, rooms), summary(rooms)]
+  for at, example in largest_differences(rooms).first_items(examples) {
+    if at == 0 { sections.push("Largest differences\n") }
+    sections.push("{at + 1}. {working.text(rooms[example.room], example.plan, example.comparison)}")
+  }
+
+  sections.join("\n")
 }
 
 fn scope(tariff: Tariff, rooms: [Translation]) -> Text {
@@ -44,3 +52,20 @@ fn summary(rooms: [Translation]) -> Text {
 }
 
 fn gap(difference: Money?) -> Text { difference.map(amount => shown(amount.abs())) else "-" }
+
+data Example { room: Size, plan: Size, comparison: Comparison }
+
+// Each room and plan gives its largest difference in each direction. The next largest would mostly
+// be the same party again, a day later or a night shorter.
+fn largest_differences(rooms: [Translation]) -> List<Example> {
+  var examples = List<Example>()
+  for room, translation in rooms {
+    for plan, tally in translation.tallies {
+      for furthest in [tally.furthest_below, tally.furthest_above] {
+        if furthest is some(comparison) { examples.push(Example { room, plan, comparison }) }
+      }
+    }
+  }
+
+  examples.sorted_by(example => -example.comparison.difference().abs())
+}

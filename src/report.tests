@@ -1,3 +1,4 @@
+import ./samples { mara }
 import ./tariff { parse }
 
 // Small enough to work out by hand. A night alone costs 140, and 110 each for two, with park fees.
@@ -21,15 +22,15 @@ const banda = """
   }
   """
 
-fn report() -> Text {
+fn report(examples: Size) -> Text {
   tariff = parse(banda)
-  text(tariff, [Translation.of(tariff, tariff.rooms[0])])
+  text(tariff, [Translation.of(tariff, tariff.rooms[0])], examples)
 }
 
 // The long plan sells at two thirds, which matches both stays of three nights. On the stay of four,
 // it's 40 under for a single and 60 under for each of the three pairs: 220 over 12 quotes.
 test "the summary has a line for each room and plan" {
-  expect report().lines()[..7].join("\n") == """
+  expect report(0).trim_end() == """
     Banda, in USD with park fees included
     Checked stays of up to 4 nights, from every open date:
       Hut: 4 parties on each of 10 stays
@@ -38,4 +39,26 @@ test "the summary has a line for each room and plan" {
     Hut   Short  exact            28        28      0.00           -          -
     Hut   Long   approximate      12         8     18.34       60.00          -
     """
+}
+
+test "a difference is worked through on both sides" {
+  expect report(9).cut_text("Largest differences\n\n").1?.trim_end() == """
+    1. Hut, Long: the channel is 60.00 under the lodge
+       2 adults, 4 nights from 2027-07-01
+
+       Lodge    2027-07-01  2 adults               4 × 180.00   720.00
+                            park fees               4 × 40.00   160.00
+                            3 for 2: 1 free night              -180.00
+                            total                               700.00
+       Channel  2027-07-01  room for 1 guest       4 × 100.00   400.00
+                            1 extra adult           4 × 60.00   240.00
+                            total                               640.00
+    """
+}
+
+test "the largest differences come first, whichever way they go" {
+  tariff = mara()
+  examples = largest_differences(tariff.rooms.map(room => Translation.of(tariff, room)))
+  expect examples.size == 2 * 3 * 2
+  expect examples.map(example => example.comparison.difference().abs()).reversed().is_sorted()
 }
