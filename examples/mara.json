@@ -52,8 +52,8 @@
       "rates": {
         "Green": { "sharing": 320, "single_supplement": 0, "minimum": 500 },
         "Mid": { "sharing": 430, "single_supplement": 130, "minimum": 600 },
-        "High": { "sharing": 640, "single_supplement": 240, "minimum": 1100 },
-        "Migration": { "sharing": 640, "single_supplement": 240, "minimum": 1100 }
+        "High": { "sharing": 640, "single_supplement": 240, "minimum": 850 },
+        "Migration": { "sharing": 640, "single_supplement": 240, "minimum": 850 }
       }
     }
   ],
