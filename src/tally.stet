@@ -34,6 +34,7 @@ pub fn Tally.add(edit self, comparison: Comparison, arrivals: Size) {
   // One quote that's a cent out makes a plan approximate, and no later quote undoes that.
   claim (@verdict() == :exact)
     == (comparison.channel == comparison.lodge and (old self).verdict() != :approximate)
+  claim @verdict() != :unchecked
 
   difference = comparison.difference()
   @quotes += arrivals
