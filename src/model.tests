@@ -1,105 +1,53 @@
-// Checks the written CSV and the tallies against a slow model, on small random tariffs. The model
-// tries every age and every arrival, and calls none of the program's pricing.
+// A slow model of what the lodge and the channel charge, in cents. It tries every age and every
+// arrival, reads the channel's prices from the CSV, and calls none of the program's pricing.
 import csv
-import random
 import time { Date }
 import ./money { Money }
-import ./rate_sheet
-import ./tariff {
-  Channel, ChildBand, Dates, FeeBand, Offer, ParkFees, Percent, Plan, Rate, Room, Season, Tariff,
-}
-import ./translation { Translation }
+import ./tariff { Dates, FeeBand, Plan, Rate, Room, Tariff }
 
-// Every tariff runs from 1 to 10 July, so the model counts in days of the month, and in cents.
-const last_day = 10
-
-const percents: List<Percent> = [0, 33.33, 50, 100]
-
-fn july(first: Int, last: Int) -> List<Dates> {
-  [
-    Dates {
-      from: Date { year: 2027, month: 7, day: first },
-      to: Date { year: 2027, month: 7, day: last },
-    },
-  ]
+fn has_date(ranges: [Dates], date: Date) -> Bool {
+  ranges.any(range => range.from <= date <= range.to)
 }
 
-fn has_day(ranges: [Dates], day: Int) -> Bool {
-  ranges.any(range => range.from.day <= day <= range.to.day)
-}
+// What the tariff says about a night. `offers` has an entry for each of the tariff's offers.
+pub data Conditions { rate: Rate, adult_fee: Money, child_fees: List<FeeBand>, offers: List<Bool> }
 
-// Amounts are often equal or zero, and sometimes the largest that's allowed.
-fn draw_amount(edit rng: random.Rng) -> Money {
-  Money.units(
-    [0, 0, 12_000, 12_000, rng.below(99), rng.below(50_000), 10_000_000_000][rng.below(7)]
-  )
-}
+pub data Day { date: Date, conditions: Conditions }
 
-fn draw_ages(edit rng: random.Rng) -> List<Int> {
-  [rng.below(9), 9 + rng.below(9)].first_items(rng.below(3))
-}
-
-fn draw_rate(edit rng: random.Rng) -> Rate {
-  Rate {
-    sharing: draw_amount(edit rng),
-    single_supplement: draw_amount(edit rng),
-    minimum: draw_amount(edit rng),
+pub fn open_days(tariff: Tariff, room: Room) -> List<Day> {
+  var days = List<Day>()
+  for season in tariff.seasons {
+    rate = room.rates.get(season.name) else panic("no rate")
+    for date in season.dates.flat_map(range => range.from.through(range.to)) {
+      if has_date(tariff.closed, date) { continue }
+      fees = tariff.park_fees.first_where(one => has_date(one.dates, date)) else panic("no fees")
+      offers = tariff.offers.map(offer => has_date(offer.dates, date))
+      conditions = Conditions { rate, adult_fee: fees.adult, child_fees: fees.children, offers }
+      days.push(Day { date, conditions })
+    }
   }
+
+  days.sorted_by(day => day.date)
 }
 
-fn draw_fees(edit rng: random.Rng, take dates: List<Dates>) -> ParkFees {
-  children = draw_ages(edit rng).map(up_to_age => FeeBand { up_to_age, fee: draw_amount(edit rng) })
-  ParkFees { dates, adult: draw_amount(edit rng), children }
-}
+// The nights `from..to`, as positions in the open days.
+pub data Stay { from: Size, to: Size }
 
-fn draw_offer(edit rng: random.Rng) -> Offer {
-  stay = 2 + rng.below(3)
-  dates = july(1 + rng.below(5), 6 + rng.below(5))
-  Offer { name: "Offer", stay, pay: 1 + rng.below(stay - 1), dates, repeats: rng.below(2) == 0 }
-}
+pub fn Stay.nights(self) -> Int { @to - @from }
 
-fn draw_tariff(seed: u64) -> Tariff {
-  var rng = random.new(seed)
-  season_end = 1 + rng.below(9)
-  fees_end = 1 + rng.below(9)
-  closed_day = 1 + rng.below(20)
-  max_guests = 1 + rng.below(3)
-  max_adults = 1 + rng.below(max_guests)
-  rates = Map<Text, Rate>.of_pairs([("Early", draw_rate(edit rng)), ("Late", draw_rate(edit rng))])
-  min_stays = [1 + rng.below(2), 3 + rng.below(2), 5]
-  plans = min_stays[..1 + rng.below(3)].map(min_stay => Plan { name: "From {min_stay}", min_stay })
-
-  Tariff {
-    lodge: "Lodge",
-    currency: "KES",
-    child_bands: draw_ages(edit rng)
-      .map(up_to_age => { ChildBand { up_to_age, percent: percents[rng.below(4)] } }),
-    seasons: [
-      Season { name: "Late", dates: july(season_end + 1, last_day) },
-      Season { name: "Early", dates: july(1, season_end) },
-    ],
-    closed: july(closed_day, closed_day),
-    park_fees: [
-      draw_fees(edit rng, july(1, fees_end)),
-      draw_fees(edit rng, july(fees_end + 1, last_day)),
-    ],
-    rooms: [
-      Room {
-        name: "Room",
-        max_guests,
-        max_adults,
-        included_guests: 1 + rng.below(max_adults),
-        rates,
-      },
-    ],
-    offers: List.filled_by(rng.below(3), _ => draw_offer(edit rng)),
-    channel: Channel { child_up_to_age: rng.below(18), plans },
-    check_up_to_nights: 5,
+pub fn every_stay(tariff: Tariff, days: [Day]) -> List<Stay> {
+  var stays = List<Stay>()
+  for from, first in days {
+    for to in from + 1..=min(from + tariff.check_up_to_nights, days.size) {
+      if first.date.plus_days(to - from - 1) == days[to - 1].date { stays.push(Stay { from, to }) }
+    }
   }
+
+  stays
 }
 
 // A party is its guests' ages, oldest first. An adult is 18.
-fn every_party(room: Room) -> List<List<Int>> {
+pub fn every_party(room: Room) -> List<List<Int>> {
   var parties: List<List<Int>> = [[18]], at = 0
   while at < parties.size {
     party = copy parties[at]
@@ -113,54 +61,81 @@ fn every_party(room: Room) -> List<List<Int>> {
   parties.filter(party => party.count(age => age == 18) <= room.max_adults)
 }
 
-data Bill { total: Int, minimum: Int, park_fees: Int }
-
-fn lodge_bill(tariff: Tariff, party: [Int], arrival: Int, nights: Int) -> Bill {
-  var charges = List<(Int, Int)>(), minimum = 0, park_fees = 0
-  for day in arrival..arrival + nights {
-    season = tariff.seasons.first_where(one => has_day(one.dates, day)) else panic("no season")
-    fees = tariff.park_fees.first_where(one => has_day(one.dates, day)) else panic("no fees")
-    rate = tariff.rooms[0].rates.get(season.name) else panic("no rate")
-    var charge = 0, full_payers = 0
-    for age in party {
-      var share = 10_000, fee = fees.adult.units
-      for band in reverse tariff.child_bands {
-        if age <= band.up_to_age { share = band.percent.units }
-      }
-
-      for band in reverse fees.children {
-        if age <= band.up_to_age { fee = band.fee.units }
-      }
-
-      charge += (rate.sharing.units * share + 5_000) / 10_000
-      park_fees += fee
-      if share == 10_000 { full_payers += 1 }
-    }
-
-    if full_payers == 1 { charge += rate.single_supplement.units }
-    charges.push((charge, day))
-    minimum += rate.minimum.units
+// In hundredths of a percent.
+fn share_of(tariff: Tariff, age: Int) -> Int {
+  var share = 10_000
+  for band in reverse tariff.child_bands {
+    if age <= band.up_to_age { share = band.percent.units }
   }
 
-  var saving = 0
-  for offer in tariff.offers {
-    earning = charges.filter(night => has_day(offer.dates, night.1)).sorted()
-    times = min(earning.size / offer.stay, if offer.repeats { nights } else { 1 })
-    saving = max(saving, earning[..times * (offer.stay - offer.pay)].sum(night => night.0))
+  share
+}
+
+pub fn guest_rate(tariff: Tariff, conditions: Conditions, age: Int) -> Int {
+  (conditions.rate.sharing.units * share_of(tariff, age) + 5_000) / 10_000
+}
+
+pub fn guest_fee(conditions: Conditions, age: Int) -> Int {
+  var fee = conditions.adult_fee.units
+  for band in reverse conditions.child_fees {
+    if age <= band.up_to_age { fee = band.fee.units }
   }
 
-  Bill {
-    total: max(charges.sum(night => night.0) - saving, minimum) + park_fees,
-    minimum,
-    park_fees,
+  fee
+}
+
+// One party's night at the lodge. The supplement is a part of the charge.
+pub data Night { charge: Int, supplement: Int, minimum: Int, park_fees: Int, offers: [Bool] }
+
+pub fn lodge_night(tariff: Tariff, conditions: Conditions, party: [Int]) -> Night {
+  full_payers = party.count(age => share_of(tariff, age) == 10_000)
+  supplement = if full_payers == 1 { conditions.rate.single_supplement.units } else { 0 }
+  Night {
+    charge: party.sum(age => guest_rate(tariff, conditions, age)) + supplement,
+    supplement,
+    minimum: conditions.rate.minimum.units,
+    park_fees: party.sum(age => guest_fee(conditions, age)),
+    offers: conditions.offers,
   }
 }
 
-data SheetRow {
+// `offer` and `free_nights` mean nothing if there's no saving.
+pub data Bill { offer: Size, free_nights: Int, saving: Int, top_up: Int, floor: Int, total: Int }
+
+pub fn lodge_bill(tariff: Tariff, nights: [Night]) -> Bill {
+  var best = 0, free_nights = 0, saving = 0
+  for at, offer in tariff.offers {
+    earning = nights.filter(night => night.offers[at]).map(night => night.charge).sorted()
+    times = min(earning.size / offer.stay, if offer.repeats { nights.size } else { 1 })
+    free = earning[..times * (offer.stay - offer.pay)]
+    if free.sum() > saving {
+      best = at
+      free_nights = free.size
+      saving = free.sum()
+    }
+  }
+
+  charge = nights.sum(night => night.charge) - saving
+  minimum = nights.sum(night => night.minimum)
+  park_fees = nights.sum(night => night.park_fees)
+  Bill {
+    offer: best,
+    free_nights,
+    saving,
+    top_up: max(minimum - charge, 0),
+    floor: minimum + park_fees,
+    total: max(charge, minimum) + park_fees,
+  }
+}
+
+pub data SheetRow {
+  room: Text,
   plan: Text,
+  min_stay: Int,
   from: Date,
   to: Date,
   included_guests: Int,
+  currency: Text,
   room_price: Money,
   extra_adult: Money,
   extra_child: Money,
@@ -168,77 +143,24 @@ data SheetRow {
 
 SheetRow is csv.Csv
 
-fn channel_total(
-  rows: [SheetRow],
-  channel: Channel,
-  party: [Int],
-  arrival: Int,
-  nights: Int,
-) -> Int {
-  var total = 0
-  for day in arrival..arrival + nights {
-    row = rows.first_where(one => one.from.day <= day <= one.to.day) else panic("no price")
-    total += row.room_price.units
-    for at, age in party {
-      charge = if age <= channel.child_up_to_age { row.extra_child } else { row.extra_adult }
-      if at >= row.included_guests { total += charge.units }
-    }
+pub fn read_sheet(text: Str) -> List<SheetRow> { csv.decode<SheetRow>(text, ',') }
+
+pub fn rows_of(sheet: [SheetRow], room: Room, plan: Plan) -> List<SheetRow> {
+  sheet.filter(row => row.room == room.name and row.plan == plan.name)
+}
+
+// Returns the row for each of the days.
+pub fn daily_rows(sheet: [SheetRow], room: Room, plan: Plan, days: [Day]) -> List<SheetRow> {
+  rows = rows_of(sheet, room, plan)
+  days.map(day => rows.first_where(row => row.from <= day.date <= row.to) else panic("no price"))
+}
+
+pub fn channel_night(tariff: Tariff, row: SheetRow, party: [Int]) -> Int {
+  var total = row.room_price.units
+  for at, age in party {
+    charge = if age <= tariff.channel.child_up_to_age { row.extra_child } else { row.extra_adult }
+    if at >= row.included_guests { total += charge.units }
   }
 
   total
-}
-
-fn expect_one_price_a_night(tariff: Tariff, rows: [SheetRow]) {
-  for day in 1..=31 {
-    is_open = day <= last_day and not has_day(tariff.closed, day)
-    expect rows.count(row => row.from.day <= day <= row.to.day) == Int(is_open)
-  }
-
-  // No row could have been joined to the one before.
-  for at in 1..rows.size {
-    next_day = Date { ..rows[at].from, day: rows[at - 1].to.day + 1 }
-    expect rows[at] != SheetRow { ..rows[at - 1], from: next_day, to: rows[at].to }
-  }
-}
-
-// Returns each plan's differences from the lodge, and expects that no plan undersells any stay.
-fn differences(tariff: Tariff, plans: [List<SheetRow>]) -> List<List<Int>> {
-  var found = List.filled(plans.size, List<Int>())
-  for party in every_party(tariff.rooms[0]) {
-    for arrival in 1..=last_day {
-      for nights in 1..=tariff.check_up_to_nights {
-        last_night = arrival + nights - 1
-        if last_night > last_day or has_day(tariff.closed, last_night) { break }
-
-        bill = lodge_bill(tariff, party, arrival, nights)
-        var cheapest = Int.max_value()
-        for plan, rows in reverse plans {
-          total = channel_total(rows, tariff.channel, party, arrival, nights)
-          expect total >= bill.minimum + bill.park_fees
-          if tariff.channel.plans[plan].min_stay <= nights and total < cheapest {
-            cheapest = total
-            found[plan].push(total - bill.total)
-          }
-        }
-      }
-    }
-  }
-
-  found
-}
-
-test "the written plans keep the rules, and differ from the lodge as reported" (seed: u64) {
-  tariff = draw_tariff(seed)
-  translation = Translation.of(tariff, tariff.rooms[0])
-  sheet = csv.decode<SheetRow>(rate_sheet.text([translation]), ',')
-  plans = tariff.channel.plans.map(plan => sheet.filter(row => row.plan == plan.name))
-  for rows in plans { expect_one_price_a_night(tariff, rows) }
-
-  for plan, found in differences(tariff, plans) {
-    tally = translation.tallies[plan]
-    expect (tally.verdict() == :exact) == (found.size > 0 and found.all(cents => cents == 0))
-    expect (tally.verdict() == :unchecked) == found.is_empty()
-    expect tally.furthest_below?.difference().units == found.filter(cents => cents < 0).min()
-    expect tally.furthest_above?.difference().units == found.filter(cents => cents > 0).max()
-  }
 }
