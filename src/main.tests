@@ -1,6 +1,10 @@
 // These tests run the real main on a simulated machine.
+import json
 import server/scenarios { CommandResult, check_all_or_nothing, read_file, run_command, write_file }
-import ./samples { mara_json }
+import ./against_model { expect_agreement }
+import ./random_tariffs { draw_tariff }
+import ./samples { mara, mara_json }
+import ./tariff { Tariff }
 
 fn with_tool(scene: fn()) {
   scenarios.run(
@@ -26,6 +30,23 @@ test "the rate plans are written as CSV" with scenarios {
       `"Tent, river view",Standard,1,2027-01-04,2027-03-31,1,USD,590.00,370.00,190.00`,
     ]
   })
+}
+
+fn expect_model_agrees(lodge: Tariff) {
+  with_tool(() => {
+    write_file("lodge.json", json.encode(lodge))
+    ran = run_command("lodge.json --out rates.csv")
+    expect ran.exit_code == 0 and ran.stderr == ""
+    expect_agreement(lodge, read_file("rates.csv") else panic("there are no rates"), ran.stdout)
+  })
+}
+
+test "the example's plans and report agree with the slow model" with scenarios {
+  expect_model_agrees(mara())
+}
+
+test "any tariff's plans and report agree with the slow model" (seed: u64) with scenarios {
+  expect_model_agrees(draw_tariff(seed))
 }
 
 test "a bad tariff leaves the old rates alone" with scenarios {

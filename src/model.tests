@@ -61,6 +61,25 @@ pub fn every_party(room: Room) -> List<List<Int>> {
   parties.filter(party => party.count(age => age == 18) <= room.max_adults)
 }
 
+// Returns the position of each band that the age falls in, and of the channel's.
+fn bands_of(tariff: Tariff, age: Int) -> List<Int> {
+  var bands: List<Int> = [
+    Int(age > tariff.channel.child_up_to_age),
+    tariff.child_bands.count(band => age > band.up_to_age),
+  ]
+
+  for fees in tariff.park_fees {
+    bands.push(fees.children.count(band => age > band.up_to_age))
+  }
+
+  bands
+}
+
+// Children who share all of their bands count once, at the oldest age.
+pub fn is_counted(tariff: Tariff, party: [Int]) -> Bool {
+  party.all(age => age >= 17 or bands_of(tariff, age) != bands_of(tariff, age + 1))
+}
+
 // In hundredths of a percent.
 fn share_of(tariff: Tariff, age: Int) -> Int {
   var share = 10_000
