@@ -1,7 +1,8 @@
 // Checks the CSV and the printed report against the slow model.
-import ./model { SheetRow }
+import ./model { SheetRow, cells_of }
 import ./money { Money }
 import ./tariff { Room, Tariff }
+import ./worked_model { expect_worked }
 
 fn expect_one_price_a_night(tariff: Tariff, sheet: [SheetRow]) {
   var checked = 0
@@ -90,11 +91,6 @@ fn Findings.cells(self) -> List<Text> {
   ]
 }
 
-// Columns are at least two spaces apart.
-fn cells_of(line: Str) -> List<Text> {
-  line.split_text("  ").filter(cell => not cell.is_blank()).map(cell => "{cell.trim()}")
-}
-
 fn expect_scope(tariff: Tariff, section: Str) {
   var lines: List<Text> = [
     "{tariff.lodge}, in {tariff.currency} with park fees included",
@@ -112,10 +108,10 @@ fn expect_scope(tariff: Tariff, section: Str) {
   expect section == lines.join("\n")
 }
 
-fn expect_summary(tariff: Tariff, sheet: [SheetRow], section: Str) {
+fn expect_summary(tariff: Tariff, by_room: [List<Findings>], section: Str) {
   var table = List<List<Text>>()
-  for room in tariff.rooms {
-    for plan, found in findings(tariff, room, sheet) {
+  for at, room in tariff.rooms {
+    for plan, found in by_room[at] {
       names: List<Text> = [room.name, tariff.channel.plans[plan].name]
       table.push(names + found.cells())
     }
@@ -124,11 +120,43 @@ fn expect_summary(tariff: Tariff, sheet: [SheetRow], section: Str) {
   expect section.lines()[1..].map(line => cells_of(line)) == table
 }
 
-// `csv` and `report` are what the command wrote and printed for the tariff.
-pub fn expect_agreement(tariff: Tariff, csv: Str, report: Str) {
+data Gap { room: Size, plan: Size, cents: Int }
+
+// Equal gaps keep the summary's order.
+fn largest_gaps(by_room: [List<Findings>]) -> List<Gap> {
+  var gaps = List<Gap>()
+  for room, by_plan in by_room {
+    for plan, found in by_plan {
+      if found.most_under > 0 { gaps.push(Gap { room, plan, cents: -found.most_under }) }
+      if found.most_over > 0 { gaps.push(Gap { room, plan, cents: found.most_over }) }
+    }
+  }
+
+  gaps.sorted_by(gap => -gap.cents.abs())
+}
+
+fn expect_examples(tariff: Tariff, sheet: [SheetRow], gaps: [Gap], sections: [Str]) {
+  if gaps.is_empty() {
+    expect sections.is_empty()
+    return
+  }
+
+  expect sections.size == 1 + 2 * gaps.size and sections[0] == "Largest differences"
+  for at, gap in gaps {
+    heading = sections[1 + 2 * at].strip_prefix("{at + 1}. ") else panic("it's misnumbered")
+    bills = sections[2 + 2 * at]
+    expect_worked(tariff, sheet, tariff.rooms[gap.room], gap.plan, gap.cents, heading, bills)
+  }
+}
+
+// `csv` and `report` are what the command wrote and printed, when asked for that many examples.
+pub fn expect_agreement(tariff: Tariff, examples: Size, csv: Str, report: Str) {
   sheet = model.read_sheet(csv)
-  sections = report.split_text("\n\n")
   expect_one_price_a_night(tariff, sheet)
+
+  by_room = tariff.rooms.map(room => findings(tariff, room, sheet))
+  sections = report.split_text("\n\n")
   expect_scope(tariff, sections[0])
-  expect_summary(tariff, sheet, sections[1])
+  expect_summary(tariff, by_room, sections[1])
+  expect_examples(tariff, sheet, largest_gaps(by_room).first_items(examples), sections[2..])
 }

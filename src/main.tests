@@ -32,21 +32,23 @@ test "the rate plans are written as CSV" with scenarios {
   })
 }
 
-fn expect_model_agrees(lodge: Tariff) {
+fn expect_model_agrees(lodge: Tariff, options: Str, examples: Size) {
   with_tool(() => {
     write_file("lodge.json", json.encode(lodge))
-    ran = run_command("lodge.json --out rates.csv")
+    ran = run_command("lodge.json --out rates.csv {options}")
     expect ran.exit_code == 0 and ran.stderr == ""
-    expect_agreement(lodge, read_file("rates.csv") else panic("there are no rates"), ran.stdout)
+    sheet = read_file("rates.csv") else panic("there are no rates")
+    expect_agreement(lodge, examples, sheet, ran.stdout)
   })
 }
 
-test "the example's plans and report agree with the slow model" with scenarios {
-  expect_model_agrees(mara())
+test "the example agrees with the slow model, whatever --examples asks for" with scenarios {
+  (options, examples) = each(("", 3), ("--examples 0", 0), ("-n 1", 1), ("--examples 99", 99))
+  expect_model_agrees(mara(), options, examples)
 }
 
 test "any tariff's plans and report agree with the slow model" (seed: u64) with scenarios {
-  expect_model_agrees(draw_tariff(seed))
+  expect_model_agrees(draw_tariff(seed), "--examples 99", 99)
 }
 
 test "a bad tariff leaves the old rates alone" with scenarios {

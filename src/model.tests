@@ -183,3 +183,8 @@ pub fn channel_night(tariff: Tariff, row: SheetRow, party: [Int]) -> Int {
 
   total
 }
+
+// The report's columns are at least two spaces apart.
+pub fn cells_of(line: Str) -> List<Text> {
+  line.split_text("  ").filter(cell => not cell.is_blank()).map(cell => "{cell.trim()}")
+}
