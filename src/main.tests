@@ -70,6 +70,14 @@ test "files that can't be used are reported" with scenarios {
   })
 }
 
+test "a bad number of examples is refused, and nothing is written" with scenarios {
+  with_tool(() => {
+    ran = run_command("mara.json --out rates.csv --examples {each("-1", "all")}")
+    expect ran.exit_code == 2 and ran.stdout == "" and ran.stderr.contains("--examples")
+    expect read_file("rates.csv") == "old"
+  })
+}
+
 test "whatever fails, the file has the old rates or all of the new ones" with scenarios {
   with_tool(() => {
     // The command runs many times, so the lodge is only open for a few nights.

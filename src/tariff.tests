@@ -40,6 +40,21 @@ test "parts that disagree are refused" {
     == `"Safari Tent" has no rate for "Mid"`
 }
 
+test "a tariff needs a season, a room and a plan" {
+  expect parse(json.encode(Tariff { ..mara(), seasons: [] })) fails BadTariff {
+    message: "seasons can't be empty",
+  }
+
+  expect parse(json.encode(Tariff { ..mara(), rooms: [] })) fails BadTariff {
+    message: "rooms can't be empty",
+  }
+
+  expect parse(json.encode(Tariff {
+    ..mara(),
+    channel: Channel { child_up_to_age: 0, plans: [] },
+  })) fails BadTariff { message: "channel.plans can't be empty" }
+}
+
 test "the checked stays have to reach every plan and offer" {
   expect refusal(`"min_stay": 8`, `"min_stay": 10`) == "accepted"
   expect refusal(`"min_stay": 8`, `"min_stay": 11`)
