@@ -1,4 +1,5 @@
 // Checks the CSV and the printed report against the slow model.
+import ./fit_model { expect_fitted }
 import ./model { SheetRow, cells_of }
 import ./money { Money }
 import ./tariff { Room, Tariff }
@@ -153,6 +154,9 @@ fn expect_examples(tariff: Tariff, sheet: [SheetRow], gaps: [Gap], sections: [St
 pub fn expect_agreement(tariff: Tariff, examples: Size, csv: Str, report: Str) {
   sheet = model.read_sheet(csv)
   expect_one_price_a_night(tariff, sheet)
+  for room in tariff.rooms {
+    for plan in 0..tariff.channel.plans.size { expect_fitted(tariff, sheet, room, plan) }
+  }
 
   by_room = tariff.rooms.map(room => findings(tariff, room, sheet))
   sections = report.split_text("\n\n")
