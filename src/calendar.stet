@@ -1,6 +1,7 @@
 // Works out which nights the lodge is open, and what a room costs on each.
 import time { Date }
 import ./money { Amount }
+import ./stated
 import ./tariff { BadTariff, ChildAge, FeeBand, Rate, Room, Tariff, is_among }
 
 // All that decides a room's price on one night. Nights with equal terms are fitted together, even
@@ -17,21 +18,80 @@ pub fn Terms.child_fee(self, age: ChildAge) -> Amount {
   @child_fees.first_where(band => age <= band.up_to_age)?.fee else @adult_fee
 }
 
+// These are the tariff's own rate, park fees and offers for the date.
+pub spec fn Terms.apply_on(self, tariff: Tariff, room: Room, date: Date) -> Bool {
+  stated.is_unambiguous(tariff, date)
+    and stated.rate_on(tariff, room, date) == @rate
+    and stated.fees_on(tariff, date) is some(fees)
+    and fees.adult == @adult_fee
+    and fees.children == @child_fees
+    and every at, offer in tariff.offers { @offers.has(at) == stated.includes(offer.dates, date) }
+}
+
 // `terms` is a position in the calendar's terms.
 pub data Night { date: Date, terms: Size }
 
 // One room's open nights in order, and their distinct terms.
 pub data Calendar { nights: List<Night>, terms: List<Terms> }
 
+pub spec fn has_date(nights: [Night], date: Date) -> Bool {
+  any night in nights { night.date.day_number() == date.day_number() }
+}
+
+// The nights are just the tariff's open dates, in order, and each has that date's terms.
+pub spec fn Calendar.follows(self, tariff: Tariff, room: Room) -> Bool {
+  every date: Date { has_date(@nights, date) == stated.is_open(tariff, date) }
+    and every at in 1..@nights.size {
+      @nights[at - 1].date.day_number() < @nights[at].date.day_number()
+    }
+    and every night in @nights {
+      @terms.get(night.terms) is some(terms) and terms.apply_on(tariff, room, night.date)
+    }
+}
+
 // Fails unless each date from the first season's start to the last one's end is either closed, or
 // has just one season and one set of park fees.
 pub fn Calendar.of(tariff: Tariff, room: Room) -> Calendar {
+  claim if succeeds { result.follows(tariff, room) }
+
   ranges = tariff.seasons.flat_map(season => season.dates)
   first = ranges.map(range => range.from).min() else panic("a tariff has a season with dates")
   last = ranges.map(range => range.to).max() else panic("a tariff has a season with dates")
 
+  prove every range in ranges { first <= range.from and range.to <= last }
+  prove every range in ranges {
+    first.day_number() <= range.from.day_number() and range.to.day_number() <= last.day_number()
+  } by {
+    time.epoch_day_is_monotonic(range.from, first)
+    time.epoch_day_is_monotonic(last, range.to)
+  }
+
+  prove every season in tariff.seasons {
+    every range in season.dates { ranges.has(range) }
+  }
+
+  prove every date: Date {
+    if stated.is_open(tariff, date) { first.day_number() <= date.day_number() <= last.day_number() }
+  }
+
   var nights = List<Night>(), positions = Map<Terms, Size>()
-  for date in first.through(last) {
+  for days, date in first.through(last) {
+    invariant every night in nights { night.date.day_number() < first.day_number() + days }
+    invariant every at in 1..nights.size {
+      nights[at - 1].date.day_number() < nights[at].date.day_number()
+    }
+
+    invariant every other: Date {
+      has_date(nights, other)
+        == (other.day_number() < first.day_number() + days and stated.is_open(tariff, other))
+    }
+
+    invariant every at, entry in positions.entry_list() { entry.value == at }
+    invariant every night in nights {
+      night.terms < positions.size
+        and positions.entry_list()[night.terms].key.apply_on(tariff, room, night.date)
+    }
+
     if is_among(date, tariff.closed) { continue }
     next = positions.size
     nights.push(Night { date, terms: positions.get_or_insert(terms_on(tariff, room, date), next) })
@@ -43,6 +103,9 @@ pub fn Calendar.of(tariff: Tariff, room: Room) -> Calendar {
 }
 
 fn terms_on(tariff: Tariff, room: Room, date: Date) -> Terms {
+  claim succeeds == stated.is_unambiguous(tariff, date)
+  claim if succeeds { result.apply_on(tariff, room, date) }
+
   seasons = tariff.seasons.filter(season => is_among(date, season.dates))
   rate = match seasons {
     [] => fail BadTariff { message: "{date} is in no season, and isn't listed as closed" }
@@ -61,6 +124,11 @@ fn terms_on(tariff: Tariff, room: Room, date: Date) -> Terms {
 
   var offers = List<Size>()
   for at, offer in tariff.offers {
+    invariant every position in offers { position < at }
+    invariant every done in 0..at {
+      offers.has(done) == stated.includes(tariff.offers[done].dates, date)
+    }
+
     if is_among(date, offer.dates) { offers.push(at) }
   }
 

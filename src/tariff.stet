@@ -2,6 +2,7 @@
 import json { Json }
 import time { Date }
 import ./money { Amount }
+import ./stated
 
 pub const adult_age = 18
 
@@ -20,6 +21,8 @@ pub type Name = Text
 pub data Dates { from: Date, to: Date } where from <= to, "ends before it starts"
 
 pub fn is_among(date: Date, ranges: [Dates]) -> Bool {
+  claim result == stated.includes(ranges, date)
+
   ranges.any(range => range.from <= date <= range.to)
 }
 
