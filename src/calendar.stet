@@ -15,6 +15,8 @@ pub data Terms {
 
 // A child who is older than every band pays the adult's fee.
 pub fn Terms.child_fee(self, age: ChildAge) -> Amount {
+  claim result.units == stated.child_fee(@adult_fee, @child_fees, age)
+
   @child_fees.first_where(band => age <= band.up_to_age)?.fee else @adult_fee
 }
 

@@ -1,8 +1,8 @@
 // Prices a night as the channel would, and sets the lowest prices that are safe to give it.
 import ./calendar { Terms }
-import ./lodge { full_park_fees }
 import ./money { Money }
 import ./parties { Party }
+import ./stated
 import ./tariff { ChildAge, Guests, adult_age }
 
 // All that the channel knows about one night of one room and plan. Park fees are included.
@@ -18,6 +18,8 @@ pub data Extras { adults: Size, children: Size }
 pub fn Counting.extras(self, party: Party) -> Extras {
   claim result.adults + result.children
     == max(party.adults + party.children.size - @included_guests, 0)
+  claim result.children
+    == min(result.adults + result.children, party.children.count(age => age <= @child_up_to_age))
 
   children = party.children.count(age => age <= @child_up_to_age)
   adults = party.adults + party.children.size - children
@@ -65,8 +67,10 @@ pub proof fn safe_prices_never_undersell(
   party: Party,
 ) {
   require are_safe(prices, terms, counting)
-  claim prices.for_night(counting.extras(party)) - full_park_fees(terms, party)
-    >= terms.rate.minimum
+
+  spec fees = stated.park_fees(terms.adult_fee, terms.child_fees, party)
+  claim stated.channel_night(prices, counting.included_guests, counting.child_up_to_age, party)
+    >= fees + terms.rate.minimum.units
 
   // No guest's fee is more than an included place allows for, or than that guest's extra charge.
   place = (prices.room.units - terms.rate.minimum.units) / counting.included_guests
@@ -78,7 +82,7 @@ pub proof fn safe_prices_never_undersell(
 
   children = party.children.count(age => age <= counting.child_up_to_age)
   adults = party.adults + party.children.size - children
-  prove full_park_fees(terms, party).units <= adult * adults + child * children
+  prove fees <= adult * adults + child * children
 
   extras = counting.extras(party)
   prove adult * (adults - extras.adults) + child * (children - extras.children)
@@ -93,7 +97,7 @@ proof fn fees_are_at_most(terms: Terms, ages: [ChildAge], oldest: Int, adult: In
   }
 
   spec children = ages.count(age => age <= oldest)
-  claim ages.sum(age => terms.child_fee(age)).units
+  claim ages.sum(age => stated.child_fee(terms.adult_fee, terms.child_fees, age))
     <= adult * (ages.size - children) + child * children
 
   if ages.size > 0 {

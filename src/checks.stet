@@ -6,18 +6,27 @@ import ./parties { Party, WeightedParty }
 import ./stays { Stays }
 import ./tariff { Room, Tariff }
 
-pub data Checks {
-  tariff: read Tariff,
-  counting: Counting,
-  calendar: Calendar,
-  parties: List<WeightedParty>,
-  stays: List<Stays>,
+pub type Checks {
+  pub readonly tariff: read Tariff,
+  pub readonly room: read Room,
+  pub readonly counting: Counting,
+  pub readonly calendar: Calendar,
+  pub readonly parties: List<WeightedParty>,
+  pub readonly stays: List<Stays>,
 }
+  claim @calendar.follows(@tariff, @room)
+  claim @counting.included_guests == @room.included_guests
+  claim @counting.child_up_to_age == @tariff.channel.child_up_to_age
 
 pub fn Checks.of(tariff: Tariff, room: Room) -> Checks {
+  claim if succeeds {
+    identical(result.tariff, tariff) and identical(result.room, room)
+  }
+
   calendar = Calendar.of(tariff, room)
   Checks {
     tariff,
+    room,
     counting: Counting {
       included_guests: room.included_guests,
       child_up_to_age: tariff.channel.child_up_to_age,

@@ -2,18 +2,14 @@
 import ./calendar { Terms }
 import ./money { Money }
 import ./parties { Party }
+import ./stated
 import ./tariff { ChildAge, ChildBand, Offer, Percent }
 
 // One party's night, before any offer.
 pub data NightCost { rate: Money, minimum: Money, park_fees: Money, offers: [Size] }
 
-// Each guest's fee for one night, with nothing taken off.
-pub spec fn full_park_fees(terms: Terms, party: Party) -> Money {
-  terms.adult_fee * party.adults + party.children.sum(age => terms.child_fee(age))
-}
-
 pub fn NightCost.of(bands: [ChildBand], terms: Terms, party: Party) -> NightCost {
-  claim result.park_fees == full_park_fees(terms, party)
+  claim result.park_fees.units == stated.park_fees(terms.adult_fee, terms.child_fees, party)
   claim result.minimum == terms.rate.minimum
 
   var rate: Money = terms.rate.sharing * party.adults

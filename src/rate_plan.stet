@@ -1,47 +1,61 @@
 // One room's prices on one plan, as they're given to the channel.
 import time { Date }
+import ./calendar { Terms, has_date }
 import ./channel { Prices, are_safe, safe_prices_never_undersell }
 import ./checks { Checks }
 import ./fit
-import ./lodge { full_park_fees }
 import ./parties { Party }
-import ./rows { Row, is_open, join }
+import ./rows { Row, join }
+import ./stated
 import ./tariff { Plan }
 
 pub data RatePlan { plan: Plan, rows: List<Row> }
 
 // `plan` is a position in the channel's plans.
 pub fn RatePlan.fitted(checks: Checks, plan: Size) -> RatePlan {
-  // Every open date has exactly one price, and a closed date has none.
-  claim every date: Date {
-    result.rows.count(row => row.covers(date))
-      == if is_open(checks.calendar.nights, date) { 1 } else { 0 }
-  }
-
-  // On every night, any party at all pays its park fees in full and the lodge's minimum on top.
-  claim every night in checks.calendar.nights {
-    every row in result.rows {
-      if row.covers(night.date) {
-        terms = checks.calendar.terms[night.terms]
-        every party: Party {
-          row.prices.for_night(checks.counting.extras(party)) - full_park_fees(terms, party)
-            >= terms.rate.minimum
-        }
-      }
-    }
-  }
+  claim result.plan == checks.tariff.channel.plans[plan]
+  claim stated.prices_each_date_once(checks.tariff, result.rows)
+  claim stated.never_undersells(checks.tariff, checks.room, result.rows)
 
   prices = fit.prices_for(checks, plan)
-  prove every at, terms in checks.calendar.terms {
-    every party: Party {
-      prices[at].for_night(checks.counting.extras(party)) - full_park_fees(terms, party)
-        >= terms.rate.minimum
-    }
-  } by {
-    safe_prices_never_undersell(prices[at], terms, checks.counting, party)
+  rows = join(checks.calendar.nights, prices)
+  prove every date: Date {
+    rows.count(row => stated.is_in_row(row, date)) == rows.count(row => row.covers(date))
   }
 
-  RatePlan { plan: checks.tariff.channel.plans[plan], rows: join(checks.calendar.nights, prices) }
+  prove every row in rows {
+    every date: Date {
+      if stated.is_in_row(row, date) {
+        stated.covers_costs(checks.tariff, checks.room, row.prices, date)
+      }
+    }
+  } by {
+    prove has_date(checks.calendar.nights, date)
+    if checks.calendar.nights.first_where(one => one.date.day_number() == date.day_number())
+        is some(night) {
+      time.epoch_day_round_trip(date)
+      time.epoch_day_round_trip(night.date)
+      prove night.date == date
+      prove row.prices == prices[night.terms]
+      safe_prices_cover_costs(checks, checks.calendar.terms[night.terms], row.prices, date)
+    }
+  }
+
+  RatePlan { plan: checks.tariff.channel.plans[plan], rows }
+}
+
+proof fn safe_prices_cover_costs(checks: Checks, terms: Terms, prices: Prices, date: Date) {
+  require terms.apply_on(checks.tariff, checks.room, date)
+  require are_safe(prices, terms, checks.counting)
+  claim stated.covers_costs(checks.tariff, checks.room, prices, date)
+
+  prove every party: Party {
+    stated.channel_night(
+      prices, checks.room.included_guests, checks.counting.child_up_to_age, party,
+    ) >= stated.park_fees(terms.adult_fee, terms.child_fees, party) + terms.rate.minimum.units
+  } by {
+    safe_prices_never_undersell(prices, terms, checks.counting, party)
+  }
 }
 
 // Returns the prices of each night of a stay, which has to be open throughout.

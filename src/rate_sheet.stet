@@ -14,12 +14,12 @@ pub fn text(rooms: [Translation]) -> Text {
     for rate_plan in translation.plans {
       for row in rate_plan.rows {
         sheet.write_row([
-          translation.room.name,
+          translation.checks.room.name,
           rate_plan.plan.name,
           "{rate_plan.plan.min_stay}",
           "{row.from}",
           "{row.to}",
-          "{translation.room.included_guests}",
+          "{translation.checks.room.included_guests}",
           translation.checks.tariff.currency,
           row.prices.room.text(),
           row.prices.extra_adult.text(),

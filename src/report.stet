@@ -22,7 +22,7 @@ fn scope(tariff: Tariff, rooms: [Translation]) -> Text {
   for translation in rooms {
     parties = translation.checks.parties.size.with_noun("party", "parties")
     stays = translation.checks.stays.sum(group => group.arrivals.size).with_noun("stay")
-    out += "  {translation.room.name}: {parties} on each of {stays}\n"
+    out += "  {translation.checks.room.name}: {parties} on each of {stays}\n"
   }
 
   out
@@ -36,7 +36,7 @@ fn summary(rooms: [Translation]) -> Text {
   for translation in rooms {
     for plan, tally in translation.tallies {
       table.push([
-        translation.room.name,
+        translation.checks.room.name,
         translation.plans[plan].plan.name,
         tally.verdict().label,
         tally.quotes.with_commas(),

@@ -1,6 +1,6 @@
 // Joins consecutive dates that have equal prices.
 import time { Date }
-import ./calendar { Night }
+import ./calendar { Night, has_date }
 import ./channel { Prices }
 
 // Both ends are nights, and both are included.
@@ -18,7 +18,7 @@ pub fn join(nights: [Night], prices: [Prices]) -> List<Row> {
 
   // An open date is in exactly one row, and any other date is in none.
   claim every date: Date {
-    result.count(row => row.covers(date)) == if is_open(nights, date) { 1 } else { 0 }
+    result.count(row => row.covers(date)) == if has_date(nights, date) { 1 } else { 0 }
   }
 
   // Each night keeps its own prices.
@@ -31,7 +31,7 @@ pub fn join(nights: [Night], prices: [Prices]) -> List<Row> {
   var rows = List<Row>()
   for at, night in nights {
     invariant every date: Date {
-      rows.count(row => row.covers(date)) == if is_open(nights[..at], date) { 1 } else { 0 }
+      rows.count(row => row.covers(date)) == if has_date(nights[..at], date) { 1 } else { 0 }
     }
 
     invariant every done in nights[..at] {
@@ -58,8 +58,4 @@ pub fn join(nights: [Night], prices: [Prices]) -> List<Row> {
   }
 
   rows
-}
-
-pub spec fn is_open(nights: [Night], date: Date) -> Bool {
-  any night in nights { night.date.day_number() == date.day_number() }
 }

@@ -1,7 +1,12 @@
-// What the tariff states, and how the channel bills, for claims to judge the program by. Nothing
-// here runs. It must not call the code that it judges, or one slip would change both.
+// What the tariff states, and how the channel bills, for claims to judge the program by. Amounts
+// are in cents, and nothing here runs. It must not call the code that it judges, or one slip would
+// change both.
 import time { Date }
-import ./tariff { Dates, ParkFees, Rate, Room, Tariff }
+import ./channel { Prices }
+import ./money { Amount }
+import ./parties { Party }
+import ./rows { Row }
+import ./tariff { Dates, FeeBand, ParkFees, Rate, Room, Tariff }
 
 pub spec fn includes(ranges: [Dates], date: Date) -> Bool {
   any range in ranges {
@@ -27,4 +32,56 @@ pub spec fn rate_on(tariff: Tariff, room: Room, date: Date) -> Rate? {
 
 pub spec fn fees_on(tariff: Tariff, date: Date) -> ParkFees? {
   tariff.park_fees.first_where(fees => includes(fees.dates, date))
+}
+
+// The first band that reaches the age sets the fee. Past the last, a child pays as an adult.
+pub spec fn child_fee(adult: Amount, bands: [FeeBand], age: Int) -> Int {
+  claim result >= 0
+
+  band = bands.first() else return adult.units
+  if age <= band.up_to_age { band.fee.units } else { child_fee(adult, bands[1..], age) }
+}
+
+// Each guest's fee for one night, with nothing taken off.
+pub spec fn park_fees(adult: Amount, bands: [FeeBand], party: Party) -> Int {
+  adult.units * party.adults + party.children.sum(age => child_fee(adult, bands, age))
+}
+
+// Each guest past the included places is charged, and those are children before they're adults.
+pub spec fn channel_night(prices: Prices, included: Int, oldest_child: Int, party: Party) -> Int {
+  extras = max(party.adults + party.children.size - included, 0)
+  children = min(extras, party.children.count(age => age <= oldest_child))
+  prices.room.units
+    + prices.extra_adult.units * (extras - children)
+    + prices.extra_child.units * children
+}
+
+pub spec fn is_in_row(row: Row, date: Date) -> Bool {
+  row.from.day_number() <= date.day_number() <= row.to.day_number()
+}
+
+// Every open date has exactly one price, and any other date has none.
+pub spec fn prices_each_date_once(tariff: Tariff, rows: [Row]) -> Bool {
+  every date: Date {
+    rows.count(row => is_in_row(row, date)) == if is_open(tariff, date) { 1 } else { 0 }
+  }
+}
+
+// Any party at all pays that date's park fees in full, and its season's minimum on top.
+pub spec fn covers_costs(tariff: Tariff, room: Room, prices: Prices, date: Date) -> Bool {
+  is_unambiguous(tariff, date)
+    and rate_on(tariff, room, date) is some(rate)
+    and fees_on(tariff, date) is some(fees)
+    and every party: Party {
+      channel_night(prices, room.included_guests, tariff.channel.child_up_to_age, party)
+        >= park_fees(fees.adult, fees.children, party) + rate.minimum.units
+    }
+}
+
+pub spec fn never_undersells(tariff: Tariff, room: Room, rows: [Row]) -> Bool {
+  every row in rows {
+    every date: Date {
+      if is_in_row(row, date) { covers_costs(tariff, room, row.prices, date) }
+    }
+  }
 }

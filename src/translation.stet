@@ -4,22 +4,31 @@ import ./checks { Checks }
 import ./lodge
 import ./money { Money }
 import ./rate_plan { RatePlan }
+import ./stated
 import ./tally { Comparison, Tally }
 import ./tariff { Room, Tariff }
 
-// There's a tally for each plan.
-pub data Translation {
-  room: read Room,
-  checks: Checks,
-  plans: List<RatePlan>,
-  tallies: List<Tally>,
+// There's a tally for each plan. The CSV and the report are made from these alone.
+pub type Translation {
+  pub readonly checks: Checks,
+  pub readonly plans: List<RatePlan>,
+  pub readonly tallies: List<Tally>,
 }
+  claim @plans.map(rate_plan => rate_plan.plan) == @checks.tariff.channel.plans
+  claim every rate_plan in @plans { stated.prices_each_date_once(@checks.tariff, rate_plan.rows) }
+  claim every rate_plan in @plans {
+    stated.never_undersells(@checks.tariff, @checks.room, rate_plan.rows)
+  }
 
 pub fn Translation.of(tariff: Tariff, room: Room) -> Translation {
+  claim if succeeds {
+    identical(result.checks.tariff, tariff) and identical(result.checks.room, room)
+  }
+
   checks = Checks.of(tariff, room)
   plans = List.filled_by(tariff.channel.plans.size, plan => RatePlan.fitted(checks, plan))
   tallies = compare(checks, plans)
-  Translation { room, checks, plans, tallies }
+  Translation { checks, plans, tallies }
 }
 
 // The channel's quotes come from the joined rows, so that what's measured is what gets written.

@@ -17,7 +17,7 @@ pub fn text(translation: Translation, plan: Size, comparison: Comparison) -> Tex
   stays = checks.stays[comparison.stays]
 
   side = if comparison.difference() < 0 { "under" } else { "over" }
-  var out = "{translation.room.name}, {rate_plan.plan.name}: "
+  var out = "{translation.checks.room.name}, {rate_plan.plan.name}: "
   out += "the channel is {shown(comparison.difference().abs())} {side} the lodge\n"
   out += "   {describe_party(party)}, {describe_stays(stays)}\n\n"
 
