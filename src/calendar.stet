@@ -21,13 +21,13 @@ pub fn Terms.child_fee(self, age: ChildAge) -> Amount {
 }
 
 // These are the tariff's own rate, park fees and offers for the date.
-pub spec fn Terms.apply_on(self, tariff: Tariff, room: Room, date: Date) -> Bool {
-  stated.is_unambiguous(tariff, date)
-    and stated.rate_on(tariff, room, date) == @rate
-    and stated.fees_on(tariff, date) is some(fees)
+pub spec fn Terms.apply_on(self, tariff: Tariff, room: Room, day: Int) -> Bool {
+  stated.is_unambiguous(tariff, day)
+    and stated.rate_on(tariff, room, day) == @rate
+    and stated.fees_on(tariff, day) is some(fees)
     and fees.adult == @adult_fee
     and fees.children == @child_fees
-    and every at, offer in tariff.offers { @offers.has(at) == stated.includes(offer.dates, date) }
+    and every at, offer in tariff.offers { @offers.has(at) == stated.includes(offer.dates, day) }
 }
 
 // `terms` is a position in the calendar's terms.
@@ -36,18 +36,19 @@ pub data Night { date: Date, terms: Size }
 // One room's open nights in order, and their distinct terms.
 pub data Calendar { nights: List<Night>, terms: List<Terms> }
 
-pub spec fn has_date(nights: [Night], date: Date) -> Bool {
-  any night in nights { night.date.day_number() == date.day_number() }
+pub spec fn has_day(nights: [Night], day: Int) -> Bool {
+  any night in nights { night.date.day_number() == day }
 }
 
 // The nights are just the tariff's open dates, in order, and each has that date's terms.
 pub spec fn Calendar.follows(self, tariff: Tariff, room: Room) -> Bool {
-  every date: Date { has_date(@nights, date) == stated.is_open(tariff, date) }
+  every day: Int { has_day(@nights, day) == stated.is_open(tariff, day) }
     and every at in 1..@nights.size {
       @nights[at - 1].date.day_number() < @nights[at].date.day_number()
     }
     and every night in @nights {
-      @terms.get(night.terms) is some(terms) and terms.apply_on(tariff, room, night.date)
+      @terms.get(night.terms) is some(terms)
+        and terms.apply_on(tariff, room, night.date.day_number())
     }
 }
 
@@ -72,8 +73,8 @@ pub fn Calendar.of(tariff: Tariff, room: Room) -> Calendar {
     every range in season.dates { ranges.has(range) }
   }
 
-  prove every date: Date {
-    if stated.is_open(tariff, date) { first.day_number() <= date.day_number() <= last.day_number() }
+  prove every day: Int {
+    if stated.is_open(tariff, day) { first.day_number() <= day <= last.day_number() }
   }
 
   var nights = List<Night>(), positions = Map<Terms, Size>()
@@ -83,15 +84,14 @@ pub fn Calendar.of(tariff: Tariff, room: Room) -> Calendar {
       nights[at - 1].date.day_number() < nights[at].date.day_number()
     }
 
-    invariant every other: Date {
-      has_date(nights, other)
-        == (other.day_number() < first.day_number() + days and stated.is_open(tariff, other))
+    invariant every day: Int {
+      has_day(nights, day) == (day < first.day_number() + days and stated.is_open(tariff, day))
     }
 
     invariant every at, entry in positions.entry_list() { entry.value == at }
     invariant every night in nights {
       night.terms < positions.size
-        and positions.entry_list()[night.terms].key.apply_on(tariff, room, night.date)
+        and positions.entry_list()[night.terms].key.apply_on(tariff, room, night.date.day_number())
     }
 
     if is_among(date, tariff.closed) { continue }
@@ -105,8 +105,8 @@ pub fn Calendar.of(tariff: Tariff, room: Room) -> Calendar {
 }
 
 fn terms_on(tariff: Tariff, room: Room, date: Date) -> Terms {
-  claim succeeds == stated.is_unambiguous(tariff, date)
-  claim if succeeds { result.apply_on(tariff, room, date) }
+  claim succeeds == stated.is_unambiguous(tariff, date.day_number())
+  claim if succeeds { result.apply_on(tariff, room, date.day_number()) }
 
   seasons = tariff.seasons.filter(season => is_among(date, season.dates))
   rate = match seasons {
@@ -128,7 +128,7 @@ fn terms_on(tariff: Tariff, room: Room, date: Date) -> Terms {
   for at, offer in tariff.offers {
     invariant every position in offers { position < at }
     invariant every done in 0..at {
-      offers.has(done) == stated.includes(tariff.offers[done].dates, date)
+      offers.has(done) == stated.includes(tariff.offers[done].dates, date.day_number())
     }
 
     if is_among(date, offer.dates) { offers.push(at) }

@@ -1,6 +1,6 @@
 // One room's prices on one plan, as they're given to the channel.
 import time { Date }
-import ./calendar { Terms, has_date }
+import ./calendar { Terms, has_day }
 import ./channel { Prices, are_safe, safe_prices_never_undersell }
 import ./checks { Checks }
 import ./fit
@@ -19,35 +19,27 @@ pub fn RatePlan.fitted(checks: Checks, plan: Size) -> RatePlan {
 
   prices = fit.prices_for(checks, plan)
   rows = join(checks.calendar.nights, prices)
-  prove every date: Date {
-    rows.count(row => stated.is_in_row(row, date)) == rows.count(row => row.covers(date))
-  }
-
   prove every row in rows {
-    every date: Date {
-      if stated.is_in_row(row, date) {
-        stated.covers_costs(checks.tariff, checks.room, row.prices, date)
+    every day: Int {
+      if stated.is_in_row(row, day) {
+        stated.covers_costs(checks.tariff, checks.room, row.prices, day)
       }
     }
   } by {
-    prove has_date(checks.calendar.nights, date)
-    if checks.calendar.nights.first_where(one => one.date.day_number() == date.day_number())
-        is some(night) {
-      time.epoch_day_round_trip(date)
-      time.epoch_day_round_trip(night.date)
-      prove night.date == date
+    prove has_day(checks.calendar.nights, day)
+    if checks.calendar.nights.first_where(one => one.date.day_number() == day) is some(night) {
       prove row.prices == prices[night.terms]
-      safe_prices_cover_costs(checks, checks.calendar.terms[night.terms], row.prices, date)
+      safe_prices_cover_costs(checks, checks.calendar.terms[night.terms], row.prices, day)
     }
   }
 
   RatePlan { plan: checks.tariff.channel.plans[plan], rows }
 }
 
-proof fn safe_prices_cover_costs(checks: Checks, terms: Terms, prices: Prices, date: Date) {
-  require terms.apply_on(checks.tariff, checks.room, date)
+proof fn safe_prices_cover_costs(checks: Checks, terms: Terms, prices: Prices, day: Int) {
+  require terms.apply_on(checks.tariff, checks.room, day)
   require are_safe(prices, terms, checks.counting)
-  claim stated.covers_costs(checks.tariff, checks.room, prices, date)
+  claim stated.covers_costs(checks.tariff, checks.room, prices, day)
 
   prove every party: Party {
     stated.channel_night(

@@ -1,7 +1,8 @@
 // Joins consecutive dates that have equal prices.
 import time { Date }
-import ./calendar { Night, has_date }
+import ./calendar { Night, has_day }
 import ./channel { Prices }
+import ./stated { is_in_row }
 
 // Both ends are nights, and both are included.
 pub data Row { from: Date, to: Date, prices: Prices }
@@ -17,26 +18,26 @@ pub fn join(nights: [Night], prices: [Prices]) -> List<Row> {
   }
 
   // An open date is in exactly one row, and any other date is in none.
-  claim every date: Date {
-    result.count(row => row.covers(date)) == if has_date(nights, date) { 1 } else { 0 }
+  claim every day: Int {
+    result.count(row => is_in_row(row, day)) == if has_day(nights, day) { 1 } else { 0 }
   }
 
   // Each night keeps its own prices.
   claim every night in nights {
     every row in result {
-      if row.covers(night.date) { row.prices == prices.get(night.terms) }
+      if is_in_row(row, night.date.day_number()) { row.prices == prices.get(night.terms) }
     }
   }
 
   var rows = List<Row>()
   for at, night in nights {
-    invariant every date: Date {
-      rows.count(row => row.covers(date)) == if has_date(nights[..at], date) { 1 } else { 0 }
+    invariant every day: Int {
+      rows.count(row => is_in_row(row, day)) == if has_day(nights[..at], day) { 1 } else { 0 }
     }
 
     invariant every done in nights[..at] {
       every row in rows {
-        if row.covers(done.date) { row.prices == prices.get(done.terms) }
+        if is_in_row(row, done.date.day_number()) { row.prices == prices.get(done.terms) }
       }
     }
 

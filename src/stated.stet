@@ -1,37 +1,33 @@
 // What the tariff states, and how the channel bills, for claims to judge the program by. Amounts
-// are in cents, and nothing here runs. It must not call the code that it judges, or one slip would
-// change both.
-import time { Date }
+// are in cents, dates are day numbers, and nothing here runs. It must not call the code that it
+// judges, or one slip would change both.
 import ./channel { Prices }
 import ./money { Amount }
 import ./parties { Party }
 import ./rows { Row }
 import ./tariff { Dates, FeeBand, ParkFees, Rate, Room, Tariff }
 
-pub spec fn includes(ranges: [Dates], date: Date) -> Bool {
-  any range in ranges {
-    range.from.day_number() <= date.day_number() <= range.to.day_number()
-  }
+pub spec fn includes(ranges: [Dates], day: Int) -> Bool {
+  any range in ranges { range.from.day_number() <= day <= range.to.day_number() }
 }
 
-pub spec fn is_open(tariff: Tariff, date: Date) -> Bool {
-  not includes(tariff.closed, date)
-    and any season in tariff.seasons { includes(season.dates, date) }
+pub spec fn is_open(tariff: Tariff, day: Int) -> Bool {
+  not includes(tariff.closed, day) and any season in tariff.seasons { includes(season.dates, day) }
 }
 
 // There's no choice of rates or fees on this date, so the next two functions give the only ones.
-pub spec fn is_unambiguous(tariff: Tariff, date: Date) -> Bool {
-  tariff.seasons.count(season => includes(season.dates, date)) == 1
-    and tariff.park_fees.count(fees => includes(fees.dates, date)) == 1
+pub spec fn is_unambiguous(tariff: Tariff, day: Int) -> Bool {
+  tariff.seasons.count(season => includes(season.dates, day)) == 1
+    and tariff.park_fees.count(fees => includes(fees.dates, day)) == 1
 }
 
-pub spec fn rate_on(tariff: Tariff, room: Room, date: Date) -> Rate? {
-  season = try tariff.seasons.first_where(one => includes(one.dates, date))
+pub spec fn rate_on(tariff: Tariff, room: Room, day: Int) -> Rate? {
+  season = try tariff.seasons.first_where(one => includes(one.dates, day))
   room.rates.get(season.name)
 }
 
-pub spec fn fees_on(tariff: Tariff, date: Date) -> ParkFees? {
-  tariff.park_fees.first_where(fees => includes(fees.dates, date))
+pub spec fn fees_on(tariff: Tariff, day: Int) -> ParkFees? {
+  tariff.park_fees.first_where(fees => includes(fees.dates, day))
 }
 
 // The first band that reaches the age sets the fee. Past the last, a child pays as an adult.
@@ -56,22 +52,22 @@ pub spec fn channel_night(prices: Prices, included: Int, oldest_child: Int, part
     + prices.extra_child.units * children
 }
 
-pub spec fn is_in_row(row: Row, date: Date) -> Bool {
-  row.from.day_number() <= date.day_number() <= row.to.day_number()
+pub spec fn is_in_row(row: Row, day: Int) -> Bool {
+  row.from.day_number() <= day <= row.to.day_number()
 }
 
 // Every open date has exactly one price, and any other date has none.
 pub spec fn prices_each_date_once(tariff: Tariff, rows: [Row]) -> Bool {
-  every date: Date {
-    rows.count(row => is_in_row(row, date)) == if is_open(tariff, date) { 1 } else { 0 }
+  every day: Int {
+    rows.count(row => is_in_row(row, day)) == if is_open(tariff, day) { 1 } else { 0 }
   }
 }
 
 // Any party at all pays that date's park fees in full, and its season's minimum on top.
-pub spec fn covers_costs(tariff: Tariff, room: Room, prices: Prices, date: Date) -> Bool {
-  is_unambiguous(tariff, date)
-    and rate_on(tariff, room, date) is some(rate)
-    and fees_on(tariff, date) is some(fees)
+pub spec fn covers_costs(tariff: Tariff, room: Room, prices: Prices, day: Int) -> Bool {
+  is_unambiguous(tariff, day)
+    and rate_on(tariff, room, day) is some(rate)
+    and fees_on(tariff, day) is some(fees)
     and every party: Party {
       channel_night(prices, room.included_guests, tariff.channel.child_up_to_age, party)
         >= park_fees(fees.adult, fees.children, party) + rate.minimum.units
@@ -80,8 +76,8 @@ pub spec fn covers_costs(tariff: Tariff, room: Room, prices: Prices, date: Date)
 
 pub spec fn never_undersells(tariff: Tariff, room: Room, rows: [Row]) -> Bool {
   every row in rows {
-    every date: Date {
-      if is_in_row(row, date) { covers_costs(tariff, room, row.prices, date) }
+    every day: Int {
+      if is_in_row(row, day) { covers_costs(tariff, room, row.prices, day) }
     }
   }
 }

@@ -21,7 +21,7 @@ pub type Name = Text
 pub data Dates { from: Date, to: Date } where from <= to, "ends before it starts"
 
 pub fn is_among(date: Date, ranges: [Dates]) -> Bool {
-  claim result == stated.includes(ranges, date)
+  claim result == stated.includes(ranges, date.day_number())
 
   ranges.any(range => range.from <= date <= range.to)
 }
