@@ -2,15 +2,25 @@
 import ./calendar { Terms }
 import ./money { Money }
 import ./parties { Party }
-import ./stated
+import ./stated { LodgeNight }
 import ./tariff { ChildAge, ChildBand, Offer, Percent }
 
 // One party's night, before any offer.
 pub data NightCost { rate: Money, minimum: Money, park_fees: Money, offers: [Size] }
 
+pub spec fn NightCost.as_stated(self, offer_count: Int) -> LodgeNight {
+  LodgeNight {
+    rate: @rate.units,
+    minimum: @minimum.units,
+    park_fees: @park_fees.units,
+    offers: range_list(0, offer_count).map(offer => @offers.any(at => at == offer)),
+  }
+}
+
 pub fn NightCost.of(bands: [ChildBand], terms: Terms, party: Party) -> NightCost {
   claim result.park_fees.units == stated.park_fees(terms.adult_fee, terms.child_fees, party)
-  claim result.minimum == terms.rate.minimum
+  claim result.rate.units == stated.party_rate(bands, terms.rate, party)
+  claim result.minimum == terms.rate.minimum and result.offers == terms.offers
 
   var rate: Money = terms.rate.sharing * party.adults
   for age in party.children { rate += child_rate(bands, terms, age) }
@@ -22,10 +32,14 @@ pub fn NightCost.of(bands: [ChildBand], terms: Terms, party: Party) -> NightCost
 
 // A child who is older than every band pays as an adult.
 fn child_percent(bands: [ChildBand], age: ChildAge) -> Percent {
+  claim result.units == stated.child_share(bands, age)
+
   bands.first_where(band => age <= band.up_to_age)?.percent else 100
 }
 
 pub fn child_rate(bands: [ChildBand], terms: Terms, age: ChildAge) -> Money {
+  claim result.units == stated.child_rate(bands, terms.rate, age)
+
   sharing: Money = terms.rate.sharing
   sharing.mul_div(child_percent(bands, age).units, 100 * 100, :half_up)
     else panic("a part is at most the whole")
@@ -56,8 +70,19 @@ pub fn quote(offers: [Offer], nights: [NightCost]) -> Quote {
   claim result.park_fees == nights.sum(night => night.park_fees)
   claim result.total() - result.park_fees >= nights.sum(night => night.minimum)
 
+  spec stay = nights.map(night => night.as_stated(offers.size))
+  claim result.total().units == stated.lodge_total(offers, stay)
+
   var best: FreeNights? = none
   for at, offer in offers {
+    invariant (best?.saving else 0).units == stated.best_saving(offers[..at], stay)
+
+    prove offers[..at + 1][..at] == offers[..at]
+    prove stated.best_saving(offers[..at + 1], stay) == max(
+      stated.best_saving(offers[..at], stay),
+      stated.saving(offer, stated.rates_within(stay, at)),
+    )
+    proof same_rates_within(nights, offers.size, at)
     free = free_nights(offer, at, nights) else continue
     if free.saving > (best?.saving else 0) { best = free }
   }
@@ -65,17 +90,44 @@ pub fn quote(offers: [Offer], nights: [NightCost]) -> Quote {
   rates = nights.sum(night => night.rate)
   shortfall = nights.sum(night => night.minimum) - (rates - (best?.saving else 0))
   park_fees = nights.sum(night => night.park_fees)
+  prove rates.units == stay.sum(night => night.rate)
+  prove park_fees.units == stay.sum(night => night.park_fees)
+  prove nights.sum(night => night.minimum).units == stay.sum(night => night.minimum)
   Quote { rates, free_nights: best, top_up: max(shortfall, 0), park_fees }
 }
 
 // Only nights within the offer's dates count toward it, and the cheapest of those are the free
 // ones.
 fn free_nights(offer: Offer, position: Size, nights: [NightCost]) -> FreeNights? {
+  spec within = nights.filter(night => night.offers.has(position)).map(night => night.rate.units)
+  claim (result?.saving else 0).units == stated.saving(offer, within)
+
   var rates = nights.filter_map(night => if night.offers.has(position) { night.rate } else { none })
   if rates.size < offer.stay { return none }
 
   times = if offer.repeats { rates.size / offer.stay } else { 1 }
   count = times * (offer.stay - offer.pay)
+  spec unsorted = rates
+  prove unsorted.map(rate => rate.units) == within
   rates.sort()
+  spec cents = rates.map(rate => rate.units)
+  proof permutation_map(rates, unsorted, rate => rate.units)
+  prove is_permutation(cents, stated.in_order(within))
+  proof permutation_sorted(cents, stated.in_order(within), (a, b) => a < b)
+  prove rates[..count].sum().units == cents[..count].sum()
   FreeNights { offer: position, count, saving: rates[..count].sum() }
+}
+
+proof fn same_rates_within(nights: [NightCost], offer_count: Int, offer: Size) {
+  require offer < offer_count
+  claim nights.filter(night => night.offers.has(offer)).map(night => night.rate.units)
+    == stated.rates_within(nights.map(night => night.as_stated(offer_count)), offer)
+
+  if nights.last() is some(last) {
+    rest = nights[..nights.size - 1]
+    same_rates_within(rest, offer_count, offer)
+    prove last.as_stated(offer_count).offers.get(offer) == last.offers.has(offer)
+    prove nights.map(night => night.as_stated(offer_count))
+      == rest.map(night => night.as_stated(offer_count)) + [last.as_stated(offer_count)]
+  }
 }

@@ -5,7 +5,7 @@ import ./channel { Prices }
 import ./money { Amount }
 import ./parties { Party }
 import ./rows { Row }
-import ./tariff { Dates, FeeBand, ParkFees, Rate, Room, Tariff }
+import ./tariff { ChildBand, Dates, FeeBand, Offer, ParkFees, Rate, Room, Tariff }
 
 pub spec fn includes(ranges: [Dates], day: Int) -> Bool {
   any range in ranges { range.from.day_number() <= day <= range.to.day_number() }
@@ -41,6 +41,65 @@ pub spec fn child_fee(adult: Amount, bands: [FeeBand], age: Int) -> Int {
 // Each guest's fee for one night, with nothing taken off.
 pub spec fn park_fees(adult: Amount, bands: [FeeBand], party: Party) -> Int {
   adult.units * party.adults + party.children.sum(age => child_fee(adult, bands, age))
+}
+
+// In hundredths of a percent of the sharing rate.
+pub spec fn child_share(bands: [ChildBand], age: Int) -> Int {
+  claim 0 <= result <= 10_000
+
+  band = bands.first() else return 10_000
+  if age <= band.up_to_age { band.percent.units } else { child_share(bands[1..], age) }
+}
+
+// Halves of a cent go up.
+pub spec fn child_rate(bands: [ChildBand], rate: Rate, age: Int) -> Int {
+  (rate.sharing.units * child_share(bands, age) + 5_000) / 10_000
+}
+
+// The supplement is due when just one guest pays the full rate.
+pub spec fn party_rate(bands: [ChildBand], rate: Rate, party: Party) -> Int {
+  full_payers = party.adults + party.children.count(age => child_share(bands, age) == 10_000)
+  rate.sharing.units * party.adults
+    + party.children.sum(age => child_rate(bands, rate, age))
+    + if full_payers == 1 { rate.single_supplement.units } else { 0 }
+}
+
+// One party's night at the lodge. `offers` says whether each of the tariff's offers runs then.
+pub spec data LodgeNight { rate: Int, minimum: Int, park_fees: Int, offers: List<Bool> }
+
+pub spec fn in_order(rates: [Int]) -> [Int] {
+  claim is_permutation(result, rates)
+  claim every i in 0..result.size {
+    every j in i..result.size { result[i] <= result[j] }
+  }
+
+  rate = rates.last() else return []
+  rest = in_order(rates[..rates.size - 1])
+  proof permutation_partition(rest, other => other <= rate, other => other > rate)
+  rest.filter(other => other <= rate) + [rate] + rest.filter(other => other > rate)
+}
+
+// `rates` are those of the nights within the offer's dates, and the cheapest of them are free.
+pub spec fn saving(offer: Offer, rates: [Int]) -> Int {
+  times = min(rates.size / offer.stay, if offer.repeats { rates.size } else { 1 })
+  in_order(rates)[..min(times * (offer.stay - offer.pay), rates.size)].sum()
+}
+
+pub spec fn rates_within(nights: [LodgeNight], offer: Int) -> [Int] {
+  nights.filter(night => night.offers.get(offer) == true).map(night => night.rate)
+}
+
+pub spec fn best_saving(offers: [Offer], nights: [LodgeNight]) -> Int {
+  claim result >= 0
+
+  offer = offers.last() else return 0
+  at = offers.size - 1
+  max(best_saving(offers[..at], nights), saving(offer, rates_within(nights, at)))
+}
+
+pub spec fn lodge_total(offers: [Offer], nights: [LodgeNight]) -> Int {
+  rates = nights.sum(night => night.rate) - best_saving(offers, nights)
+  max(rates, nights.sum(night => night.minimum)) + nights.sum(night => night.park_fees)
 }
 
 // Each guest past the included places is charged, and those are children before they're adults.
