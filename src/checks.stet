@@ -2,7 +2,7 @@
 import ./calendar { Calendar }
 import ./channel { Counting }
 import ./lodge { NightCost }
-import ./parties { Party, WeightedParty }
+import ./parties { Party, WeightedParty, are_all_for }
 import ./stays { Stays }
 import ./tariff { Room, Tariff }
 
@@ -15,6 +15,7 @@ pub type Checks {
   pub readonly stays: List<Stays>,
 }
   claim @calendar.follows(@tariff, @room)
+  claim are_all_for(@tariff, @room, @parties)
   claim @counting.included_guests == @room.included_guests
   claim @counting.child_up_to_age == @tariff.channel.child_up_to_age
 

@@ -140,3 +140,7 @@ pub spec fn never_undersells(tariff: Tariff, room: Room, rows: [Row]) -> Bool {
     }
   }
 }
+
+pub spec fn fits(room: Room, party: Party) -> Bool {
+  party.adults <= room.max_adults and party.adults + party.children.size <= room.max_guests
+}
