@@ -40,12 +40,16 @@ pub spec fn has_day(nights: [Night], day: Int) -> Bool {
   any night in nights { night.date.day_number() == day }
 }
 
+pub spec fn are_in_order(nights: [Night]) -> Bool {
+  every i in 0..nights.size {
+    every j in i + 1..nights.size { nights[i].date.day_number() < nights[j].date.day_number() }
+  }
+}
+
 // The nights are just the tariff's open dates, in order, and each has that date's terms.
 pub spec fn Calendar.follows(self, tariff: Tariff, room: Room) -> Bool {
   every day: Int { has_day(@nights, day) == stated.is_open(tariff, day) }
-    and every at in 1..@nights.size {
-      @nights[at - 1].date.day_number() < @nights[at].date.day_number()
-    }
+    and are_in_order(@nights)
     and every night in @nights {
       @terms.get(night.terms) is some(terms)
         and terms.apply_on(tariff, room, night.date.day_number())
@@ -80,10 +84,7 @@ pub fn Calendar.of(tariff: Tariff, room: Room) -> Calendar {
   var nights = List<Night>(), positions = Map<Terms, Size>()
   for days, date in first.through(last) {
     invariant every night in nights { night.date.day_number() < first.day_number() + days }
-    invariant every at in 1..nights.size {
-      nights[at - 1].date.day_number() < nights[at].date.day_number()
-    }
-
+    invariant are_in_order(nights)
     invariant every day: Int {
       has_day(nights, day) == (day < first.day_number() + days and stated.is_open(tariff, day))
     }

@@ -3,7 +3,7 @@ import ./calendar { Calendar }
 import ./channel { Counting }
 import ./lodge { NightCost }
 import ./parties { Party, WeightedParty, are_all_for }
-import ./stays { Stays }
+import ./stays { Stays, are_all_in }
 import ./tariff { Room, Tariff }
 
 pub type Checks {
@@ -16,6 +16,7 @@ pub type Checks {
 }
   claim @calendar.follows(@tariff, @room)
   claim are_all_for(@tariff, @room, @parties)
+  claim are_all_in(@calendar.nights, @tariff.check_up_to_nights, @stays)
   claim @counting.included_guests == @room.included_guests
   claim @counting.child_up_to_age == @tariff.channel.child_up_to_age
 
