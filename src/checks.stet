@@ -3,6 +3,7 @@ import ./calendar { Calendar }
 import ./channel { Counting }
 import ./lodge { NightCost }
 import ./parties { Party, WeightedParty, are_all_for }
+import ./stated
 import ./stays { Stays, are_all_in }
 import ./tariff { Room, Tariff }
 
@@ -39,7 +40,27 @@ pub fn Checks.of(tariff: Tariff, room: Room) -> Checks {
   }
 }
 
+pub spec fn Checks.are_costs_for(self, party: Party, costs: [NightCost]) -> Bool {
+  costs.size == @calendar.terms.size and every night in @calendar.nights {
+    costs.get(night.terms) is some(cost)
+      and cost.as_stated(@tariff.offers.size)
+        == stated.lodge_night(@tariff, @room, party, night.date.day_number())
+  }
+}
+
 // Returns what a night costs the party under each of the calendar's terms.
 pub fn Checks.costs_for(self, party: Party) -> List<NightCost> {
-  @calendar.terms.map(terms => NightCost.of(@tariff.child_bands, terms, party))
+  claim @are_costs_for(party, result)
+
+  costs = @calendar.terms.map(terms => NightCost.of(@tariff.child_bands, terms, party))
+  prove every night in @calendar.nights {
+    costs[night.terms].as_stated(@tariff.offers.size)
+      == stated.lodge_night(@tariff, @room, party, night.date.day_number())
+  } by {
+    prove @calendar.terms[night.terms].apply_on(@tariff, @room, night.date.day_number())
+    prove costs[night.terms].as_stated(@tariff.offers.size).offers
+      == @tariff.offers.map(offer => stated.includes(offer.dates, night.date.day_number()))
+  }
+
+  costs
 }

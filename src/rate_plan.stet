@@ -1,6 +1,6 @@
 // One room's prices on one plan, as they're given to the channel.
 import time { Date }
-import ./calendar { Terms, has_day }
+import ./calendar { Night, Terms, has_day }
 import ./channel { Prices, are_safe, safe_prices_never_undersell }
 import ./checks { Checks }
 import ./fit
@@ -11,11 +11,24 @@ import ./tariff { Plan }
 
 pub data RatePlan { plan: Plan, rows: List<Row> }
 
+// This is what lets one arrival stand for all the others whose nights have the same terms.
+pub spec fn RatePlan.goes_by_terms(self, nights: [Night]) -> Bool {
+  every one in nights {
+    every other in nights {
+      if one.terms == other.terms {
+        stated.prices_on(@rows, one.date.day_number())
+          == stated.prices_on(@rows, other.date.day_number())
+      }
+    }
+  }
+}
+
 // `plan` is a position in the channel's plans.
 pub fn RatePlan.fitted(checks: Checks, plan: Size) -> RatePlan {
   claim result.plan == checks.tariff.channel.plans[plan]
   claim stated.prices_each_date_once(checks.tariff, result.rows)
   claim stated.never_undersells(checks.tariff, checks.room, result.rows)
+  claim result.goes_by_terms(checks.calendar.nights)
 
   prices = fit.prices_for(checks, plan)
   rows = join(checks.calendar.nights, prices)
@@ -31,6 +44,12 @@ pub fn RatePlan.fitted(checks: Checks, plan: Size) -> RatePlan {
       prove row.prices == prices[night.terms]
       safe_prices_cover_costs(checks, checks.calendar.terms[night.terms], row.prices, day)
     }
+  }
+
+  prove every night in checks.calendar.nights {
+    stated.prices_on(rows, night.date.day_number()) == prices[night.terms]
+  } by {
+    prove has_day(checks.calendar.nights, night.date.day_number())
   }
 
   RatePlan { plan: checks.tariff.channel.plans[plan], rows }
@@ -52,8 +71,12 @@ proof fn safe_prices_cover_costs(checks: Checks, terms: Terms, prices: Prices, d
 
 // Returns the prices of each night of a stay, which has to be open throughout.
 pub fn RatePlan.nightly(self, arrival: Date, nights: Size) -> List<Prices> {
+  claim result.size == nights
+  claim every at, prices in result { stated.prices_on(@rows, arrival.day_number() + at) == prices }
+
   List.filled_by(nights, night => {
     date = Date.from_day_number(arrival.day_number() + night)
+    proof time.date_round_trip_from_day(arrival.day_number() + night)
     @rows.first_where(row => row.covers(date))?.prices else panic("an open date has a row")
   })
 }

@@ -144,3 +144,47 @@ pub spec fn never_undersells(tariff: Tariff, room: Room, rows: [Row]) -> Bool {
 pub spec fn fits(room: Room, party: Party) -> Bool {
   party.adults <= room.max_adults and party.adults + party.children.size <= room.max_guests
 }
+
+// A party's stay, whose first night is the day `arrival`.
+pub spec data Booking { party: Party, arrival: Int, nights: Int }
+
+pub spec fn Booking.days(self) -> [Int] { range_list(@arrival, @arrival + @nights) }
+
+pub spec fn is_checked(tariff: Tariff, room: Room, booking: Booking) -> Bool {
+  fits(room, booking.party)
+    and 1 <= booking.nights <= tariff.check_up_to_nights
+    and every day in booking.arrival..booking.arrival + booking.nights { is_open(tariff, day) }
+}
+
+// The zeros here and in `channel_day` are for closed dates, which no checked stay has.
+pub spec fn lodge_night(tariff: Tariff, room: Room, party: Party, day: Int) -> LodgeNight {
+  (some(rate), some(fees)) = (rate_on(tariff, room, day), fees_on(tariff, day))
+    else return LodgeNight { rate: 0, minimum: 0, park_fees: 0, offers: [] }
+
+  LodgeNight {
+    rate: party_rate(tariff.child_bands, rate, party),
+    minimum: rate.minimum.units,
+    park_fees: park_fees(fees.adult, fees.children, party),
+    offers: tariff.offers.map(offer => includes(offer.dates, day)),
+  }
+}
+
+pub spec fn lodge_quote(tariff: Tariff, room: Room, booking: Booking) -> Int {
+  lodge_total(
+    tariff.offers,
+    booking.days().map(day => lodge_night(tariff, room, booking.party, day)),
+  )
+}
+
+pub spec fn prices_on(rows: [Row], day: Int) -> Prices? {
+  rows.first_where(row => is_in_row(row, day))?.prices
+}
+
+pub spec fn channel_day(tariff: Tariff, room: Room, rows: [Row], party: Party, day: Int) -> Int {
+  prices = prices_on(rows, day) else return 0
+  channel_night(prices, room.included_guests, tariff.channel.child_up_to_age, party)
+}
+
+pub spec fn channel_quote(tariff: Tariff, room: Room, rows: [Row], booking: Booking) -> Int {
+  booking.days().sum(day => channel_day(tariff, room, rows, booking.party, day))
+}

@@ -6,6 +6,8 @@ pub data Comparison { party: Size, stays: Size, lodge: Money, channel: Money }
 
 pub fn Comparison.difference(self) -> Money { @channel - @lodge }
 
+pub spec fn Comparison.cents_over(self) -> Int { @channel.units - @lodge.units }
+
 pub table Verdict | label: Str {
   exact           | "exact"
   approximate     | "approximate"
@@ -20,6 +22,18 @@ pub type Tally {
   cents_apart: i128 = 0,
 }
   claim 0 <= @matches <= @quotes
+  claim if @furthest_below is some(below) { below.cents_over() < 0 }
+  claim if @furthest_above is some(above) { above.cents_over() > 0 }
+  claim (@matches == @quotes) == (@furthest_below is none and @furthest_above is none)
+  claim @cents_apart >= 0 and (@matches == @quotes) == (@cents_apart == 0)
+
+pub spec fn Tally.lowest(self) -> Int {
+  if @furthest_below is some(below) { below.cents_over() } else { 0 }
+}
+
+pub spec fn Tally.highest(self) -> Int {
+  if @furthest_above is some(above) { above.cents_over() } else { 0 }
+}
 
 pub fn Tally.new() -> Tally {
   claim result.verdict() == :unchecked
@@ -36,6 +50,12 @@ pub fn Tally.add(edit self, comparison: Comparison, arrivals: Size) {
     == (comparison.channel == comparison.lodge and (old self).verdict() != :approximate)
   claim @verdict() != :unchecked
 
+  // The first of the largest differences is kept, in each direction.
+  claim @furthest_below
+    == if comparison.cents_over() < (old self).lowest() { comparison } else { old @furthest_below }
+  claim @furthest_above
+    == if comparison.cents_over() > (old self).highest() { comparison } else { old @furthest_above }
+
   difference = comparison.difference()
   @quotes += arrivals
   if difference == 0 { @matches += arrivals }
@@ -50,6 +70,9 @@ pub fn Tally.verdict(self) -> Verdict {
 
 // Differences count whichever way they go. This rounds up, so that only an exact plan shows zero.
 pub fn Tally.mean_difference(self) -> Money? {
+  claim (result == 0) == (@verdict() == :exact)
+  claim (result is none) == (@verdict() == :unchecked)
+
   if @quotes == 0 { return none }
   Money.units(Int((@cents_apart + @quotes - 1) / @quotes))
 }
