@@ -3,7 +3,7 @@ import ./calendar { Calendar }
 import ./channel { Counting }
 import ./lodge { NightCost }
 import ./parties { Party, WeightedParty, are_all_for }
-import ./stated
+import ./stated { Booking }
 import ./stays { Stays, are_all_in }
 import ./tariff { Room, Tariff }
 
@@ -38,6 +38,14 @@ pub fn Checks.of(tariff: Tariff, room: Room) -> Checks {
     stays: stays.all_in(calendar.nights, tariff.check_up_to_nights),
     calendar,
   }
+}
+
+// `party` and `stays` are positions. The first arrival stands for the rest.
+pub spec fn Checks.booking(self, party: Int, stays: Int) -> Booking? {
+  weighted = try @parties.get(party)
+  group = try @stays.get(stays)
+  arrival = try group.arrivals.first()
+  Booking { party: weighted.party, arrival: arrival.day_number(), nights: group.terms.size }
 }
 
 pub spec fn Checks.are_costs_for(self, party: Party, costs: [NightCost]) -> Bool {

@@ -4,8 +4,9 @@
 import ./channel { Prices }
 import ./money { Amount }
 import ./parties { Party }
+import ./rate_plan { RatePlan }
 import ./rows { Row }
-import ./tariff { ChildBand, Dates, FeeBand, Offer, ParkFees, Rate, Room, Tariff }
+import ./tariff { ChildBand, Dates, FeeBand, Offer, ParkFees, Plan, Rate, Room, Tariff }
 
 pub spec fn includes(ranges: [Dates], day: Int) -> Bool {
   any range in ranges { range.from.day_number() <= day <= range.to.day_number() }
@@ -187,4 +188,34 @@ pub spec fn channel_day(tariff: Tariff, room: Room, rows: [Row], party: Party, d
 
 pub spec fn channel_quote(tariff: Tariff, room: Room, rows: [Row], booking: Booking) -> Int {
   booking.days().sum(day => channel_day(tariff, room, rows, booking.party, day))
+}
+
+// How much more the channel asks than the lodge.
+pub spec fn gap(tariff: Tariff, room: Room, rows: [Row], booking: Booking) -> Int {
+  channel_quote(tariff, room, rows, booking) - lodge_quote(tariff, room, booking)
+}
+
+pub spec fn are_shortest_first(plans: [Plan]) -> Bool {
+  every i in 0..plans.size {
+    every j in i + 1..plans.size { plans[i].min_stay < plans[j].min_stay }
+  }
+}
+
+// A plan answers for a checked stay that it can sell, unless a longer plan sells it for no more.
+pub spec fn is_judged(
+  tariff: Tariff,
+  room: Room,
+  plans: [RatePlan],
+  plan: Int,
+  booking: Booking,
+) -> Bool {
+  is_checked(tariff, room, booking)
+    and 0 <= plan < plans.size
+    and plans[plan].plan.min_stay <= booking.nights
+    and every longer in plan + 1..plans.size {
+      if plans[longer].plan.min_stay <= booking.nights {
+        channel_quote(tariff, room, plans[plan].rows, booking)
+          < channel_quote(tariff, room, plans[longer].rows, booking)
+      }
+    }
 }

@@ -78,6 +78,8 @@ pub data BadTariff { message: Text }
 
 // Unknown fields are refused, since a misspelled "offers" would otherwise change prices unnoticed.
 pub fn parse(source: [u8]) -> Tariff {
+  claim if succeeds { stated.are_shortest_first(result.channel.plans) }
+
   tariff = json.decode_strict<Tariff>(source) catch e { fail BadTariff { message: "{e}" } }
   plans = tariff.channel.plans
 
@@ -113,7 +115,17 @@ fn check_names(list: Str, names: [Text]) {
 }
 
 fn check_rising(list: Str, field: Str, numbers: [Int]) {
+  claim if succeeds {
+    every i in 0..numbers.size {
+      every j in i + 1..numbers.size { numbers[i] < numbers[j] }
+    }
+  }
+
   for at in 1..numbers.size {
+    invariant every i in 0..min(at, numbers.size) {
+      every j in i + 1..min(at, numbers.size) { numbers[i] < numbers[j] }
+    }
+
     if numbers[at] <= numbers[at - 1] {
       fail BadTariff { message: "each {field} in {list} must be above the one before it" }
     }

@@ -1,10 +1,16 @@
 // Fits every plan of a room, and compares what the channel would quote with the lodge's own quotes.
+part proofs/translation
+
+import ./calendar { has_day }
 import ./channel { Extras, Prices }
 import ./checks { Checks }
-import ./lodge
+import ./lodge { NightCost }
 import ./money { Money }
+import ./parties { Party }
 import ./rate_plan { RatePlan }
-import ./stated
+import ./rows { Row }
+import ./stated { Booking }
+import ./stays { has_terms }
 import ./tally { Comparison, Tally }
 import ./tariff { Room, Tariff }
 
@@ -20,7 +26,18 @@ pub type Translation {
     stated.never_undersells(@checks.tariff, @checks.room, rate_plan.rows)
   }
 
+// The comparison has the two stated quotes for a stay that the plan is judged on.
+pub spec fn is_true(checks: Checks, plans: [RatePlan], plan: Int, comparison: Comparison) -> Bool {
+  opaque
+  booking = checks.booking(comparison.party, comparison.stays) else return false
+  stated.is_judged(checks.tariff, checks.room, plans, plan, booking)
+    and comparison.lodge.units == stated.lodge_quote(checks.tariff, checks.room, booking)
+    and comparison.channel.units
+      == stated.channel_quote(checks.tariff, checks.room, plans[plan].rows, booking)
+}
+
 pub fn Translation.of(tariff: Tariff, room: Room) -> Translation {
+  proved require stated.are_shortest_first(tariff.channel.plans)
   claim if succeeds {
     identical(result.checks.tariff, tariff) and identical(result.checks.room, room)
   }
@@ -33,23 +50,55 @@ pub fn Translation.of(tariff: Tariff, room: Room) -> Translation {
 
 // The channel's quotes come from the joined rows, so that what's measured is what gets written.
 fn compare(checks: Checks, plans: [RatePlan]) -> List<Tally> {
+  proved require stated.are_shortest_first(plans.map(rate_plan => rate_plan.plan))
+  claim are_sound(checks, plans, result)
+  claim every stays in 0..checks.stays.size {
+    every party in 0..checks.parties.size { have_seen(checks, plans, result, party, stays) }
+  }
+
   costs = checks.parties.map(weighted => checks.costs_for(weighted.party))
   extras = checks.parties.map(weighted => checks.counting.extras(weighted.party))
 
   var tallies = List.filled(plans.size, Tally.new())
   for at, stays in checks.stays {
+    invariant are_sound(checks, plans, tallies)
+    invariant every done in 0..at {
+      every party in 0..checks.parties.size { have_seen(checks, plans, tallies, party, done) }
+    }
+
     // Plans are in order of their minimum stays, so those that can be booked come first.
     nights = stays.terms.size
     bookable = plans.count(rate_plan => rate_plan.plan.min_stay <= nights)
+    proof bookable_come_first(plans, nights)
     nightly = plans[..bookable].map(rate_plan => rate_plan.nightly(stays.arrivals[0], nights))
+    prove are_nightly(plans, stays.arrivals[0].day_number(), nights, nightly)
 
+    spec earlier = tallies
     for party in 0..checks.parties.size {
+      invariant are_sound(checks, plans, tallies) and widen(earlier, tallies)
+      invariant every done in 0..party { have_seen(checks, plans, tallies, done, at) }
+
+      spec before = tallies
       asked = lodge.quote(checks.tariff.offers, stays.terms.map(terms => costs[party][terms]))
-      for (plan, channel) in quotes_to_check(nightly, extras[party]) {
+      quotes = quotes_to_check(nightly, extras[party])
+      proof lodge_asks_as_stated(checks, costs[party], party, at)
+      proof quotes_are_those_judged(checks, plans, nightly, extras[party], quotes, party, at)
+      for position, (plan, channel) in quotes {
+        invariant are_sound(checks, plans, tallies) and widen(before, tallies)
+        invariant every done in quotes[..position] {
+          spans(tallies[done.0], done.1.units - asked.total().units)
+        }
+
         comparison = Comparison { party, stays: at, lodge: asked.total(), channel }
+        prove is_true(checks, plans, plan, comparison)
         tallies[plan].add(comparison, stays.arrivals.size)
       }
+
+      prove have_seen(checks, plans, tallies, party, at)
+      proof still_seen(checks, plans, before, tallies)
     }
+
+    proof still_seen(checks, plans, earlier, tallies)
   }
 
   tallies
@@ -59,9 +108,19 @@ fn compare(checks: Checks, plans: [RatePlan]) -> List<Tally> {
 // channel has no maximum stays, so it's also checked on a shorter plan that's cheaper than all the
 // longer ones, since a guest would choose that.
 fn quotes_to_check(bookable: [List<Prices>], extras: Extras) -> List<(Size, Money)> {
+  spec totals = bookable.map(nightly => cents_for(nightly, extras))
+  claim are_undercutting(totals, 0, result)
+
   var quotes = List<(Size, Money)>()
   for plan, nightly in reverse bookable {
+    invariant are_undercutting(totals, plan, quotes)
+    invariant every longer in plan..totals.size {
+      quotes.any(quote => quote.1.units <= totals[longer])
+    }
+
     total = nightly.sum(prices => prices.for_night(extras))
+    prove total.units == totals[plan]
+    prove quotes.all(quote => total < quote.1) == undercuts(totals, plan)
     if quotes.all(((_, longer)) => total < longer) { quotes.push((plan, total)) }
   }
 

@@ -1,0 +1,222 @@
+part of translation
+
+spec fn spans(tally: Tally, cents: Int) -> Bool {
+  tally.quotes > 0 and tally.lowest() <= cents <= tally.highest()
+}
+
+spec fn widen(before: [Tally], after: [Tally]) -> Bool {
+  before.size == after.size and every plan in 0..before.size {
+    (before[plan].quotes == 0 or after[plan].quotes > 0)
+      and after[plan].lowest() <= before[plan].lowest()
+      and after[plan].highest() >= before[plan].highest()
+  }
+}
+
+// The tallies hold nothing but true comparisons.
+spec fn are_sound(checks: Checks, plans: [RatePlan], tallies: [Tally]) -> Bool {
+  tallies.size == plans.size and every plan, tally in tallies {
+    (tally.quotes == 0 or any comparison: Comparison { is_true(checks, plans, plan, comparison) })
+      and (tally.furthest_below is not some(below) or is_true(checks, plans, plan, below))
+      and (tally.furthest_above is not some(above) or is_true(checks, plans, plan, above))
+  }
+}
+
+spec fn allow_for(checks: Checks, plans: [RatePlan], tallies: [Tally], booking: Booking) -> Bool {
+  every plan, tally in tallies {
+    if stated.is_judged(checks.tariff, checks.room, plans, plan, booking) {
+      spans(tally, stated.gap(checks.tariff, checks.room, plans[plan].rows, booking))
+    }
+  }
+}
+
+spec fn have_seen(
+  checks: Checks,
+  plans: [RatePlan],
+  tallies: [Tally],
+  party: Int,
+  stays: Int,
+) -> Bool {
+  opaque
+  checks.booking(party, stays) is some(booking) and allow_for(checks, plans, tallies, booking)
+}
+
+proof fn still_seen(checks: Checks, plans: [RatePlan], before: [Tally], after: [Tally]) {
+  require widen(before, after)
+  claim every stays in 0..checks.stays.size {
+    every party in 0..checks.parties.size {
+      if have_seen(checks, plans, before, party, stays) {
+        have_seen(checks, plans, after, party, stays)
+      }
+    }
+  }
+}
+
+spec fn cents_for(nightly: [Prices], extras: Extras) -> Int {
+  nightly.sum(prices => {
+    prices.room.units
+      + prices.extra_adult.units * extras.adults
+      + prices.extra_child.units * extras.children
+  })
+}
+
+spec fn undercuts(totals: [Int], plan: Int) -> Bool {
+  0 <= plan < totals.size
+    and every longer in plan + 1..totals.size { totals[plan] < totals[longer] }
+}
+
+// The quotes are those of the plans, from the position `from` on, that undercut all longer ones.
+spec fn are_undercutting(totals: [Int], from: Int, quotes: [(Size, Money)]) -> Bool {
+  every quote in quotes {
+    quote.0 >= from and undercuts(totals, quote.0) and quote.1.units == totals[quote.0]
+  }
+    and every plan in from..totals.size {
+      if undercuts(totals, plan) { quotes.any(quote => quote.0 == plan) }
+    }
+}
+
+proof fn bookable_come_first(plans: [RatePlan], nights: Int) {
+  require every i in 0..plans.size {
+    every j in i + 1..plans.size { plans[i].plan.min_stay < plans[j].plan.min_stay }
+  }
+
+  spec bookable = plans.count(rate_plan => rate_plan.plan.min_stay <= nights)
+  claim every at, rate_plan in plans { (at < bookable) == (rate_plan.plan.min_stay <= nights) }
+
+  if plans.size > 0 { bookable_come_first(plans[..plans.size - 1], nights) }
+}
+
+// `nightly` has the stay's prices on each plan that can sell it.
+spec fn are_nightly(plans: [RatePlan], arrival: Int, nights: Int, nightly: [List<Prices>]) -> Bool {
+  nightly.size <= plans.size
+    and every plan, rate_plan in plans {
+      (plan < nightly.size) == (rate_plan.plan.min_stay <= nights)
+    }
+    and every plan, prices in nightly {
+      prices.size == nights and every at in 0..nights {
+        stated.prices_on(plans[plan].rows, arrival + at) == prices[at]
+      }
+    }
+}
+
+proof fn listed_are_checked(checks: Checks, party: Int, stays: Int) {
+  require 0 <= party < checks.parties.size and 0 <= stays < checks.stays.size
+  claim checks.booking(party, stays) is some(booking)
+    and stated.is_checked(checks.tariff, checks.room, booking)
+
+  group = checks.stays[stays]
+  prove group.are_among(checks.calendar.nights, checks.tariff.check_up_to_nights)
+  first = group.arrivals[0].day_number()
+  prove every day in first..first + group.terms.size { stated.is_open(checks.tariff, day) } by {
+    prove any night in checks.calendar.nights {
+      night.date.day_number() == first + (day - first) and night.terms == group.terms[day - first]
+    }
+
+    prove has_day(checks.calendar.nights, day)
+  }
+}
+
+proof fn lodge_asks_as_stated(checks: Checks, costs: [NightCost], party: Int, stays: Int) {
+  require 0 <= party < checks.parties.size and 0 <= stays < checks.stays.size
+  require checks.are_costs_for(checks.parties[party].party, costs)
+  claim checks.booking(party, stays) is some(booking)
+    and every terms in checks.stays[stays].terms { terms < costs.size }
+    and stated.lodge_quote(checks.tariff, checks.room, booking) == stated.lodge_total(
+      checks.tariff.offers,
+      checks.stays[stays].terms
+        .map(terms => costs[terms])
+        .map(night => night.as_stated(checks.tariff.offers.size)),
+    )
+
+  group = checks.stays[stays]
+  guests = checks.parties[party].party
+  prove group.are_among(checks.calendar.nights, checks.tariff.check_up_to_nights)
+  first = group.arrivals[0].day_number()
+  prove has_terms(checks.calendar.nights, first, group.terms)
+  prove every at, terms in group.terms {
+    terms < costs.size
+      and costs[terms].as_stated(checks.tariff.offers.size)
+        == stated.lodge_night(checks.tariff, checks.room, guests, first + at)
+  }
+
+  prove group.terms
+      .map(terms => costs[terms])
+      .map(night => night.as_stated(checks.tariff.offers.size))
+    == range_list(first, first + group.terms.size)
+      .map(day => stated.lodge_night(checks.tariff, checks.room, guests, day))
+}
+
+spec fn are_extras(checks: Checks, party: Party, extras: Extras) -> Bool {
+  count = max(party.adults + party.children.size - checks.room.included_guests, 0)
+  extras.adults + extras.children == count
+    and extras.children
+      == min(count, party.children.count(age => age <= checks.tariff.channel.child_up_to_age))
+}
+
+proof fn channel_asks_as_stated(
+  checks: Checks,
+  rows: [Row],
+  booking: Booking,
+  nightly: [Prices],
+  extras: Extras,
+) {
+  require are_extras(checks, booking.party, extras) and nightly.size == booking.nights
+  require every at in 0..booking.nights {
+    stated.prices_on(rows, booking.arrival + at) == nightly[at]
+  }
+
+  claim cents_for(nightly, extras)
+    == stated.channel_quote(checks.tariff, checks.room, rows, booking)
+
+  decreases nightly.size
+
+  if nightly.size > 0 {
+    shorter = Booking { ..booking, nights: booking.nights - 1 }
+    channel_asks_as_stated(checks, rows, shorter, nightly[..nightly.size - 1], extras)
+    prove booking.days() == shorter.days() + [booking.arrival + shorter.nights]
+    prove stated.prices_on(rows, booking.arrival + shorter.nights) == nightly[shorter.nights]
+  }
+}
+
+proof fn quotes_are_those_judged(
+  checks: Checks,
+  plans: [RatePlan],
+  nightly: [List<Prices>],
+  extras: Extras,
+  quotes: [(Size, Money)],
+  party: Int,
+  stays: Int,
+) {
+  require 0 <= party < checks.parties.size and 0 <= stays < checks.stays.size
+  require checks.booking(party, stays) is some(booking)
+    and are_nightly(plans, booking.arrival, booking.nights, nightly)
+    and are_extras(checks, booking.party, extras)
+
+  spec totals = nightly.map(prices => cents_for(prices, extras))
+
+  require are_undercutting(totals, 0, quotes)
+
+  claim checks.booking(party, stays) is some(booking)
+    and every quote in quotes {
+      stated.is_judged(checks.tariff, checks.room, plans, quote.0, booking)
+        and quote.1.units
+          == stated.channel_quote(checks.tariff, checks.room, plans[quote.0].rows, booking)
+    }
+    and every plan in 0..plans.size {
+      if stated.is_judged(checks.tariff, checks.room, plans, plan, booking) {
+        quotes.any(quote => quote.0 == plan)
+      }
+    }
+
+  listed_are_checked(checks, party, stays)
+  if checks.booking(party, stays) is some(booking) {
+    prove every plan in 0..totals.size {
+      totals[plan] == stated.channel_quote(checks.tariff, checks.room, plans[plan].rows, booking)
+    } by {
+      channel_asks_as_stated(checks, plans[plan].rows, booking, nightly[plan], extras)
+    }
+
+    prove every plan in 0..plans.size {
+      stated.is_judged(checks.tariff, checks.room, plans, plan, booking) == undercuts(totals, plan)
+    }
+  }
+}
