@@ -1,18 +1,18 @@
 // Fits every plan of a room, and compares what the channel would quote with the lodge's own quotes.
-part proofs/translation
+part proofs/translation, proofs/standing_in
 
 import ./calendar { has_day }
 import ./channel { Extras, Prices }
 import ./checks { Checks }
 import ./lodge { NightCost }
-import ./money { Money }
-import ./parties { Party }
+import ./money { Amount, Money }
+import ./parties { Party, ends_band, is_mix_of, oldest_alike }
 import ./rate_plan { RatePlan }
 import ./rows { Row }
 import ./stated { Booking }
-import ./stays { has_terms }
-import ./tally { Comparison, Tally }
-import ./tariff { Room, Tariff }
+import ./stays { has_terms, lists }
+import ./tally { Comparison, Tally, Verdict }
+import ./tariff { ChildAge, ChildBand, FeeBand, Rate, Room, Tariff }
 
 // There's a tally for each plan. The CSV and the report are made from these alone.
 pub type Translation {
@@ -25,6 +25,40 @@ pub type Translation {
   claim every rate_plan in @plans {
     stated.never_undersells(@checks.tariff, @checks.room, rate_plan.rows)
   }
+
+  claim @tallies.size == @plans.size
+  claim every plan, tally in @tallies { is_rightly_judged(@checks, @plans, plan, tally.verdict()) }
+  claim every plan, tally in @tallies { has_largest_gaps(@checks, @plans, plan, tally) }
+
+// A plan is exact just when it answers for some stay, and matches the lodge to the cent on all.
+pub spec fn is_rightly_judged(
+  checks: Checks,
+  plans: [RatePlan],
+  plan: Int,
+  verdict: Verdict,
+) -> Bool {
+  tariff = checks.tariff
+  room = checks.room
+  has_stay = any booking: Booking { stated.is_judged(tariff, room, plans, plan, booking) }
+  has_gap = any booking: Booking {
+    stated.is_judged(tariff, room, plans, plan, booking)
+      and stated.gap(tariff, room, plans[plan].rows, booking) != 0
+  }
+
+  verdict == if has_gap { :approximate } else if has_stay { :exact } else { :unchecked }
+}
+
+// The tally's two differences are real, and no party or stay has a larger one.
+pub spec fn has_largest_gaps(checks: Checks, plans: [RatePlan], plan: Int, tally: Tally) -> Bool {
+  (tally.furthest_below is not some(below) or is_true(checks, plans, plan, below))
+    and (tally.furthest_above is not some(above) or is_true(checks, plans, plan, above))
+    and every booking: Booking {
+      if stated.is_judged(checks.tariff, checks.room, plans, plan, booking) {
+        gap = stated.gap(checks.tariff, checks.room, plans[plan].rows, booking)
+        tally.lowest() <= gap <= tally.highest()
+      }
+    }
+}
 
 // The comparison has the two stated quotes for a stay that the plan is judged on.
 pub spec fn is_true(checks: Checks, plans: [RatePlan], plan: Int, comparison: Comparison) -> Bool {
@@ -45,6 +79,8 @@ pub fn Translation.of(tariff: Tariff, room: Room) -> Translation {
   checks = Checks.of(tariff, room)
   plans = List.filled_by(tariff.channel.plans.size, plan => RatePlan.fitted(checks, plan))
   tallies = compare(checks, plans)
+  proof listed_stand_for_all(checks, plans, tallies)
+  proof tallies_are_right(checks, plans, tallies)
   Translation { checks, plans, tallies }
 }
 
