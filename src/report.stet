@@ -3,7 +3,7 @@ import unicode
 import ./money { Money, shown }
 import ./tally { Comparison }
 import ./tariff { Tariff }
-import ./translation { Translation }
+import ./translation { Translation, is_rightly_judged }
 import ./working
 
 pub fn text(tariff: Tariff, rooms: [Translation], examples: Size) -> Text {
@@ -29,26 +29,47 @@ fn scope(tariff: Tariff, rooms: [Translation]) -> Text {
 }
 
 fn summary(rooms: [Translation]) -> Text {
-  var table: List<List<Text>> = [
+  header: List<List<Text>> = [
     ["Room", "Plan", "Result", "Quotes", "Matching", "Mean gap", "Most under", "Most over"],
   ]
 
-  for translation in rooms {
-    for plan, tally in translation.tallies {
-      table.push([
-        translation.checks.room.name,
-        translation.plans[plan].plan.name,
-        tally.verdict().label,
-        tally.quotes.with_commas(),
-        tally.matches.with_commas(),
-        gap(tally.mean_difference()),
-        gap(tally.furthest_below?.difference()),
-        gap(tally.furthest_above?.difference()),
-      ])
-    }
+  unicode.format_table(header + rooms.flat_map(translation => summary_rows(translation)), [
+    :left,
+    :left,
+    :left,
+    :right,
+    :right,
+    :right,
+    :right,
+    :right,
+  ])
+}
+
+fn summary_rows(translation: Translation) -> List<List<Text>> {
+  // Each plan has one row, and the word beside its room and its name is the one that it has earned.
+  spec checks = translation.checks
+  claim result.size == checks.tariff.channel.plans.size
+  claim every plan, row in result {
+    row[0] == checks.room.name
+      and row[1] == checks.tariff.channel.plans[plan].name
+      and (row[2] == "exact") == is_rightly_judged(checks, translation.plans, plan, :exact)
   }
 
-  unicode.format_table(table, [:left, :left, :left, :right, :right, :right, :right, :right])
+  List.filled_by(translation.tallies.size, plan => {
+    tally = translation.tallies[plan]
+    row: List<Text> = [
+      translation.checks.room.name,
+      translation.plans[plan].plan.name,
+      tally.verdict().label,
+      tally.quotes.with_commas(),
+      tally.matches.with_commas(),
+      gap(tally.mean_difference()),
+      gap(tally.furthest_below?.difference()),
+      gap(tally.furthest_above?.difference()),
+    ]
+
+    row
+  })
 }
 
 fn gap(difference: Money?) -> Text { difference.map(amount => shown(amount.abs())) else "-" }
