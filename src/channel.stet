@@ -31,6 +31,11 @@ pub fn Prices.for_night(self, extras: Extras) -> Money {
   @room + @extra_adult * extras.adults + @extra_child * extras.children
 }
 
+// The same in cents, for claims, which can't overflow.
+pub spec fn Prices.cents_for(self, extras: Extras) -> Int {
+  @room.units + @extra_adult.units * extras.adults + @extra_child.units * extras.children
+}
+
 // The room price pays for the minimum and for the park fees of whoever takes its places, and each
 // extra guest's charge pays for that guest's park fee.
 pub spec fn are_safe(prices: Prices, terms: Terms, counting: Counting) -> Bool {

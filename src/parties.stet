@@ -13,7 +13,9 @@ pub data Party { adults: Guests, children: List<ChildAge> = [] }
 // The weight says how much the party counts in the fit. Each number of adults and children counts
 // the same, and is shared among its parties as if every child's age were equally likely. So a
 // narrow band, such as infants, has little say in the price of all children.
-pub data WeightedParty { party: Party, weight: Int }
+pub data WeightedParty { party: Party, weight: Weight }
+
+pub type Weight = Int where it >= 0
 
 // Someone's price may change after this age.
 pub spec fn ends_band(tariff: Tariff, age: Int) -> Bool {

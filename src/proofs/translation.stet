@@ -52,11 +52,7 @@ proof fn still_seen(checks: Checks, plans: [RatePlan], before: [Tally], after: [
 }
 
 spec fn cents_for(nightly: [Prices], extras: Extras) -> Int {
-  nightly.sum(prices => {
-    prices.room.units
-      + prices.extra_adult.units * extras.adults
-      + prices.extra_child.units * extras.children
-  })
+  nightly.sum(prices => prices.cents_for(extras))
 }
 
 spec fn undercuts(totals: [Int], plan: Int) -> Bool {
