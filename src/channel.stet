@@ -16,10 +16,8 @@ pub data Extras { adults: Size, children: Size }
 
 // Adults take the included places first.
 pub fn Counting.extras(self, party: Party) -> Extras {
-  claim result.adults + result.children
-    == max(party.adults + party.children.size - @included_guests, 0)
-  claim result.children
-    == min(result.adults + result.children, party.children.count(age => age <= @child_up_to_age))
+  claim result.adults == stated.extra_adults(@included_guests, @child_up_to_age, party)
+  claim result.children == stated.extra_children(@included_guests, @child_up_to_age, party)
 
   children = party.children.count(age => age <= @child_up_to_age)
   adults = party.adults + party.children.size - children
@@ -51,8 +49,22 @@ pub spec fn are_safe(prices: Prices, terms: Terms, counting: Counting) -> Bool {
 pub fn lowest_safe_prices(terms: Terms, counting: Counting) -> Prices {
   claim are_safe(result, terms, counting)
 
+  spec older = counting.child_up_to_age + 1
+  claim result.extra_child.units == stated.highest_fee(terms.adult_fee, terms.child_fees, 0, older)
+  claim result.extra_adult.units == max(
+    terms.adult_fee.units,
+    stated.highest_fee(terms.adult_fee, terms.child_fees, older, adult_age),
+  )
+
   var extra_adult: Money = terms.adult_fee, extra_child: Money = 0
   for age in 0..adult_age {
+    invariant extra_child.units
+      == stated.highest_fee(terms.adult_fee, terms.child_fees, 0, min(age, older))
+    invariant extra_adult.units == max(
+      terms.adult_fee.units,
+      stated.highest_fee(terms.adult_fee, terms.child_fees, older, age),
+    )
+
     if age <= counting.child_up_to_age {
       extra_child = max(extra_child, terms.child_fee(age))
     } else {

@@ -59,6 +59,7 @@ pub spec fn Checks.are_costs_for(self, party: Party, costs: [NightCost]) -> Bool
 // Returns what a night costs the party under each of the calendar's terms.
 pub fn Checks.costs_for(self, party: Party) -> List<NightCost> {
   claim @are_costs_for(party, result)
+  claim every cost in result { cost.rate >= 0 }
 
   costs = @calendar.terms.map(terms => NightCost.of(@tariff.child_bands, terms, party))
   prove every night in @calendar.nights {

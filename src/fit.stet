@@ -1,11 +1,15 @@
 // Fits one plan's nightly prices to what the lodge charges for the stays that the plan is meant
 // for.
+part proofs/fit
+
+import ./calendar { Night }
 import ./channel { Prices, are_safe, lowest_safe_prices }
-import ./charges { Target }
+import ./charges { Target, is_needed }
 import ./checks { Checks }
 import ./lodge { NightCost }
 import ./money { Money }
 import ./parties { Party }
+import ./stated
 import ./stays { Stays }
 import ./tariff { Offer }
 
@@ -13,6 +17,14 @@ import ./tariff { Offer }
 pub fn prices_for(checks: Checks, plan: Size) -> List<Prices> {
   claim result.size == checks.calendar.terms.size
   claim every at, prices in result { are_safe(prices, checks.calendar.terms[at], checks.counting) }
+  claim every night in checks.calendar.nights {
+    stated.is_no_dearer_than_needed(
+      checks.tariff,
+      checks.room,
+      result[night.terms],
+      night.date.day_number(),
+    )
+  }
 
   stays = stays_meant_for(checks, plan)
   rooms = typical_prices(checks, stays, Party { adults: checks.counting.included_guests })
@@ -20,6 +32,21 @@ pub fn prices_for(checks: Checks, plan: Size) -> List<Prices> {
 
   var fitted = List<Prices>()
   for at, terms in checks.calendar.terms {
+    invariant fitted.size == at
+    invariant every done, prices in fitted {
+      are_safe(prices, checks.calendar.terms[done], checks.counting)
+    }
+
+    invariant every night in checks.calendar.nights {
+      night.terms >= at
+        or stated.is_no_dearer_than_needed(
+          checks.tariff,
+          checks.room,
+          fitted[night.terms],
+          night.date.day_number(),
+        )
+    }
+
     targets = List.filled_by(checks.parties.size, party => Target {
       extras: checks.counting.extras(checks.parties[party].party),
       price: typical[party][at],
@@ -27,7 +54,23 @@ pub fn prices_for(checks: Checks, plan: Size) -> List<Prices> {
     })
 
     lowest = lowest_safe_prices(terms, checks.counting)
-    fitted.push(charges.fit(targets, Prices { ..lowest, room: max(rooms[at], lowest.room) }))
+    prices = charges.fit(targets, Prices { ..lowest, room: max(rooms[at], lowest.room) })
+    prove every night in checks.calendar.nights {
+      if night.terms == at {
+        stated.is_no_dearer_than_needed(checks.tariff, checks.room, prices, night.date.day_number())
+      }
+    } by {
+      prove terms.apply_on(checks.tariff, checks.room, night.date.day_number())
+      prove every party, weighted in checks.parties {
+        is_typical(checks, weighted.party, night, targets[party].price)
+      }
+
+      prove is_typical(checks, Party { adults: checks.room.included_guests }, night, rooms[at])
+      needed_by_a_party(checks, targets, prices, night, true)
+      needed_by_a_party(checks, targets, prices, night, false)
+    }
+
+    fitted.push(prices)
   }
 
   fitted
@@ -44,22 +87,44 @@ fn stays_meant_for(checks: Checks, plan: Size) -> List<Stays> {
 // For each of the calendar's terms, returns the median of what the lodge charges the party for such
 // a night. With a mean, the few stays that cross a season's end would put all the others off.
 fn typical_prices(checks: Checks, all_stays: [Stays], party: Party) -> List<Money> {
+  claim result.size == checks.calendar.terms.size
+  claim every night in checks.calendar.nights {
+    is_typical(checks, party, night, result[night.terms])
+  }
+
   costs = checks.costs_for(party)
   var counts = List.filled(costs.size, Map<Money, Int>())
   for stays in all_stays {
+    invariant are_spread(checks, costs, counts)
+
     prices = spread_prices(checks.tariff.offers, stays.terms.map(terms => costs[terms]))
     for at, terms in stays.terms {
+      invariant are_spread(checks, costs, counts)
+
       counts[terms].get_or_insert(prices[at], 0) += stays.arrivals.size
     }
   }
 
   // Between two closures, a night may be in no stay that's long enough. It gets the full price.
-  List.filled_by(costs.size, terms => median(counts[terms]) else night_price(costs[terms], 0))
+  typical =
+    List.filled_by(costs.size, terms => median(counts[terms]) else night_price(costs[terms], 0))
+  prove every terms, price in typical { is_spread(costs[terms], price, checks.tariff.offers.size) }
+  prove every night in checks.calendar.nights {
+    is_typical(checks, party, night, typical[night.terms])
+  } by {
+    spread_is_typical(checks, party, night, costs[night.terms], typical[night.terms])
+  }
+
+  typical
 }
 
 // The channel has no free nights, so this spreads an offer's saving over the nights that earned it,
 // in proportion to their rates.
 fn spread_prices(offers: [Offer], nights: [NightCost]) -> List<Money> {
+  proved require every night in nights { night.rate >= 0 }
+  claim result.size == nights.size
+  claim every at, price in result { is_spread(nights[at], price, offers.size) }
+
   free =
     lodge.quote(offers, nights).free_nights else return nights.map(night => night_price(night, 0))
   earning = nights.sum(night => if night.offers.has(free.offer) { night.rate } else { 0 })
@@ -77,6 +142,8 @@ fn night_price(night: NightCost, saving: Money) -> Money {
 
 // Of two middle prices, this returns the higher.
 fn median(counts: Map<Money, Int>) -> Money? {
+  claim if result is some(price) { counts.has(price) }
+
   total = counts.values().sum()
   var seen = 0
   for (price, count) in counts.map((price, count) => (price, count)).sorted() {

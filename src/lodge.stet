@@ -20,6 +20,7 @@ pub spec fn NightCost.as_stated(self, offer_count: Int) -> LodgeNight {
 pub fn NightCost.of(bands: [ChildBand], terms: Terms, party: Party) -> NightCost {
   claim result.park_fees.units == stated.park_fees(terms.adult_fee, terms.child_fees, party)
   claim result.rate.units == stated.party_rate(bands, terms.rate, party)
+  claim result.rate >= 0
   claim result.minimum == terms.rate.minimum and result.offers == terms.offers
 
   var rate: Money = terms.rate.sharing * party.adults
@@ -70,11 +71,14 @@ pub fn quote(offers: [Offer], nights: [NightCost]) -> Quote {
   claim result.park_fees == nights.sum(night => night.park_fees)
   claim result.total() - result.park_fees >= nights.sum(night => night.minimum)
 
+  claim if result.free_nights is some(free) { free.saving > 0 and free.offer < offers.size }
+
   spec stay = nights.map(night => night.as_stated(offers.size))
   claim result.total().units == stated.lodge_total(offers, stay)
 
   var best: FreeNights? = none
   for at, offer in offers {
+    invariant if best is some(free) { free.saving > 0 and free.offer < offers.size }
     invariant (best?.saving else 0).units == stated.best_saving(offers[..at], stay)
 
     prove offers[..at + 1][..at] == offers[..at]

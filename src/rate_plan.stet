@@ -28,6 +28,7 @@ pub fn RatePlan.fitted(checks: Checks, plan: Size) -> RatePlan {
   claim result.plan == checks.tariff.channel.plans[plan]
   claim stated.prices_each_date_once(checks.tariff, result.rows)
   claim stated.never_undersells(checks.tariff, checks.room, result.rows)
+  claim stated.never_overprices(checks.tariff, checks.room, result.rows)
   claim result.goes_by_terms(checks.calendar.nights)
 
   prices = fit.prices_for(checks, plan)
@@ -36,6 +37,7 @@ pub fn RatePlan.fitted(checks: Checks, plan: Size) -> RatePlan {
     every day: Int {
       if stated.is_in_row(row, day) {
         stated.covers_costs(checks.tariff, checks.room, row.prices, day)
+          and stated.is_no_dearer_than_needed(checks.tariff, checks.room, row.prices, day)
       }
     }
   } by {

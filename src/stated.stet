@@ -6,7 +6,7 @@ import ./money { Amount }
 import ./parties { Party }
 import ./rate_plan { RatePlan }
 import ./rows { Row }
-import ./tariff { ChildBand, Dates, FeeBand, Offer, ParkFees, Plan, Rate, Room, Tariff }
+import ./tariff { ChildBand, Dates, FeeBand, Offer, ParkFees, Plan, Rate, Room, Tariff, adult_age }
 
 pub spec fn includes(ranges: [Dates], day: Int) -> Bool {
   any range in ranges { range.from.day_number() <= day <= range.to.day_number() }
@@ -104,12 +104,19 @@ pub spec fn lodge_total(offers: [Offer], nights: [LodgeNight]) -> Int {
 }
 
 // Each guest past the included places is charged, and those are children before they're adults.
-pub spec fn channel_night(prices: Prices, included: Int, oldest_child: Int, party: Party) -> Int {
+pub spec fn extra_children(included: Int, oldest_child: Int, party: Party) -> Int {
   extras = max(party.adults + party.children.size - included, 0)
-  children = min(extras, party.children.count(age => age <= oldest_child))
+  min(extras, party.children.count(age => age <= oldest_child))
+}
+
+pub spec fn extra_adults(included: Int, oldest_child: Int, party: Party) -> Int {
+  max(party.adults + party.children.count(age => age > oldest_child) - included, 0)
+}
+
+pub spec fn channel_night(prices: Prices, included: Int, oldest_child: Int, party: Party) -> Int {
   prices.room.units
-    + prices.extra_adult.units * (extras - children)
-    + prices.extra_child.units * children
+    + prices.extra_adult.units * extra_adults(included, oldest_child, party)
+    + prices.extra_child.units * extra_children(included, oldest_child, party)
 }
 
 pub spec fn is_in_row(row: Row, day: Int) -> Bool {
@@ -218,4 +225,65 @@ pub spec fn is_judged(
           < channel_quote(tariff, room, plans[longer].rows, booking)
       }
     }
+}
+
+// What the lodge asks for the night if no offer is taken off.
+pub spec fn LodgeNight.full_price(self) -> Int { max(@rate, @minimum) + @park_fees }
+
+// The highest fee of a child whose age is in `from..to`, or 0 if there's no such age.
+pub spec fn highest_fee(adult: Amount, bands: [FeeBand], from: Int, to: Int) -> Int {
+  decreases to - from
+
+  if to <= from { return 0 }
+  max(highest_fee(adult, bands, from, to - 1), child_fee(adult, bands, to - 1))
+}
+
+// Some party that fits the room pays this charge, and at a cent less would be under its full price.
+pub spec fn is_charge_needed(
+  tariff: Tariff,
+  room: Room,
+  prices: Prices,
+  day: Int,
+  for_adults: Bool,
+) -> Bool {
+  included = room.included_guests
+  oldest = tariff.channel.child_up_to_age
+  any party: Party {
+    times = if for_adults {
+      extra_adults(included, oldest, party)
+    } else {
+      extra_children(included, oldest, party)
+    }
+
+    fits(room, party)
+      and times > 0
+      and channel_night(prices, included, oldest, party) - times
+        < lodge_night(tariff, room, party, day).full_price()
+  }
+}
+
+// Each price has a floor, which covers the minimum and the park fees. Above that, the room costs no
+// more than the lodge asks of the included adults, and just that outside the offers' dates.
+pub spec fn is_no_dearer_than_needed(tariff: Tariff, room: Room, prices: Prices, day: Int) -> Bool {
+  fees = fees_on(tariff, day) else return false
+  older = tariff.channel.child_up_to_age + 1
+  adult_floor = max(fees.adult.units, highest_fee(fees.adult, fees.children, older, adult_age))
+  child_floor = highest_fee(fees.adult, fees.children, 0, older)
+  adults = lodge_night(tariff, room, Party { adults: room.included_guests }, day)
+  room_floor = adults.minimum + max(adult_floor, child_floor) * room.included_guests
+  ceiling = max(adults.full_price(), room_floor)
+
+  (prices.room.units == ceiling or prices.room.units < ceiling and adults.offers.has(true))
+    and (prices.extra_adult.units == adult_floor
+      or is_charge_needed(tariff, room, prices, day, true))
+    and (prices.extra_child.units == child_floor
+      or is_charge_needed(tariff, room, prices, day, false))
+}
+
+pub spec fn never_overprices(tariff: Tariff, room: Room, rows: [Row]) -> Bool {
+  every row in rows {
+    every day: Int {
+      if is_in_row(row, day) { is_no_dearer_than_needed(tariff, room, row.prices, day) }
+    }
+  }
 }

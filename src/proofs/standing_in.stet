@@ -113,6 +113,12 @@ proof fn channel_days_are_alike(
     party.children,
     age => age <= tariff.channel.child_up_to_age,
   )
+  counts_are_alike(
+    tariff,
+    listed.children,
+    party.children,
+    age => age > tariff.channel.child_up_to_age,
+  )
   permutation_size(listed.children, party.children.map(age => oldest_alike(tariff, age)))
 }
 

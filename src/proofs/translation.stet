@@ -142,10 +142,9 @@ proof fn lodge_asks_as_stated(checks: Checks, costs: [NightCost], party: Int, st
 }
 
 spec fn are_extras(checks: Checks, party: Party, extras: Extras) -> Bool {
-  count = max(party.adults + party.children.size - checks.room.included_guests, 0)
-  extras.adults + extras.children == count
-    and extras.children
-      == min(count, party.children.count(age => age <= checks.tariff.channel.child_up_to_age))
+  oldest = checks.tariff.channel.child_up_to_age
+  extras.adults == stated.extra_adults(checks.room.included_guests, oldest, party)
+    and extras.children == stated.extra_children(checks.room.included_guests, oldest, party)
 }
 
 proof fn channel_asks_as_stated(

@@ -1,0 +1,67 @@
+part of fit
+
+// The night's full price, or less if one of the offers runs then.
+spec fn is_spread(cost: NightCost, price: Money, offer_count: Int) -> Bool {
+  full = max(cost.rate.units, cost.minimum.units) + cost.park_fees.units
+  price.units == full or price.units < full and cost.offers.any(offer => offer < offer_count)
+}
+
+spec fn are_spread(checks: Checks, costs: [NightCost], counts: [Map<Money, Int>]) -> Bool {
+  counts.size == costs.size and every terms, cost in costs {
+    every price, _ in counts[terms] { is_spread(cost, price, checks.tariff.offers.size) }
+  }
+}
+
+// The same, in the tariff's own terms.
+spec fn is_typical(checks: Checks, party: Party, night: Night, price: Money) -> Bool {
+  asked = stated.lodge_night(checks.tariff, checks.room, party, night.date.day_number())
+  price.units == asked.full_price() or price.units < asked.full_price() and asked.offers.has(true)
+}
+
+proof fn spread_is_typical(
+  checks: Checks,
+  party: Party,
+  night: Night,
+  cost: NightCost,
+  price: Money,
+) {
+  spec count = checks.tariff.offers.size
+
+  require cost.as_stated(count)
+    == stated.lodge_night(checks.tariff, checks.room, party, night.date.day_number())
+  require is_spread(cost, price, count)
+
+  claim is_typical(checks, party, night, price)
+
+  if cost.offers.first_where(offer => offer < count) is some(offer) {
+    prove cost.as_stated(count).offers[offer]
+  }
+}
+
+proof fn needed_by_a_party(
+  checks: Checks,
+  targets: [Target],
+  prices: Prices,
+  night: Night,
+  for_adults: Bool,
+) {
+  spec included = checks.room.included_guests
+  spec oldest = checks.tariff.channel.child_up_to_age
+
+  require targets.size == checks.parties.size
+  require every at, weighted in checks.parties {
+    is_typical(checks, weighted.party, night, targets[at].price)
+      and targets[at].extras.adults == stated.extra_adults(included, oldest, weighted.party)
+      and targets[at].extras.children == stated.extra_children(included, oldest, weighted.party)
+  }
+
+  claim if is_needed(targets, prices, Int(for_adults), Int(not for_adults)) {
+    stated.is_charge_needed(checks.tariff, checks.room, prices, night.date.day_number(), for_adults)
+  }
+
+  prove every at, weighted in checks.parties {
+    stated.fits(checks.room, weighted.party)
+      and prices.cents_for(targets[at].extras)
+        == stated.channel_night(prices, included, oldest, weighted.party)
+  }
+}
