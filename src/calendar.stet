@@ -65,18 +65,6 @@ pub fn Calendar.of(tariff: Tariff, room: Room) -> Calendar {
   first = ranges.map(range => range.from).min() else panic("a tariff has a season with dates")
   last = ranges.map(range => range.to).max() else panic("a tariff has a season with dates")
 
-  prove every range in ranges { first <= range.from and range.to <= last }
-  prove every range in ranges {
-    first.day_number() <= range.from.day_number() and range.to.day_number() <= last.day_number()
-  } by {
-    time.epoch_day_is_monotonic(range.from, first)
-    time.epoch_day_is_monotonic(last, range.to)
-  }
-
-  prove every season in tariff.seasons {
-    every range in season.dates { ranges.has(range) }
-  }
-
   prove every day: Int {
     if stated.is_open(tariff, day) { first.day_number() <= day <= last.day_number() }
   }

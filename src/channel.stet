@@ -60,10 +60,6 @@ pub fn lowest_safe_prices(terms: Terms, counting: Counting) -> Prices {
   for age in 0..adult_age {
     invariant extra_child.units
       == stated.highest_fee(terms.adult_fee, terms.child_fees, 0, min(age, older))
-    invariant extra_adult.units == max(
-      terms.adult_fee.units,
-      stated.highest_fee(terms.adult_fee, terms.child_fees, older, age),
-    )
 
     if age <= counting.child_up_to_age {
       extra_child = max(extra_child, terms.child_fee(age))

@@ -27,15 +27,10 @@ pub fn fit(targets: [Target], lowest: Prices) -> Prices {
   directions = directions_for(targets)
   var best = lowest, best_score = score(targets, lowest)
   var step: Money = 0.01
-  while targets.any(target => target.price > step) {
-    invariant step > 0
-
-    step *= 2
-  }
+  while targets.any(target => target.price > step) { step *= 2 }
 
   // The sum is convex, so it's enough to walk downhill, with ever shorter steps.
   while step > 0 {
-    invariant step >= 0
     invariant best.room == lowest.room
       and best.extra_adult >= lowest.extra_adult
       and best.extra_child >= lowest.extra_child
@@ -49,7 +44,6 @@ pub fn fit(targets: [Target], lowest: Prices) -> Prices {
         and best.extra_adult >= lowest.extra_adult
         and best.extra_child >= lowest.extra_child
       invariant is_score(targets, best, best_score)
-      invariant directions.size > 0 or best == lowest
       invariant has_moved
         or step != 0.01
         or every way in directions[..at] { is_uphill(targets, lowest, best, way.0, way.1) }
@@ -73,6 +67,7 @@ pub fn fit(targets: [Target], lowest: Prices) -> Prices {
     if not has_moved { step = step.div(2, :down) }
   }
 
+  // The last steps were of one cent, and none of them helped.
   proof needed_if_uphill(targets, best, 1, 0)
   proof needed_if_uphill(targets, best, 0, 1)
   best
@@ -91,12 +86,8 @@ fn directions_for(targets: [Target]) -> List<(Int, Int)> {
   var directions = List<(Int, Int)>()
   for adult in -reach..reach + 1 {
     invariant reach > 0 or directions.is_empty()
-    invariant if reach > 0 {
-      (adult <= -1 or directions.has((-1, 0))) and (adult <= 0 or directions.has((0, -1)))
-    }
 
     for child in -reach..reach + 1 {
-      invariant reach > 0 or directions.is_empty()
       invariant if reach > 0 {
         ((adult, child) <= (-1, 0) or directions.has((-1, 0)))
           and ((adult, child) <= (0, -1) or directions.has((0, -1)))

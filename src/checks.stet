@@ -67,8 +67,6 @@ pub fn Checks.costs_for(self, party: Party) -> List<NightCost> {
       == stated.lodge_night(@tariff, @room, party, night.date.day_number())
   } by {
     prove @calendar.terms[night.terms].apply_on(@tariff, @room, night.date.day_number())
-    prove costs[night.terms].as_stated(@tariff.offers.size).offers
-      == @tariff.offers.map(offer => stated.includes(offer.dates, night.date.day_number()))
   }
 
   costs

@@ -13,18 +13,21 @@ import ./stated
 import ./stays { Stays }
 import ./tariff { Offer }
 
+// On each night that has these terms, the prices are no higher than they need to be.
+pub spec fn are_modest(prices: Prices, checks: Checks, terms: Int) -> Bool {
+  opaque
+  every night in checks.calendar.nights {
+    if night.terms == terms {
+      stated.is_no_dearer_than_needed(checks.tariff, checks.room, prices, night.date.day_number())
+    }
+  }
+}
+
 // Returns prices for each of the calendar's terms. `plan` is a position in the channel's plans.
 pub fn prices_for(checks: Checks, plan: Size) -> List<Prices> {
   claim result.size == checks.calendar.terms.size
   claim every at, prices in result { are_safe(prices, checks.calendar.terms[at], checks.counting) }
-  claim every night in checks.calendar.nights {
-    stated.is_no_dearer_than_needed(
-      checks.tariff,
-      checks.room,
-      result[night.terms],
-      night.date.day_number(),
-    )
-  }
+  claim every at, prices in result { are_modest(prices, checks, at) }
 
   stays = stays_meant_for(checks, plan)
   rooms = typical_prices(checks, stays, Party { adults: checks.counting.included_guests })
@@ -32,19 +35,10 @@ pub fn prices_for(checks: Checks, plan: Size) -> List<Prices> {
 
   var fitted = List<Prices>()
   for at, terms in checks.calendar.terms {
-    invariant fitted.size == at
-    invariant every done, prices in fitted {
+    // Each night's prices stay between their floor and their ceiling.
+    invariant fitted.size == at and every done, prices in fitted {
       are_safe(prices, checks.calendar.terms[done], checks.counting)
-    }
-
-    invariant every night in checks.calendar.nights {
-      night.terms >= at
-        or stated.is_no_dearer_than_needed(
-          checks.tariff,
-          checks.room,
-          fitted[night.terms],
-          night.date.day_number(),
-        )
+        and are_modest(prices, checks, done)
     }
 
     targets = List.filled_by(checks.parties.size, party => Target {
@@ -60,11 +54,12 @@ pub fn prices_for(checks: Checks, plan: Size) -> List<Prices> {
         stated.is_no_dearer_than_needed(checks.tariff, checks.room, prices, night.date.day_number())
       }
     } by {
-      prove terms.apply_on(checks.tariff, checks.room, night.date.day_number())
+      // Each target is at most the lodge's full price for that party.
       prove every party, weighted in checks.parties {
         is_typical(checks, weighted.party, night, targets[party].price)
       }
 
+      prove terms.apply_on(checks.tariff, checks.room, night.date.day_number())
       prove is_typical(checks, Party { adults: checks.room.included_guests }, night, rooms[at])
       needed_by_a_party(checks, targets, prices, night, true)
       needed_by_a_party(checks, targets, prices, night, false)

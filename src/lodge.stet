@@ -115,8 +115,6 @@ fn free_nights(offer: Offer, position: Size, nights: [NightCost]) -> FreeNights?
   prove unsorted.map(rate => rate.units) == within
   rates.sort()
   spec cents = rates.map(rate => rate.units)
-  proof permutation_map(rates, unsorted, rate => rate.units)
-  prove is_permutation(cents, stated.in_order(within))
   proof permutation_sorted(cents, stated.in_order(within), (a, b) => a < b)
   prove rates[..count].sum().units == cents[..count].sum()
   FreeNights { offer: position, count, saving: rates[..count].sum() }
@@ -130,8 +128,5 @@ proof fn same_rates_within(nights: [NightCost], offer_count: Int, offer: Size) {
   if nights.last() is some(last) {
     rest = nights[..nights.size - 1]
     same_rates_within(rest, offer_count, offer)
-    prove last.as_stated(offer_count).offers.get(offer) == last.offers.has(offer)
-    prove nights.map(night => night.as_stated(offer_count))
-      == rest.map(night => night.as_stated(offer_count)) + [last.as_stated(offer_count)]
   }
 }

@@ -61,7 +61,6 @@ pub fn all_for(tariff: Tariff, room: Room) -> List<WeightedParty> {
   var parties = List<WeightedParty>()
   var mixes = Map<List<ChildAge>, Int>()
   mixes[[]] = 1
-  prove has_every_mix(tariff, mixes, 0) by { no_children_is_a_mix(tariff, mixes) }
   for child_count in 0..room.max_guests {
     invariant has_every_mix(tariff, mixes, max(child_count - 1, 0))
     invariant every one in parties { stated.fits(room, one.party) }
@@ -77,19 +76,15 @@ pub fn all_for(tariff: Tariff, room: Room) -> List<WeightedParty> {
       proof mixes_grow(tariff, smaller, groups, mixes, child_count)
     }
 
-    spec before = parties
     scale = adult_age.pow(most_children - child_count)
     most_adults = min(room.max_adults, room.max_guests - child_count)
     for adults in 1..most_adults + 1 {
-      invariant every one in parties { stated.fits(room, one.party) }
-      invariant before.is_prefix_of(parties)
       invariant every fewer in 1..adults {
         every children, _ in mixes { has_party(parties, fewer, children) }
       }
 
       spec earlier = parties
       for children, ways in mixes {
-        invariant every one in parties { stated.fits(room, one.party) }
         invariant earlier.is_prefix_of(parties)
         invariant every done, _ in mixes { _rest.has(done) or has_party(parties, adults, done) }
 
@@ -104,7 +99,6 @@ pub fn all_for(tariff: Tariff, room: Room) -> List<WeightedParty> {
     } by {
       prove has_mix(tariff, mixes, party.children)
       prove every children, _ in mixes { has_party(parties, party.adults, children) }
-      is_listed(tariff, mixes, parties, party)
     }
 
     if parties.size > max_parties {
@@ -127,20 +121,9 @@ fn age_groups(tariff: Tariff) -> List<AgeGroup> {
   var ends: List<ChildAge> = [tariff.channel.child_up_to_age, adult_age - 1]
   ends += tariff.child_bands.map(band => band.up_to_age)
   ends += tariff.park_fees.flat_map(fees => fees.children).map(band => band.up_to_age)
-  prove every fees in tariff.park_fees {
-    every band in fees.children { tariff.park_fees.flat_map(one => one.children).has(band) }
-  }
-
-  prove every age in 0..adult_age {
-    if ends_band(tariff, age) { ends.has(age) }
-  }
 
   var groups = List<AgeGroup>(), youngest = 0
   for oldest in 0..adult_age {
-    invariant every age in 0..oldest {
-      if ends.has(age) { groups.any(group => group.oldest == age) }
-    }
-
     if not ends.has(oldest) { continue }
     groups.push(AgeGroup { oldest, ages: oldest - youngest + 1 })
     youngest = oldest + 1
@@ -173,7 +156,6 @@ fn with_another_child(
       invariant every done in groups[..at] { has_with(larger, children, done.oldest) }
 
       grown = (copy children + [group.oldest]).sorted()
-      prove is_permutation(grown, children + [group.oldest])
       larger.get_or_insert(grown, 0) += ways * group.ages
       prove has_with(larger, children, group.oldest)
     }

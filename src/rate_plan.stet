@@ -44,6 +44,7 @@ pub fn RatePlan.fitted(checks: Checks, plan: Size) -> RatePlan {
     prove has_day(checks.calendar.nights, day)
     if checks.calendar.nights.first_where(one => one.date.day_number() == day) is some(night) {
       prove row.prices == prices[night.terms]
+      prove fit.are_modest(row.prices, checks, night.terms)
       safe_prices_cover_costs(checks, checks.calendar.terms[night.terms], row.prices, day)
     }
   }

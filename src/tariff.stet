@@ -122,10 +122,6 @@ fn check_rising(list: Str, field: Str, numbers: [Int]) {
   }
 
   for at in 1..numbers.size {
-    invariant every i in 0..min(at, numbers.size) {
-      every j in i + 1..min(at, numbers.size) { numbers[i] < numbers[j] }
-    }
-
     if numbers[at] <= numbers[at - 1] {
       fail BadTariff { message: "each {field} in {list} must be above the one before it" }
     }

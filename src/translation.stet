@@ -101,6 +101,7 @@ fn compare(checks: Checks, plans: [RatePlan]) -> List<Tally> {
 
   var tallies = List.filled(plans.size, Tally.new())
   for at, stays in checks.stays {
+    // The tallies hold only true comparisons, and span the gaps of all that have been tried.
     invariant are_sound(checks, plans, tallies)
     invariant every done in 0..at {
       every party in 0..checks.parties.size { have_seen(checks, plans, tallies, party, done) }
@@ -135,10 +136,7 @@ fn compare(checks: Checks, plans: [RatePlan]) -> List<Tally> {
       }
 
       prove have_seen(checks, plans, tallies, party, at)
-      proof still_seen(checks, plans, before, tallies)
     }
-
-    proof still_seen(checks, plans, earlier, tallies)
   }
 
   tallies
@@ -159,8 +157,6 @@ fn quotes_to_check(bookable: [List<Prices>], extras: Extras) -> List<(Size, Mone
     }
 
     total = nightly.sum(prices => prices.for_night(extras))
-    prove total.units == totals[plan]
-    prove quotes.all(quote => total < quote.1) == undercuts(totals, plan)
     if quotes.all(((_, longer)) => total < longer) { quotes.push((plan, total)) }
   }
 

@@ -46,27 +46,11 @@ proof fn moving_shifts_distance(
   require moved.extra_adult.units == prices.extra_adult.units + adult
   require moved.extra_child.units == prices.extra_child.units + child
   claim distance(targets, moved, 0, 0) == distance(targets, prices, adult, child)
-
-  prove every target in targets {
-    miss(target, moved, 0, 0) == miss(target, prices, adult, child)
-  }
 }
 
 proof fn needed_if_uphill(targets: [Target], prices: Prices, adult: Int, child: Int) {
   require adult == 1 and child == 0 or adult == 0 and child == 1
   claim if distance(targets, prices, -adult, -child) > distance(targets, prices, 0, 0) {
     is_needed(targets, prices, adult, child)
-  }
-
-  if not is_needed(targets, prices, adult, child) {
-    prove every target in targets {
-      miss(target, prices, -adult, -child) <= miss(target, prices, 0, 0)
-    }
-
-    sum_le(
-      targets,
-      target => miss(target, prices, -adult, -child) * target.weight,
-      target => miss(target, prices, 0, 0) * target.weight,
-    )
   }
 }

@@ -58,10 +58,4 @@ proof fn needed_by_a_party(
   claim if is_needed(targets, prices, Int(for_adults), Int(not for_adults)) {
     stated.is_charge_needed(checks.tariff, checks.room, prices, night.date.day_number(), for_adults)
   }
-
-  prove every at, weighted in checks.parties {
-    stated.fits(checks.room, weighted.party)
-      and prices.cents_for(targets[at].extras)
-        == stated.channel_night(prices, included, oldest, weighted.party)
-  }
 }

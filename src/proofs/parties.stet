@@ -33,11 +33,6 @@ spec fn adds_a_child(
     }
 }
 
-proof fn no_children_is_a_mix(tariff: Tariff, mixes: Map<List<ChildAge>, Int>) {
-  require mixes.size == 1 and mixes.has([])
-  claim has_every_mix(tariff, mixes, 0)
-}
-
 proof fn mixes_grow(
   tariff: Tariff,
   mixes: Map<List<ChildAge>, Int>,
@@ -58,32 +53,11 @@ proof fn mixes_grow(
   } by {
     rest = ages[..size - 1]
     added = oldest_alike(tariff, ages[size - 1])
-    prove has_mix(tariff, mixes, rest)
-    prove any group in groups { group.oldest == added }
     prove ages.map(age => oldest_alike(tariff, age))
       == rest.map(age => oldest_alike(tariff, age)) + [added]
     if mixes.keys().first_where(mix => is_mix_of(tariff, mix, rest)) is some(mix) {
       prove has_with(larger, mix, added)
       prove is_mix_of(tariff, mix + [added], ages)
-    }
-  }
-}
-
-proof fn is_listed(
-  tariff: Tariff,
-  mixes: Map<List<ChildAge>, Int>,
-  listed: [WeightedParty],
-  party: Party,
-) {
-  require has_mix(tariff, mixes, party.children)
-  require every children, _ in mixes { has_party(listed, party.adults, children) }
-  claim lists(tariff, listed, party)
-
-  if mixes.keys().first_where(mix => is_mix_of(tariff, mix, party.children)) is some(mix) {
-    prove has_party(listed, party.adults, mix)
-    if listed.first_where(one => one.party.adults == party.adults and one.party.children == mix)
-        is some(one) {
-      prove one.party.stands_for(tariff, party)
     }
   }
 }

@@ -19,8 +19,6 @@ proof fn sums_are_alike(tariff: Tariff, mix: [ChildAge], ages: [ChildAge], f: fn
   require is_mix_of(tariff, mix, ages)
   require every age in ages { f(oldest_alike(tariff, age)) == f(age) }
   claim mix.sum(f) == ages.sum(f)
-
-  permutation_sum(mix, ages.map(age => oldest_alike(tariff, age)), f)
 }
 
 proof fn counts_are_alike(
@@ -35,8 +33,6 @@ proof fn counts_are_alike(
 
   oldest = ages.map(age => oldest_alike(tariff, age))
   permutation_filter(mix, oldest, f)
-  permutation_size(mix.filter(f), oldest.filter(f))
-  prove mix.count(f) == oldest.count(f)
 }
 
 proof fn rates_are_alike(tariff: Tariff, rate: Rate, listed: Party, party: Party) {
@@ -48,7 +44,6 @@ proof fn rates_are_alike(tariff: Tariff, rate: Rate, listed: Party, party: Party
   prove every age in party.children {
     stated.child_share(bands, oldest_alike(tariff, age)) == stated.child_share(bands, age)
   } by {
-    prove every band in bands { ends_band(tariff, band.up_to_age) }
     share_is_alike(bands, age, oldest_alike(tariff, age))
   }
 
@@ -105,8 +100,6 @@ proof fn channel_days_are_alike(
   claim stated.channel_day(tariff, room, rows, listed, day)
     == stated.channel_day(tariff, room, rows, party, day)
 
-  prove ends_band(tariff, tariff.channel.child_up_to_age)
-
   counts_are_alike(
     tariff,
     listed.children,
@@ -119,7 +112,6 @@ proof fn channel_days_are_alike(
     party.children,
     age => age > tariff.channel.child_up_to_age,
   )
-  permutation_size(listed.children, party.children.map(age => oldest_alike(tariff, age)))
 }
 
 // The two days are open, and have the same terms.
@@ -147,10 +139,6 @@ proof fn like_days_cost_alike(checks: Checks, party: Party, day: Int, other: Int
   claim stated.lodge_night(tariff, checks.room, party, day)
     == stated.lodge_night(tariff, checks.room, party, other)
 
-  prove any terms in checks.calendar.terms {
-    terms.apply_on(tariff, checks.room, day) and terms.apply_on(tariff, checks.room, other)
-  }
-
   prove tariff.offers.map(offer => stated.includes(offer.dates, day))
     == tariff.offers.map(offer => stated.includes(offer.dates, other))
 }
@@ -169,9 +157,6 @@ proof fn lodge_quotes_are_alike(checks: Checks, listed: Booking, booking: Bookin
     like_days_cost_alike(checks, listed.party, listed.arrival + at, booking.arrival + at)
     lodge_nights_are_alike(tariff, room, listed.party, booking.party, booking.arrival + at)
   }
-
-  prove listed.days().map(day => stated.lodge_night(tariff, room, listed.party, day))
-    == booking.days().map(day => stated.lodge_night(tariff, room, booking.party, day))
 }
 
 proof fn channel_quotes_are_alike(
@@ -193,13 +178,8 @@ proof fn channel_quotes_are_alike(
       == stated.channel_day(tariff, room, rows, booking.party, booking.arrival + at)
   } by {
     prove are_alike(checks, listed.arrival + at, booking.arrival + at)
-    prove stated.prices_on(rows, listed.arrival + at)
-      == stated.prices_on(rows, booking.arrival + at)
     channel_days_are_alike(tariff, room, rows, listed.party, booking.party, booking.arrival + at)
   }
-
-  prove listed.days().map(day => stated.channel_day(tariff, room, rows, listed.party, day))
-    == booking.days().map(day => stated.channel_day(tariff, room, rows, booking.party, day))
 }
 
 proof fn one_stands_for(checks: Checks, booking: Booking) {
@@ -212,9 +192,6 @@ proof fn one_stands_for(checks: Checks, booking: Booking) {
 
   nights = checks.calendar.nights
   prove stated.is_open(checks.tariff, booking.arrival)
-  prove every day in booking.arrival..booking.arrival + booking.nights { has_day(nights, day) } by {
-    prove stated.is_open(checks.tariff, day)
-  }
 
   prove lists(nights, checks.stays, booking.arrival, booking.nights)
   found = checks.stays.find_where(
@@ -224,7 +201,6 @@ proof fn one_stands_for(checks: Checks, booking: Booking) {
     if checks.parties.find_where(one => one.party.stands_for(checks.tariff, booking.party))
         is some(party) {
       group = checks.stays[stays]
-      prove group.are_among(nights, checks.tariff.check_up_to_nights)
       prove has_terms(nights, group.arrivals[0].day_number(), group.terms)
       prove checks.booking(party, stays) is some(listed) and stands_for(checks, listed, booking)
     }
@@ -254,7 +230,6 @@ proof fn listed_stand_for_all(checks: Checks, plans: [RatePlan], tallies: [Tally
       }
     } by {
       listed_are_checked(checks, party, stays)
-      prove have_seen(checks, plans, tallies, party, stays)
       if checks.booking(party, stays) is some(one) {
         stands_in(checks, plans, tallies, one, booking)
       }

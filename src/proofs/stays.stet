@@ -26,11 +26,6 @@ spec fn has_runs(
 proof fn run_has_terms(nights: [Night], from: Int, count: Int) {
   require count > 0 and is_run(nights, from, count)
   claim has_terms(nights, nights[from].date.day_number(), terms_of(nights, from, count))
-
-  prove every at in 0..count {
-    nights[from + at].date.day_number() == nights[from].date.day_number() + at
-      and nights[from + at].terms == terms_of(nights, from, count)[at]
-  }
 }
 
 proof fn open_days_are_a_run(nights: [Night], from: Int, count: Int) {
@@ -47,8 +42,6 @@ proof fn open_days_are_a_run(nights: [Night], from: Int, count: Int) {
     prove has_day(nights, first + count - 1)
     if nights.find_where(night => night.date.day_number() == first + count - 1) is some(at) {
       prove nights[from + count - 2].date.day_number() == first + count - 2
-      prove at >= from + count - 1
-      prove nights[from + count - 1].date.day_number() == first + count - 1
     }
   }
 }

@@ -40,17 +40,6 @@ spec fn have_seen(
   checks.booking(party, stays) is some(booking) and allow_for(checks, plans, tallies, booking)
 }
 
-proof fn still_seen(checks: Checks, plans: [RatePlan], before: [Tally], after: [Tally]) {
-  require widen(before, after)
-  claim every stays in 0..checks.stays.size {
-    every party in 0..checks.parties.size {
-      if have_seen(checks, plans, before, party, stays) {
-        have_seen(checks, plans, after, party, stays)
-      }
-    }
-  }
-}
-
 spec fn cents_for(nightly: [Prices], extras: Extras) -> Int {
   nightly.sum(prices => prices.cents_for(extras))
 }
@@ -125,20 +114,12 @@ proof fn lodge_asks_as_stated(checks: Checks, costs: [NightCost], party: Int, st
 
   group = checks.stays[stays]
   guests = checks.parties[party].party
-  prove group.are_among(checks.calendar.nights, checks.tariff.check_up_to_nights)
   first = group.arrivals[0].day_number()
-  prove has_terms(checks.calendar.nights, first, group.terms)
   prove every at, terms in group.terms {
     terms < costs.size
       and costs[terms].as_stated(checks.tariff.offers.size)
         == stated.lodge_night(checks.tariff, checks.room, guests, first + at)
   }
-
-  prove group.terms
-      .map(terms => costs[terms])
-      .map(night => night.as_stated(checks.tariff.offers.size))
-    == range_list(first, first + group.terms.size)
-      .map(day => stated.lodge_night(checks.tariff, checks.room, guests, day))
 }
 
 spec fn are_extras(checks: Checks, party: Party, extras: Extras) -> Bool {
@@ -168,7 +149,6 @@ proof fn channel_asks_as_stated(
     shorter = Booking { ..booking, nights: booking.nights - 1 }
     channel_asks_as_stated(checks, rows, shorter, nightly[..nightly.size - 1], extras)
     prove booking.days() == shorter.days() + [booking.arrival + shorter.nights]
-    prove stated.prices_on(rows, booking.arrival + shorter.nights) == nightly[shorter.nights]
   }
 }
 
@@ -208,10 +188,6 @@ proof fn quotes_are_those_judged(
       totals[plan] == stated.channel_quote(checks.tariff, checks.room, plans[plan].rows, booking)
     } by {
       channel_asks_as_stated(checks, plans[plan].rows, booking, nightly[plan], extras)
-    }
-
-    prove every plan in 0..plans.size {
-      stated.is_judged(checks.tariff, checks.room, plans, plan, booking) == undercuts(totals, plan)
     }
   }
 }
