@@ -32,7 +32,12 @@
   as an adult. `max_adults` counts only those who are 18 or over.
 - Each extra guest charge covers the highest park fee of anyone who could pay it, so an infant whom
   the lodge takes free may still be charged. A charge that no party pays is set to just that fee.
-- Ages that everyone prices alike count as one party, which the report shows at the oldest age.
+- The room price covers the highest park fee of any age for each included place. That goes for the
+  first place too, although an adult always takes it.
+- Ages in the same band for the lodge, the park and the channel count as one party, which the report
+  shows at the oldest age.
+- A stay that's shorter than every plan's minimum is in the report's count of stays, but in no
+  plan's quotes.
 - A room with over 100,000 such parties is refused.
 - A night that none of a plan's stays can include still gets a price, with no offer taken off. A plan
   with no stay at all is reported as "not checked".
