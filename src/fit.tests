@@ -30,6 +30,16 @@ test "a saving stops at the minimum" {
   expect prices_on(mara(), cottage, 2, "2027-04-10").room == 700
 }
 
+test "a child's high park fee raises the room price only for a place that a child can take" {
+  tariff = mara_with(`"fee": 50`, `"fee": 250`)
+
+  // The tent's one included guest is always an adult, so it costs just what the lodge asks.
+  expect prices_on(tariff, tent, 0, "2027-04-10").room == 280 + 100
+
+  // The cottage's two may be an adult and a child, whose fees come on top of its minimum.
+  expect prices_on(tariff, cottage, 0, "2027-04-10").room == 500 + 100 + 250
+}
+
 test "a night that no long stay can include gets the full price" {
   tariff = mara_with(
     `"2027-04-19", "to": "2027-05-16" }`,
