@@ -262,18 +262,28 @@ pub spec fn is_charge_needed(
   }
 }
 
-// Each price has a floor, which covers the minimum and the park fees. Above that, the room costs no
-// more than the lodge asks of the included adults, and just that outside the offers' dates.
+// At a cent less, some party that fits the room wouldn't pay its park fees and the minimum.
+pub spec fn is_room_price_needed(tariff: Tariff, room: Room, prices: Prices, day: Int) -> Bool {
+  any party: Party {
+    night = lodge_night(tariff, room, party, day)
+    fits(room, party)
+      and channel_night(prices, room.included_guests, tariff.channel.child_up_to_age, party) - 1
+        < night.park_fees + night.minimum
+  }
+}
+
+// The room costs what the lodge asks of the included adults. It's only less within an offer's
+// dates, and only more if it has to be. Each extra charge has a floor, which covers a park fee.
 pub spec fn is_no_dearer_than_needed(tariff: Tariff, room: Room, prices: Prices, day: Int) -> Bool {
   fees = fees_on(tariff, day) else return false
   older = tariff.channel.child_up_to_age + 1
   adult_floor = max(fees.adult.units, highest_fee(fees.adult, fees.children, older, adult_age))
   child_floor = highest_fee(fees.adult, fees.children, 0, older)
   adults = lodge_night(tariff, room, Party { adults: room.included_guests }, day)
-  room_floor = adults.minimum + max(adult_floor, child_floor) * room.included_guests
-  ceiling = max(adults.full_price(), room_floor)
 
-  (prices.room.units == ceiling or prices.room.units < ceiling and adults.offers.has(true))
+  (prices.room.units >= adults.full_price() or adults.offers.has(true))
+    and (prices.room.units <= adults.full_price()
+      or is_room_price_needed(tariff, room, prices, day))
     and (prices.extra_adult.units == adult_floor
       or is_charge_needed(tariff, room, prices, day, true))
     and (prices.extra_child.units == child_floor
