@@ -32,8 +32,8 @@
   as an adult. `max_adults` counts only those who are 18 or over.
 - Each extra guest charge covers the highest park fee of anyone who could pay it, so an infant whom
   the lodge takes free may still be charged. A charge that no party pays is set to just that fee.
-- The room price covers the highest park fee of any age for each included place. That goes for the
-  first place too, although an adult always takes it.
+- The room price covers an adult's park fee for the first included place, and the highest fee of any
+  age for each of the others.
 - Ages in the same band for the lodge, the park and the channel count as one party, which the report
   shows at the oldest age.
 - A stay that's shorter than every plan's minimum is in the report's count of stays, but in no

@@ -34,20 +34,30 @@ pub spec fn Prices.cents_for(self, extras: Extras) -> Int {
   @room.units + @extra_adult.units * extras.adults + @extra_child.units * extras.children
 }
 
-// The room price pays for the minimum and for the park fees of whoever takes its places, and each
-// extra guest's charge pays for that guest's park fee.
+// The room price pays for the minimum and for the park fees of whoever takes its places, the first
+// of whom is an adult. Each extra guest's charge pays for that guest's park fee.
 pub spec fn are_safe(prices: Prices, terms: Terms, counting: Counting) -> Bool {
+  others = counting.included_guests - 1
   prices.room >= terms.rate.minimum + terms.adult_fee * counting.included_guests
     and prices.extra_adult >= terms.adult_fee
     and every age in 0..adult_age {
       charge = if age <= counting.child_up_to_age { prices.extra_child } else { prices.extra_adult }
       charge >= terms.child_fee(age)
-        and prices.room >= terms.rate.minimum + terms.child_fee(age) * counting.included_guests
+        and prices.room >= terms.rate.minimum + terms.adult_fee + terms.child_fee(age) * others
     }
+}
+
+// Some party that just fills the included places has park fees of this many cents.
+pub spec fn are_included_fees(cents: Int, terms: Terms, counting: Counting) -> Bool {
+  any party: Party {
+    party.adults + party.children.size == counting.included_guests
+      and stated.park_fees(terms.adult_fee, terms.child_fees, party) == cents
+  }
 }
 
 pub fn lowest_safe_prices(terms: Terms, counting: Counting) -> Prices {
   claim are_safe(result, terms, counting)
+  claim are_included_fees(result.room.units - terms.rate.minimum.units, terms, counting)
 
   spec older = counting.child_up_to_age + 1
   claim result.extra_child.units == stated.highest_fee(terms.adult_fee, terms.child_fees, 0, older)
@@ -68,8 +78,30 @@ pub fn lowest_safe_prices(terms: Terms, counting: Counting) -> Prices {
     }
   }
 
-  room = terms.rate.minimum + max(extra_adult, extra_child) * counting.included_guests
-  Prices { room, extra_adult, extra_child }
+  // Every party has an adult, and anyone may take the other included places.
+  highest = max(extra_adult, extra_child)
+  fees = terms.adult_fee + highest * (counting.included_guests - 1)
+  proof someone_fills_the_places(terms, counting, highest.units)
+  Prices { room: terms.rate.minimum + fees, extra_adult, extra_child }
+}
+
+proof fn someone_fills_the_places(terms: Terms, counting: Counting, fee: Int) {
+  require fee == terms.adult_fee.units or any age in 0..adult_age {
+    stated.child_fee(terms.adult_fee, terms.child_fees, age) == fee
+  }
+
+  spec others = counting.included_guests - 1
+  claim are_included_fees(terms.adult_fee.units + fee * others, terms, counting)
+
+  prove stated.park_fees(terms.adult_fee, terms.child_fees, Party { adults: others + 1 })
+    == terms.adult_fee.units * (others + 1)
+  ages = range_list(0, adult_age)
+  if ages.first_where(one => stated.child_fee(terms.adult_fee, terms.child_fees, one) == fee)
+      is some(age) {
+    family = Party { adults: 1, children: List.filled(others, age) }
+    prove stated.park_fees(terms.adult_fee, terms.child_fees, family)
+      == terms.adult_fee.units + fee * others
+  }
 }
 
 // Whoever books, the lodge can pay every guest's park fee in full and still keep its minimum.
@@ -85,8 +117,16 @@ pub proof fn safe_prices_never_undersell(
   claim stated.channel_night(prices, counting.included_guests, counting.child_up_to_age, party)
     >= fees + terms.rate.minimum.units
 
-  // No guest's fee is more than an included place allows for, or than that guest's extra charge.
-  place = (prices.room.units - terms.rate.minimum.units) / counting.included_guests
+  // After the first adult's, no guest's fee is more than an included place allows for, or than
+  // that guest's extra charge.
+  others = counting.included_guests - 1
+  for_others = prices.room.units - terms.rate.minimum.units - terms.adult_fee.units
+  place = if others > 0 {
+    for_others / others
+  } else {
+    max(prices.extra_adult.units, prices.extra_child.units)
+  }
+
   adult = min(prices.extra_adult.units, place)
   child = min(prices.extra_child.units, place)
   prove 0 <= terms.adult_fee.units <= adult
@@ -95,11 +135,11 @@ pub proof fn safe_prices_never_undersell(
 
   children = party.children.count(age => age <= counting.child_up_to_age)
   adults = party.adults + party.children.size - children
-  prove fees <= adult * adults + child * children
+  prove fees <= terms.adult_fee.units + adult * (adults - 1) + child * children
 
   extras = counting.extras(party)
-  prove adult * (adults - extras.adults) + child * (children - extras.children)
-    <= place * counting.included_guests
+  prove adult * (adults - 1 - extras.adults) + child * (children - extras.children)
+    <= place * others
   prove adult * extras.adults <= prices.extra_adult.units * extras.adults
   prove child * extras.children <= prices.extra_child.units * extras.children
 }

@@ -28,7 +28,7 @@ test "the lowest prices are the minimum and the highest park fees" {
     == Prices { room: 450, extra_adult: 100, extra_child: 30 }
 }
 
-test "they allow for a child whose fee is above an adult's" {
+test "they allow for a child whose fee is above an adult's, except in the first place" {
   expect lowest_safe_prices(terms(10), double)
-    == Prices { room: 350, extra_adult: 50, extra_child: 30 }
+    == Prices { room: 310, extra_adult: 50, extra_child: 30 }
 }

@@ -2,8 +2,8 @@
 // for.
 part proofs/fit
 
-import ./calendar { Night }
-import ./channel { Prices, are_safe, lowest_safe_prices }
+import ./calendar { Night, Terms }
+import ./channel { Prices, are_included_fees, are_safe, lowest_safe_prices }
 import ./charges { Target, is_needed }
 import ./checks { Checks }
 import ./lodge { NightCost }
@@ -61,6 +61,7 @@ pub fn prices_for(checks: Checks, plan: Size) -> List<Prices> {
 
       prove terms.apply_on(checks.tariff, checks.room, night.date.day_number())
       prove is_typical(checks, Party { adults: checks.room.included_guests }, night, rooms[at])
+      floor_is_needed(checks, terms, prices, night.date.day_number())
       needed_by_a_party(checks, targets, prices, night, true)
       needed_by_a_party(checks, targets, prices, night, false)
     }

@@ -102,7 +102,11 @@ pub fn expect_fitted(tariff: Tariff, sheet: [SheetRow], room: Room, plan: Size) 
     row = written[0]
     expect written.all(other => SheetRow { ..other, from: row.from, to: row.to } == row)
 
-    floor = conditions.rate.minimum.units + room.included_guests * highest_fee(conditions, 0, 18)
+    // The room price alone has to do for each party that pays no extra charge.
+    fees = parties
+      .filter(party => party.size <= room.included_guests)
+      .map(party => party.sum(age => model.guest_fee(conditions, age)))
+    floor = conditions.rate.minimum.units + (fees.max() else panic("a lone adult fits"))
     expect row.room_price.units == max(included[kind], floor)
 
     wanted = List.filled_by(parties.size, at => {

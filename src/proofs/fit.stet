@@ -38,6 +38,13 @@ proof fn spread_is_typical(
   }
 }
 
+proof fn floor_is_needed(checks: Checks, terms: Terms, prices: Prices, day: Int) {
+  require terms.apply_on(checks.tariff, checks.room, day)
+  claim if are_included_fees(prices.room.units - terms.rate.minimum.units, terms, checks.counting) {
+    stated.is_room_price_needed(checks.tariff, checks.room, prices, day)
+  }
+}
+
 proof fn needed_by_a_party(
   checks: Checks,
   targets: [Target],
