@@ -69,6 +69,15 @@ test "the summary has a line for each room and plan" {
     """
 }
 
+test "stays that are too short for every plan aren't said to be checked" {
+  expect report(banda.replace(`"min_stay": 1`, `"min_stay": 2`), 0).lines()[1..3] == [
+    "Checked stays of 2 to 4 nights, from every open date:",
+    "  Hut: 4 parties on each of 6 stays",
+  ]
+  expect report(camp, 0).lines()[1..3]
+    == ["Checked stays of 3 nights, from every open date:", "  Tent: 2 parties on each of 1 stay"]
+}
+
 test "a difference is worked through on both sides" {
   expect report(banda, 9).cut_text("Largest differences\n\n").1?.trim_end() == """
     1. Hut, Long: the channel is 60.00 under the lodge
