@@ -32,6 +32,7 @@ fn expect_one_price_a_night(tariff: Tariff, sheet: [SheetRow]) {
 
 // What the model finds for one room and plan. The gaps are in cents, and are for all ages.
 data Findings {
+  compared: Set<(Size, model.Stay)> = Set(),  // each counted party's position, with its stays
   quotes: Int = 0,
   matches: Int = 0,
   cents_apart: i128 = 0,
@@ -47,7 +48,7 @@ fn findings(tariff: Tariff, room: Room, sheet: [SheetRow]) -> List<Findings> {
   rows = plans.map(plan => model.daily_rows(sheet, room, plan, days))
 
   var all_found = List.filled(plans.size, Findings {})
-  for party in model.every_party(room) {
+  for position, party in model.every_party(room) {
     is_counted = model.is_counted(tariff, party)
     lodge = days.map(day => model.lodge_night(tariff, day.conditions, party))
     channel = rows.map(daily => daily.map(row => model.channel_night(tariff, row, party)))
@@ -64,6 +65,7 @@ fn findings(tariff: Tariff, room: Room, sheet: [SheetRow]) -> List<Findings> {
         found.most_under = max(found.most_under, bill.total - total)
         found.most_over = max(found.most_over, total - bill.total)
         if is_counted {
+          found.compared.add((position, stay))
           found.quotes += 1
           found.matches += Int(total == bill.total)
           found.cents_apart += (total - bill.total).abs()
@@ -92,15 +94,21 @@ fn Findings.cells(self) -> List<Text> {
   ]
 }
 
-fn expect_scope(tariff: Tariff, section: Str) {
+// All that the report says was checked has to have been compared on some plan, and nothing else.
+fn expect_scope(tariff: Tariff, by_room: [List<Findings>], section: Str) {
+  shortest = tariff.channel.plans.map(plan => plan.min_stay).min() else panic("there's a plan")
+  longest = tariff.check_up_to_nights
+  from = if shortest == longest { "" } else if shortest == 1 { "up to " } else { "{shortest} to " }
   var lines: List<Text> = [
     "{tariff.lodge}, in {tariff.currency} with park fees included",
-    "Checked stays of up to {tariff.check_up_to_nights} nights, from every open date:",
+    "Checked stays of {from}{longest.with_noun("night")}, from every open date:",
   ]
 
-  for room in tariff.rooms {
+  for at, room in tariff.rooms {
+    compared = Set.of(by_room[at].flat_map(found => found.compared.keys()))
     parties = model.every_party(room).count(party => model.is_counted(tariff, party))
-    stays = model.every_stay(tariff, model.open_days(tariff, room)).size
+    stays = Set.of(compared.map(((_, stay)) => stay)).size
+    expect compared.size == parties * stays
     lines.push(
       "  {room.name}: {parties.with_noun("party", "parties")} on each of {stays.with_noun("stay")}"
     )
@@ -160,7 +168,7 @@ pub fn expect_agreement(tariff: Tariff, examples: Size, csv: Str, report: Str) {
 
   by_room = tariff.rooms.map(room => findings(tariff, room, sheet))
   sections = report.split_text("\n\n")
-  expect_scope(tariff, sections[0])
+  expect_scope(tariff, by_room, sections[0])
   expect_summary(tariff, by_room, sections[1])
   expect_examples(tariff, sheet, largest_gaps(by_room).first_items(examples), sections[2..])
 }
