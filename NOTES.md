@@ -36,8 +36,8 @@
   age for each of the others.
 - Ages in the same band for the lodge, the park and the channel count as one party, which the report
   shows at the oldest age.
-- A stay that's shorter than every plan's minimum is in the report's count of stays, but in no
-  plan's quotes.
+- A stay that's shorter than every plan's minimum can't be sold on the channel, so it isn't checked
+  or counted.
 - A room with over 100,000 such parties is refused.
 - A night that none of a plan's stays can include still gets a price, with no offer taken off. A plan
   with no stay at all is reported as "not checked".

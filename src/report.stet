@@ -2,7 +2,7 @@
 import unicode
 import ./money { Money, shown }
 import ./tally { Comparison }
-import ./tariff { Tariff }
+import ./tariff { Nights, Tariff }
 import ./translation { Translation, is_rightly_judged }
 import ./working
 
@@ -16,16 +16,25 @@ pub fn text(tariff: Tariff, rooms: [Translation], examples: Size) -> Text {
   sections.join("\n")
 }
 
+// A stay that's too short for every plan has no quote on the channel, so it isn't checked.
 fn scope(tariff: Tariff, rooms: [Translation]) -> Text {
+  shortest = tariff.channel.plans[0].min_stay
   var out = "{tariff.lodge}, in {tariff.currency} with park fees included\n"
-  out += "Checked stays of up to {tariff.check_up_to_nights.with_noun("night")}, from every open date:\n"
+  out += "Checked stays of {lengths(shortest, tariff.check_up_to_nights)}, from every open date:\n"
   for translation in rooms {
     parties = translation.checks.parties.size.with_noun("party", "parties")
-    stays = translation.checks.stays.sum(group => group.arrivals.size).with_noun("stay")
+    checked = translation.checks.stays.filter(group => group.terms.size >= shortest)
+    stays = checked.sum(group => group.arrivals.size).with_noun("stay")
     out += "  {translation.checks.room.name}: {parties} on each of {stays}\n"
   }
 
   out
+}
+
+fn lengths(shortest: Nights, longest: Nights) -> Text {
+  most = longest.with_noun("night")
+  if shortest == longest { return most }
+  if shortest == 1 { "up to {most}" } else { "{shortest} to {most}" }
 }
 
 fn summary(rooms: [Translation]) -> Text {
