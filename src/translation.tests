@@ -1,6 +1,7 @@
-import ./samples { date, mara }
+import tasks
+import ./samples { date, mara, mara_json }
 import ./tally { Verdict }
-import ./tariff { Dates, Plan }
+import ./tariff { Dates, Plan, parse }
 
 // With no price that depends on age, the channel's fields can express the tent's rates.
 fn without_child_prices(min_stays: [Int], longest: Int) -> Tariff {
@@ -30,6 +31,12 @@ test "an offer's plan is exact only while it has one length of stay and one seas
 test "a plan that nobody can book isn't called exact" {
   closed = [Dates { from: date("2027-01-07"), to: date("2027-12-31") }]
   expect verdicts(Tariff { ..without_child_prices([1, 4], 4), closed }) == [:exact, :unchecked]
+}
+
+test "a season with no end in sight fits in a little memory" {
+  tariff =
+    parse(mara_json().replace("2027-12-19", "2299-12-31").replace("2027-12-31", "2299-12-31"))
+  expect tasks.isolated(limits: tasks.Limits { memory: 8 << 20 }, () => verdicts(tariff)).size == 3
 }
 
 test "a shorter plan is checked on a long stay only if it's cheaper" {
