@@ -151,3 +151,30 @@ pub fn draw_tariff(seed: u64) -> Tariff {
     if opens(tariff) { return tariff }
   }
 }
+
+// Turns each of the tariff's days into as many as it takes for its seasons to span about `days`.
+pub fn stretched(take tariff: Tariff, days: Int) -> Tariff {
+  dates = tariff.seasons
+    .flat_map(season => season.dates)
+    .flat_map(one => one.from.through(one.to))
+    .sorted()
+  origin = dates[0].day_number()
+  scale = days / (dates[dates.size - 1].day_number() - origin + 1)
+
+  for edit season in tariff.seasons { stretch(edit season.dates, origin, scale) }
+  for edit fees in tariff.park_fees { stretch(edit fees.dates, origin, scale) }
+  for edit offer in tariff.offers { stretch(edit offer.dates, origin, scale) }
+  stretch(edit tariff.closed, origin, scale)
+  tariff
+}
+
+// The day `origin` moves to the year 5000, which leaves room on both sides.
+fn stretch(edit ranges: List<Dates>, origin: Int, scale: Int) {
+  span = Span { first: date("5000-01-01"), days: 0 }
+  for edit range in ranges {
+    range = span.dates(
+      (range.from.day_number() - origin) * scale,
+      (range.to.day_number() - origin + 1) * scale - 1,
+    )
+  }
+}

@@ -1,4 +1,6 @@
 import tasks
+import ./calendar { Calendar }
+import ./random_tariffs { draw_tariff, stretched }
 import ./samples { date, mara, mara_json }
 import ./tally { Verdict }
 import ./tariff { Dates, Plan, parse }
@@ -37,6 +39,18 @@ test "a season with no end in sight fits in a little memory" {
   tariff =
     parse(mara_json().replace("2027-12-19", "2299-12-31").replace("2027-12-31", "2299-12-31"))
   expect tasks.isolated(limits: tasks.Limits { memory: 8 << 20 }, () => verdicts(tariff)).size == 3
+}
+
+test "any tariff takes under 100 bytes a date, however long its seasons are" (seed: u64) {
+  days = 20_000
+  tariff = stretched(draw_tariff(seed), days)
+
+  // Each stay that crosses a change of terms is priced apart, and is allowed a kilobyte.
+  runs = Calendar.of(tariff, tariff.rooms[0]).nights.chunks_by(night => night.terms).size
+  crossing = runs * tariff.check_up_to_nights.pow(2) / 2
+  limits = tasks.Limits { memory: 100 * days + 1024 * crossing }
+  found = tasks.isolated(limits: limits, () => verdicts(tariff))
+  expect found.size == tariff.channel.plans.size
 }
 
 test "a shorter plan is checked on a long stay only if it's cheaper" {
