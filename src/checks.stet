@@ -44,8 +44,8 @@ pub fn Checks.of(tariff: Tariff, room: Room) -> Checks {
 pub spec fn Checks.booking(self, party: Int, stays: Int) -> Booking? {
   weighted = try @parties.get(party)
   group = try @stays.get(stays)
-  arrival = try group.arrivals.first()
-  Booking { party: weighted.party, arrival: arrival.day_number(), nights: group.terms.size }
+  arrival = group.arrivals.first.day_number()
+  Booking { party: weighted.party, arrival, nights: group.terms.size }
 }
 
 pub spec fn Checks.are_costs_for(self, party: Party, costs: [NightCost]) -> Bool {

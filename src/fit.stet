@@ -97,7 +97,7 @@ fn typical_prices(checks: Checks, all_stays: [Stays], party: Party) -> List<Mone
     for at, terms in stays.terms {
       invariant are_spread(checks, costs, counts)
 
-      counts[terms].get_or_insert(prices[at], 0) += stays.arrivals.size
+      counts[terms].get_or_insert(prices[at], 0) += stays.arrivals.count
     }
   }
 

@@ -24,7 +24,7 @@ fn scope(tariff: Tariff, rooms: [Translation]) -> Text {
   for translation in rooms {
     parties = translation.checks.parties.size.with_noun("party", "parties")
     checked = translation.checks.stays.filter(group => group.terms.size >= shortest)
-    stays = checked.sum(group => group.arrivals.size).with_noun("stay")
+    stays = checked.sum(group => group.arrivals.count).with_noun("stay")
     out += "  {translation.checks.room.name}: {parties} on each of {stays}\n"
   }
 

@@ -5,9 +5,12 @@ import time { Date }
 import ./calendar { Night, are_in_order, has_day }
 import ./tariff { Nights }
 
+// The earliest date stands for the rest. A season with a far-off end has millions of them.
+pub data Arrivals { first: Date, count: Size }
+
 // Stays whose nights have the same terms in the same order cost the same at the lodge, so they're
 // priced once. `terms` has a position in the calendar's terms for each night.
-pub data Stays { terms: List<Size>, arrivals: List<Date> }
+pub data Stays { terms: List<Size>, arrivals: Arrivals }
 
 // A stay from the day `first` has just these terms.
 pub spec fn has_terms(nights: [Night], first: Int, terms: [Size]) -> Bool {
@@ -20,8 +23,8 @@ pub spec fn has_terms(nights: [Night], first: Int, terms: [Size]) -> Bool {
 
 pub spec fn Stays.are_among(self, nights: [Night], longest: Nights) -> Bool {
   1 <= @terms.size <= longest
-    and @arrivals.size > 0
-    and every arrival in @arrivals { has_terms(nights, arrival.day_number(), @terms) }
+    and @arrivals.count > 0
+    and has_terms(nights, @arrivals.first.day_number(), @terms)
 }
 
 pub spec fn lists(nights: [Night], listed: [Stays], first: Int, count: Int) -> Bool {
@@ -46,7 +49,7 @@ pub fn all_in(nights: [Night], longest: Nights) -> List<Stays> {
   proved require are_in_order(nights)
   claim are_all_in(nights, longest, result)
 
-  var arrivals = Map<List<Size>, List<Date>>()
+  var arrivals = Map<List<Size>, Arrivals>()
   for at, first in nights {
     invariant every terms, dates in arrivals {
       Stays { terms, arrivals: dates }.are_among(nights, longest)
@@ -69,7 +72,7 @@ pub fn all_in(nights: [Night], longest: Nights) -> List<Stays> {
       terms.push(night.terms)
       prove terms == terms_of(nights, at, count + 1) and is_run(nights, at, count + 1)
       proof run_has_terms(nights, at, count + 1)
-      arrivals.get_or_insert(terms, []).push(first.date)
+      arrivals.get_or_insert(terms, Arrivals { first: first.date, count: 0 }).count += 1
     }
 
     prove has_runs(arrivals, nights, at, longest)

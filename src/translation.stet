@@ -111,8 +111,8 @@ fn compare(checks: Checks, plans: [RatePlan]) -> List<Tally> {
     nights = stays.terms.size
     bookable = plans.count(rate_plan => rate_plan.plan.min_stay <= nights)
     proof bookable_come_first(plans, nights)
-    nightly = plans[..bookable].map(rate_plan => rate_plan.nightly(stays.arrivals[0], nights))
-    prove are_nightly(plans, stays.arrivals[0].day_number(), nights, nightly)
+    nightly = plans[..bookable].map(rate_plan => rate_plan.nightly(stays.arrivals.first, nights))
+    prove are_nightly(plans, stays.arrivals.first.day_number(), nights, nightly)
 
     spec earlier = tallies
     for party in 0..checks.parties.size {
@@ -132,7 +132,7 @@ fn compare(checks: Checks, plans: [RatePlan]) -> List<Tally> {
 
         comparison = Comparison { party, stays: at, lodge: asked.total(), channel }
         prove is_true(checks, plans, plan, comparison)
-        tallies[plan].add(comparison, stays.arrivals.size)
+        tallies[plan].add(comparison, stays.arrivals.count)
       }
 
       prove have_seen(checks, plans, tallies, party, at)

@@ -39,8 +39,8 @@ fn describe_party(party: Party) -> Text {
 }
 
 fn describe_stays(stays: Stays) -> Text {
-  first = "{stays.terms.size.with_noun("night")} from {stays.arrivals[0]}"
-  others = stays.arrivals.size - 1
+  first = "{stays.terms.size.with_noun("night")} from {stays.arrivals.first}"
+  others = stays.arrivals.count - 1
   if others == 0 { first } else { "{first} or {others.with_noun("other date")}" }
 }
 
@@ -61,7 +61,7 @@ fn bill(title: Str, lines: List<Line>, total: Money) -> List<List<Text>> {
 data Run { first: Date, nights: Size, terms: Size }
 
 fn runs_of(stays: Stays) -> List<Run> {
-  var runs = List<Run>(), day: Int = stays.arrivals[0].day_number()
+  var runs = List<Run>(), day: Int = stays.arrivals.first.day_number()
   for run in stays.terms.chunks_by(terms => terms) {
     runs.push(Run { first: Date.from_day_number(day), nights: run.size, terms: run[0] })
     day += run.size

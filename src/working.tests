@@ -1,4 +1,5 @@
 import ./samples { date, mara }
+import ./stays { Arrivals }
 
 test "the lines of every stay add up to its two quotes" {
   tariff = mara()
@@ -10,7 +11,7 @@ test "the lines of every stay add up to its two quotes" {
     expect lodge_lines(checks, party, stays).sum(line => line.amount)
       == lodge.quote(tariff.offers, stays.terms.map(terms => costs[terms])).total()
 
-    nightly = rate_plan.nightly(stays.arrivals[0], stays.terms.size)
+    nightly = rate_plan.nightly(stays.arrivals.first, stays.terms.size)
     expect channel_lines(checks, rate_plan, party, stays).sum(line => line.amount)
       == nightly.sum(prices => prices.for_night(checks.counting.extras(party)))
   }
@@ -19,6 +20,7 @@ test "the lines of every stay add up to its two quotes" {
 test "a family and its dates are put in words" {
   expect describe_party(Party { adults: 1, children: [2, 11] })
     == "1 adult and 2 children (aged 2, 11)"
-  expect describe_stays(Stays { terms: [0], arrivals: [date("2027-01-04"), date("2027-01-05")] })
-    == "1 night from 2027-01-04 or 1 other date"
+
+  arrivals = Arrivals { first: date("2027-01-04"), count: 2 }
+  expect describe_stays(Stays { terms: [0], arrivals }) == "1 night from 2027-01-04 or 1 other date"
 }

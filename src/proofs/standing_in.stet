@@ -201,7 +201,7 @@ proof fn one_stands_for(checks: Checks, booking: Booking) {
     if checks.parties.find_where(one => one.party.stands_for(checks.tariff, booking.party))
         is some(party) {
       group = checks.stays[stays]
-      prove has_terms(nights, group.arrivals[0].day_number(), group.terms)
+      prove has_terms(nights, group.arrivals.first.day_number(), group.terms)
       prove checks.booking(party, stays) is some(listed) and stands_for(checks, listed, booking)
     }
   }

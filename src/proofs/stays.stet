@@ -13,7 +13,7 @@ spec fn terms_of(nights: [Night], from: Int, count: Int) -> [Size] {
 }
 
 spec fn has_runs(
-  arrivals: Map<List<Size>, List<Date>>,
+  arrivals: Map<List<Size>, Arrivals>,
   nights: [Night],
   from: Int,
   longest: Int,

@@ -90,7 +90,7 @@ proof fn listed_are_checked(checks: Checks, party: Int, stays: Int) {
 
   group = checks.stays[stays]
   prove group.are_among(checks.calendar.nights, checks.tariff.check_up_to_nights)
-  first = group.arrivals[0].day_number()
+  first = group.arrivals.first.day_number()
   prove every day in first..first + group.terms.size { stated.is_open(checks.tariff, day) } by {
     prove any night in checks.calendar.nights {
       night.date.day_number() == first + (day - first) and night.terms == group.terms[day - first]
@@ -114,7 +114,7 @@ proof fn lodge_asks_as_stated(checks: Checks, costs: [NightCost], party: Int, st
 
   group = checks.stays[stays]
   guests = checks.parties[party].party
-  first = group.arrivals[0].day_number()
+  first = group.arrivals.first.day_number()
   prove every at, terms in group.terms {
     terms < costs.size
       and costs[terms].as_stated(checks.tariff.offers.size)
