@@ -85,6 +85,7 @@ pub fn lowest_safe_prices(terms: Terms, counting: Counting) -> Prices {
   Prices { room: terms.rate.minimum + fees, extra_adult, extra_child }
 }
 
+// An adult takes the first included place, and guests who each pay `fee` take the others.
 proof fn someone_fills_the_places(terms: Terms, counting: Counting, fee: Int) {
   require fee == terms.adult_fee.units or any age in 0..adult_age {
     stated.child_fee(terms.adult_fee, terms.child_fees, age) == fee

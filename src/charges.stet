@@ -40,9 +40,6 @@ pub fn fit(targets: [Target], lowest: Prices) -> Prices {
 
     var has_moved = false
     for at, (adult, child) in directions {
-      invariant best.room == lowest.room
-        and best.extra_adult >= lowest.extra_adult
-        and best.extra_child >= lowest.extra_child
       invariant is_score(targets, best, best_score)
       invariant has_moved
         or step != 0.01

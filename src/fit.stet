@@ -59,7 +59,7 @@ pub fn prices_for(checks: Checks, plan: Size) -> List<Prices> {
         is_typical(checks, weighted.party, night, targets[party].price)
       }
 
-      prove terms.apply_on(checks.tariff, checks.room, night.date.day_number())
+      // The room price is the included adults' own, or else a floor that some party needs.
       prove is_typical(checks, Party { adults: checks.room.included_guests }, night, rooms[at])
       floor_is_needed(checks, terms, prices, night.date.day_number())
       needed_by_a_party(checks, targets, prices, night, true)

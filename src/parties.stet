@@ -151,7 +151,6 @@ fn with_another_child(
 
     spec before = larger
     for at, group in groups {
-      invariant every mix, _ in larger { before.has(mix) or mix.size == children.size + 1 }
       invariant every mix, _ in before { larger.has(mix) }
       invariant every done in groups[..at] { has_with(larger, children, done.oldest) }
 

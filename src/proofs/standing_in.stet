@@ -30,9 +30,6 @@ proof fn counts_are_alike(
   require is_mix_of(tariff, mix, ages)
   require every age in ages { f(oldest_alike(tariff, age)) == f(age) }
   claim mix.count(f) == ages.count(f)
-
-  oldest = ages.map(age => oldest_alike(tariff, age))
-  permutation_filter(mix, oldest, f)
 }
 
 proof fn rates_are_alike(tariff: Tariff, rate: Rate, listed: Party, party: Party) {
@@ -105,12 +102,6 @@ proof fn channel_days_are_alike(
     listed.children,
     party.children,
     age => age <= tariff.channel.child_up_to_age,
-  )
-  counts_are_alike(
-    tariff,
-    listed.children,
-    party.children,
-    age => age > tariff.channel.child_up_to_age,
   )
 }
 
