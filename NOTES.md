@@ -1,32 +1,7 @@
 # Notes
 
 ## Open questions for the owner
-- **Which quotes decide whether a plan is exact?** Stays from its minimum to just below the next
-  plan's, and any longer stay on which it's cheaper than every longer plan that could be booked.
-  Guests are taken to choose the cheapest plan, and a tie counts against the longer one alone. So of
-  two plans with the same prices, the shorter can be "exact" while the longer is "approximate",
-  although a guest could book the same long stay on either. Holding a plan to every stay that it can
-  sell is stricter, but then a plan for short stays would hardly ever be exact if there's an offer.
-- **May a short stay get part of an offer that it hasn't earned?** It does if its plan is also meant
-  for stays that earn it. With one plan, 100.00 a night and "stay 4, pay 3", one night sells at
-  78.57. That's above the minimum and is reported as under, and a plan from 4 nights avoids it.
-- **Must the extra adult's charge cover an adult's park fee where only teenagers can pay it?** That's
-  a room whose `max_adults` are all included. It does, since the channel can't tell a teenager from
-  one adult too many. So if the park asks 200 for an adult, a teenager for whom the lodge asks 100
-  in all is charged 200. The alternative is to trust `max_adults`, and cover the teenager's fee only.
-- **What is the "stated minimum"?** It's taken as an amount for each room and night, set by season,
-  that the lodge keeps after park fees. A stay's minimum is the sum over its nights, free ones too.
-- **What if the lodge's own rate or offer goes below that minimum?** The minimum wins, on both
-  sides. So a minimum above the single rate raises what a single guest is quoted, and the report
-  shows no difference for it.
-- **Does the channel collect park fees?** It has no field for them, so they're inside its prices.
-  Commission and taxes aren't modelled, so a lodge that pays them has to allow for it in its minimum.
-- **Does one adult with children pay the single supplement?** Yes, unless a child pays the full rate.
-  So in the example's tent in February, an adult and a child of 15 pay 775.00 before park fees, and
-  two adults pay 760.00.
-- **What is the best fit?** The room price follows the adults that it includes, so that singles and
-  families never pull a couple's price away. The extra guest charges are fitted to all parties.
-- **Who chooses the plans?** The tariff names them and their minimum stays. Only prices are fitted.
+None.
 
 ## Rules that must always hold
 1. No checked stay sells below the lodge's minimum.
@@ -35,8 +10,29 @@
 4. Joining dates never changes the price of a date.
 5. A plan is called exact only if every checked quote matches to the cent.
 6. The differences in the report are those of the prices that were written.
+7. If the minimum is above what some party would pay for an open night before offers and park fees,
+   the report warns of that room and season, and otherwise it doesn't.
+8. An offer that no checked stay earns is always named in a warning.
+9. A warning never changes a price, a verdict or the exit code.
 
 ## Other rules
+- "Exact" covers the stays that a plan answers for: those from its minimum to just below the next
+  plan's, and any longer stay on which it's cheaper than every longer plan that could be booked. A
+  tie counts against the longer plan alone, so of two plans with the same prices, the shorter can be
+  "exact" while the longer is "approximate".
+- A short stay gets part of an offer that it hasn't earned, if its plan is also meant for stays that
+  earn it. With one plan, 100.00 a night and "stay 4, pay 3", one night sells at 78.57.
+- The extra adult's charge always covers an adult's park fee, even where only teenagers can pay it.
+- The stated minimum is an amount for each room and night, set by season, that the lodge keeps after
+  park fees. A stay's minimum is the sum over its nights, free ones too.
+- The minimum wins over the lodge's rates and offers, in its own quote and in the channel's.
+- Park fees are inside the channel's prices. Commission and taxes aren't modelled, so a lodge that
+  pays them has to allow for it in its minimum.
+- One adult with children pays the single supplement, unless a child pays the full rate. So an adult
+  and a child can pay more than two adults.
+- The room price follows the adults that it includes, so that singles and families never pull a
+  couple's price away. The extra guest charges are fitted to all parties.
+- The tariff names the plans and their minimum stays. Only prices are fitted.
 - A child's rate is rounded to the cent for each night, with halves going up.
 - Only nights within an offer's dates count toward it, and the cheapest of those are free.
 - Offers don't combine. A stay gets the one that saves the most.
@@ -56,7 +52,14 @@
 - A night that none of a plan's stays can include still gets a price: that of other nights with the
   same rate, fees and offers, or else one with no offer taken off. A plan with no stay at all is
   reported as "not checked".
-- An offer or a closure whose dates miss every season is accepted, and changes nothing.
+- An offer or a closure whose dates miss every season is accepted, and changes no price.
+- The report warns of each range of an offer that holds no open date, and of each closure that ends
+  before all the seasons or begins after them. A closure in a gap between seasons gets no warning.
+- A checked stay earns an offer if it has the offer's `stay` nights within the offer's dates, in a
+  row or not, and whether or not the offer saves it anything.
+- Warnings come before the summary, whatever `--examples` is: minimums by room and season, then
+  offers, then closures, each in the tariff's order.
 - Names are compared just as they're written, so "Tent" and "tent" are two rooms.
 - The mean gap is rounded up, so that only an exact plan shows 0.00.
 - A tariff with an unknown field is refused, and so is an `--out` that names the tariff.
+- A closed output pipe ends the command with exit code 141.
