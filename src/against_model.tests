@@ -3,6 +3,7 @@ import ./fit_model { expect_fitted }
 import ./model { SheetRow, cells_of }
 import ./money { Money }
 import ./tariff { Room, Tariff }
+import ./warnings_model { warning_lines }
 import ./worked_model { expect_worked }
 
 fn expect_one_price_a_night(tariff: Tariff, sheet: [SheetRow]) {
@@ -169,6 +170,11 @@ pub fn expect_agreement(tariff: Tariff, examples: Size, csv: Str, report: Str) {
   by_room = tariff.rooms.map(room => findings(tariff, room, sheet))
   sections = report.split_text("\n\n")
   expect_scope(tariff, by_room, sections[0])
-  expect_summary(tariff, by_room, sections[1])
-  expect_examples(tariff, sheet, largest_gaps(by_room).first_items(examples), sections[2..])
+
+  warnings = warning_lines(tariff).map(line => "  {line}")
+  if not warnings.is_empty() { expect sections[1] == "Warnings\n" + warnings.join("\n") }
+
+  rest = sections[if warnings.is_empty() { 1 } else { 2 }..]
+  expect_summary(tariff, by_room, rest[0])
+  expect_examples(tariff, sheet, largest_gaps(by_room).first_items(examples), rest[1..])
 }

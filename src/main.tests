@@ -3,8 +3,8 @@ import json
 import server/scenarios { CommandResult, check_all_or_nothing, read_file, run_command, write_file }
 import ./against_model { expect_agreement }
 import ./random_tariffs { draw_tariff }
-import ./samples { mara, mara_json }
-import ./tariff { Tariff }
+import ./samples { low_season, mara, mara_json, march, tent }
+import ./tariff { Rate, Room, Season, Tariff }
 
 fn with_tool(scene: fn()) {
   scenarios.run(
@@ -87,4 +87,105 @@ test "whatever fails, the file has the old rates or all of the new ones" with sc
     )
     check_all_or_nothing("mara.json --out rates.csv")
   })
+}
+
+// The rows are those that the command wrote before it had any warnings.
+fn expect_run(lodge: Tariff, examples: Size, report: Str, rows: [Str]) {
+  with_tool(() => {
+    write_file("lodge.json", json.encode(lodge))
+    expect run_command("lodge.json --out rates.csv -n {examples}")
+      == CommandResult { exit_code: 0, stdout: "{report}\n" }
+
+    sheet = read_file("rates.csv") else panic("there are no rates")
+    expect sheet.lines()[1..] == rows
+  })
+}
+
+test "a minimum of 2,500 for 250 is warned of, and the plan is still exact" with scenarios {
+  lodge = low_season(minimum: 2500)
+  report = """
+    Mara Camp, in USD with park fees included
+    Checked stays of up to 4 nights, from every open date:
+      Tent: 4 parties on each of 18 stays
+
+    Warnings
+      Tent, Low: the minimum of 2,500.00 is above the lowest rate, 380.00
+
+    Room  Plan      Result  Quotes  Matching  Mean gap  Most under  Most over
+    Tent  Standard  exact       72        72      0.00           -          -
+    """
+  expect_run(lodge, 0, report, [
+    "Tent,Standard,1,2027-03-01,2027-03-06,1,USD,2600.00,100.00,100.00",
+  ])
+}
+
+test "an equal minimum, a closed season and a closed gap get no warning" with scenarios {
+  lodge = Tariff {
+    ..low_season(),
+    seasons: [
+      Season { name: "Low", dates: [march(1, 4)] },
+      Season { name: "Rains", dates: [march(5, 6)] },
+      Season { name: "High", dates: [march(9, 12)] },
+    ],
+    closed: [march(5, 6), march(7, 8)],
+    rooms: [
+      tent([
+        ("Low", Rate { sharing: 300, single_supplement: 80, minimum: 380 }),
+        ("Rains", Rate { sharing: 200, single_supplement: 0, minimum: 900 }),
+        ("High", Rate { sharing: 400, single_supplement: 100, minimum: 450 }),
+      ]),
+    ],
+  }
+
+  report = """
+    Mara Camp, in USD with park fees included
+    Checked stays of up to 4 nights, from every open date:
+      Tent: 4 parties on each of 20 stays
+
+    Room  Plan      Result  Quotes  Matching  Mean gap  Most under  Most over
+    Tent  Standard  exact       80        80      0.00           -          -
+    """
+  expect_run(lodge, 0, report, [
+    "Tent,Standard,1,2027-03-01,2027-03-04,1,USD,480.00,320.00,320.00",
+    "Tent,Standard,1,2027-03-09,2027-03-12,1,USD,600.00,400.00,400.00",
+  ])
+}
+
+test "minimums are warned of by room and season, against the parties that fit" with scenarios {
+  low = Rate { sharing: 100, single_supplement: 150, minimum: 220 }
+  high = Rate { sharing: 400, single_supplement: 100, minimum: 500.01 }
+  hide = tent([("Low", low), ("High", Rate { ..high, minimum: 600 })])
+  lodge = Tariff {
+    ..low_season(),
+    seasons: [
+      Season { name: "High", dates: [march(4, 6)] },
+      Season { name: "Low", dates: [march(1, 3)] },
+    ],
+    rooms: [
+      tent([("Low", low), ("High", high)]),
+      Room { ..hide, name: "Hide", max_guests: 1, max_adults: 1 },
+    ],
+  }
+
+  report = """
+    Mara Camp, in USD with park fees included
+    Checked stays of up to 4 nights, from every open date:
+      Tent: 4 parties on each of 18 stays
+      Hide: 1 party on each of 18 stays
+
+    Warnings
+      Tent, High: the minimum of 500.01 is above the lowest rate, 500.00
+      Tent, Low: the minimum of 220.00 is above the lowest rate, 200.00
+      Hide, High: the minimum of 600.00 is above the lowest rate, 500.00
+
+    Room  Plan      Result       Quotes  Matching  Mean gap  Most under  Most over
+    Tent  Standard  approximate      72        30     33.34           -     150.00
+    Hide  Standard  approximate      18        12     16.67           -      90.00
+    """
+  expect_run(lodge, 0, report, [
+    "Tent,Standard,1,2027-03-01,2027-03-03,1,USD,350.00,100.00,100.00",
+    "Tent,Standard,1,2027-03-04,2027-03-06,1,USD,600.01,399.99,399.99",
+    "Hide,Standard,1,2027-03-01,2027-03-03,1,USD,350.00,100.00,100.00",
+    "Hide,Standard,1,2027-03-04,2027-03-06,1,USD,700.00,100.00,100.00",
+  ])
 }

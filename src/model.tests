@@ -5,7 +5,7 @@ import time { Date }
 import ./money { Money }
 import ./tariff { Dates, FeeBand, Plan, Rate, Room, Tariff }
 
-fn has_date(ranges: [Dates], date: Date) -> Bool {
+pub fn has_date(ranges: [Dates], date: Date) -> Bool {
   ranges.any(range => range.from <= date <= range.to)
 }
 

@@ -4,10 +4,14 @@ import ./money { Money, shown }
 import ./tally { Comparison }
 import ./tariff { Nights, Tariff }
 import ./translation { Translation, is_rightly_judged }
+import ./warnings { Warning }
 import ./working
 
 pub fn text(tariff: Tariff, rooms: [Translation], examples: Size) -> Text {
-  var sections: List<Text> = [scope(tariff, rooms), summary(rooms)]
+  var sections: List<Text> = [scope(tariff, rooms)]
+  found = warnings.all_for(tariff, rooms)
+  if not found.is_empty() { sections.push(warning_list(found)) }
+  sections.push(summary(rooms))
   for at, example in largest_differences(rooms).first_items(examples) {
     if at == 0 { sections.push("Largest differences\n") }
     sections.push("{at + 1}. {working.text(rooms[example.room], example.plan, example.comparison)}")
@@ -35,6 +39,12 @@ fn lengths(shortest: Nights, longest: Nights) -> Text {
   most = longest.with_noun("night")
   if shortest == longest { return most }
   if shortest == 1 { "up to {most}" } else { "{shortest} to {most}" }
+}
+
+fn warning_list(found: [Warning]) -> Text {
+  var out = "Warnings\n"
+  for warning in found { out += "  {warning.line()}\n" }
+  out
 }
 
 fn summary(rooms: [Translation]) -> Text {

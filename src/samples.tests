@@ -1,6 +1,7 @@
 // Tariffs and helpers that the tests share.
 import time { Date }
-import ./tariff { Tariff }
+import ./money { Amount }
+import ./tariff { Channel, Dates, ParkFees, Plan, Rate, Room, Season, Tariff }
 
 const mara_bytes: [u8] = embed "../examples/mara.json"
 
@@ -16,3 +17,33 @@ pub fn mara_with(before: Str, after: Str) -> Tariff {
 }
 
 pub fn date(text: Str) -> Date { Date.parse(text) else panic("a test has a bad date") }
+
+pub fn dates(from: Str, to: Str) -> Dates { Dates { from: date(from), to: date(to) } }
+
+// Days of March 2027.
+pub fn march(from: Int, to: Int) -> Dates {
+  dates("2027-03-{from.zero_pad(2)}", "2027-03-{to.zero_pad(2)}")
+}
+
+pub fn tent(rates: [(Text, Rate)]) -> Room {
+  Room {
+    name: "Tent",
+    max_guests: 2,
+    max_adults: 2,
+    included_guests: 1,
+    rates: Map.of_pairs(rates),
+  }
+}
+
+// One tent for six nights, in which a lone adult has the lowest rate, 380.
+pub fn low_season(minimum: Amount = 250) -> Tariff {
+  Tariff {
+    lodge: "Mara Camp",
+    currency: "USD",
+    seasons: [Season { name: "Low", dates: [march(1, 6)] }],
+    park_fees: [ParkFees { dates: [dates("2027-01-01", "2027-12-31")], adult: 100 }],
+    rooms: [tent([("Low", Rate { sharing: 300, single_supplement: 80, minimum })])],
+    channel: Channel { child_up_to_age: 11, plans: [Plan { name: "Standard", min_stay: 1 }] },
+    check_up_to_nights: 4,
+  }
+}
