@@ -40,6 +40,11 @@ pub fn Checks.of(tariff: Tariff, room: Room) -> Checks {
   }
 }
 
+// A stay that's too short for every plan has no quote on the channel, so it isn't checked.
+pub fn Checks.can_sell(self, stays: Stays) -> Bool {
+  stays.terms.size >= @tariff.channel.plans[0].min_stay
+}
+
 // `party` and `stays` are positions. The first arrival stands for the rest.
 pub spec fn Checks.booking(self, party: Int, stays: Int) -> Booking? {
   weighted = try @parties.get(party)

@@ -3,8 +3,8 @@ import json
 import server/scenarios { CommandResult, check_all_or_nothing, read_file, run_command, write_file }
 import ./against_model { expect_agreement }
 import ./random_tariffs { draw_tariff }
-import ./samples { low_season, mara, mara_json, march, tent }
-import ./tariff { Rate, Room, Season, Tariff }
+import ./samples { dates, four_for_three, low_season, mara, mara_json, march, tent }
+import ./tariff { Offer, Plan, Rate, Room, Season, Tariff }
 
 fn with_tool(scene: fn()) {
   scenarios.run(
@@ -187,5 +187,59 @@ test "minimums are warned of by room and season, against the parties that fit" w
     "Tent,Standard,1,2027-03-04,2027-03-06,1,USD,600.01,399.99,399.99",
     "Hide,Standard,1,2027-03-01,2027-03-03,1,USD,350.00,100.00,100.00",
     "Hide,Standard,1,2027-03-04,2027-03-06,1,USD,700.00,100.00,100.00",
+  ])
+}
+
+test "an offer's range in last year is warned of, though another earns it" with scenarios {
+  var lodge = low_season()
+  lodge.offers = [four_for_three([march(1, 6), dates("2026-03-20", "2026-03-31")])]
+  lodge.channel.plans.push(Plan { name: "Four nights", min_stay: 4 })
+  report = """
+    Mara Camp, in USD with park fees included
+    Checked stays of up to 4 nights, from every open date:
+      Tent: 4 parties on each of 18 stays
+
+    Warnings
+      Stay 4, pay 3: no open date from 2026-03-20 to 2026-03-31
+
+    Room  Plan         Result  Quotes  Matching  Mean gap  Most under  Most over
+    Tent  Standard     exact       60        60      0.00           -          -
+    Tent  Four nights  exact       12        12      0.00           -          -
+    """
+  expect_run(lodge, 0, report, [
+    "Tent,Standard,1,2027-03-01,2027-03-06,1,USD,480.00,320.00,320.00",
+    "Tent,Four nights,4,2027-03-01,2027-03-06,1,USD,385.00,265.00,265.00",
+  ])
+}
+
+test "an offer that's cut by a closure, has no dates or is all closed is unearned" with scenarios {
+  lodge = Tariff {
+    ..low_season(),
+    seasons: [Season { name: "Low", dates: [march(1, 7)] }],
+    closed: [march(4, 4)],
+    offers: [
+      four_for_three([march(1, 7)]),
+      Offer { name: "Weekend", stay: 2, pay: 1, dates: [] },
+      Offer { name: "Fly-in", stay: 3, pay: 2, dates: [march(4, 4)] },
+    ],
+  }
+
+  report = """
+    Mara Camp, in USD with park fees included
+    Checked stays of up to 4 nights, from every open date:
+      Tent: 4 parties on each of 12 stays
+
+    Warnings
+      Stay 4, pay 3: no checked stay earns it
+      Weekend: no checked stay earns it
+      Fly-in: no open date from 2027-03-04 to 2027-03-04
+      Fly-in: no checked stay earns it
+
+    Room  Plan      Result  Quotes  Matching  Mean gap  Most under  Most over
+    Tent  Standard  exact       48        48      0.00           -          -
+    """
+  expect_run(lodge, 0, report, [
+    "Tent,Standard,1,2027-03-01,2027-03-03,1,USD,480.00,320.00,320.00",
+    "Tent,Standard,1,2027-03-05,2027-03-07,1,USD,480.00,320.00,320.00",
   ])
 }

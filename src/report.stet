@@ -20,14 +20,13 @@ pub fn text(tariff: Tariff, rooms: [Translation], examples: Size) -> Text {
   sections.join("\n")
 }
 
-// A stay that's too short for every plan has no quote on the channel, so it isn't checked.
 fn scope(tariff: Tariff, rooms: [Translation]) -> Text {
   shortest = tariff.channel.plans[0].min_stay
   var out = "{tariff.lodge}, in {tariff.currency} with park fees included\n"
   out += "Checked stays of {lengths(shortest, tariff.check_up_to_nights)}, from every open date:\n"
   for translation in rooms {
     parties = translation.checks.parties.size.with_noun("party", "parties")
-    checked = translation.checks.stays.filter(group => group.terms.size >= shortest)
+    checked = translation.checks.stays.filter(group => translation.checks.can_sell(group))
     stays = checked.sum(group => group.arrivals.count).with_noun("stay")
     out += "  {translation.checks.room.name}: {parties} on each of {stays}\n"
   }

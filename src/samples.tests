@@ -1,7 +1,7 @@
 // Tariffs and helpers that the tests share.
 import time { Date }
 import ./money { Amount }
-import ./tariff { Channel, Dates, ParkFees, Plan, Rate, Room, Season, Tariff }
+import ./tariff { Channel, Dates, Offer, ParkFees, Plan, Rate, Room, Season, Tariff }
 
 const mara_bytes: [u8] = embed "../examples/mara.json"
 
@@ -33,6 +33,10 @@ pub fn tent(rates: [(Text, Rate)]) -> Room {
     included_guests: 1,
     rates: Map.of_pairs(rates),
   }
+}
+
+pub fn four_for_three(ranges: [Dates]) -> Offer {
+  Offer { name: "Stay 4, pay 3", stay: 4, pay: 3, dates: ranges }
 }
 
 // One tent for six nights, in which a lone adult has the lowest rate, 380.

@@ -1,5 +1,5 @@
-import ./samples { low_season, mara, tent }
-import ./tariff { ChildBand, Rate, Room }
+import ./samples { four_for_three, low_season, mara, march, tent }
+import ./tariff { ChildBand, Offer, Plan, Rate, Room }
 
 fn lines(tariff: Tariff) -> List<Text> {
   rooms = tariff.rooms.map(room => Translation.of(tariff, room))
@@ -19,4 +19,38 @@ test "a child can give the lowest rate, but only by paying in full and ending th
   expect lines(tariff) == ["Tent, Low: the minimum of 220.00 is above the lowest rate, 200.00"]
   expect lines(Tariff { ..tariff, child_bands: [ChildBand { up_to_age: 17, percent: 99.99 }] })
     == []
+}
+
+test "a minimum that only trims an offer gets no warning" {
+  expect lines(Tariff { ..low_season(minimum: 379), offers: [four_for_three([march(1, 6)])] }) == []
+}
+
+test "an offer's nights needn't be in a row, but a checked stay has to reach them all" {
+  tariff = Tariff { ..low_season(), offers: [four_for_three([march(1, 2), march(4, 5)])] }
+  expect lines(tariff) == ["Stay 4, pay 3: no checked stay earns it"]
+  expect lines(Tariff { ..tariff, check_up_to_nights: 5 }) == []
+}
+
+test "a stay that's too short for every plan doesn't earn an offer" {
+  var tariff = Tariff { ..low_season(), offers: [four_for_three([march(1, 6)])] }
+  tariff.check_up_to_nights = 7
+  tariff.channel.plans = [Plan { name: "Six nights", min_stay: 6 }]
+  expect lines(tariff) == []
+
+  tariff.channel.plans = [Plan { name: "A week", min_stay: 7 }]
+  expect lines(tariff) == ["Stay 4, pay 3: no checked stay earns it"]
+}
+
+test "an offer is earned even if it saves nothing, or another beats it" {
+  offer = four_for_three([march(1, 6)])
+  better = Offer { ..offer, name: "Stay 4, pay 1", pay: 1 }
+  expect lines(Tariff { ..low_season(), offers: [better, offer] }) == []
+
+  free = tent([("Low", Rate { sharing: 0, single_supplement: 0, minimum: 0 })])
+  expect lines(Tariff { ..low_season(), rooms: [free], offers: [offer] }) == []
+}
+
+test "offers that share a name are judged apart" {
+  offers: List<Offer> = [four_for_three([march(1, 6)]), four_for_three([march(6, 9)])]
+  expect lines(Tariff { ..low_season(), offers }) == ["Stay 4, pay 3: no checked stay earns it"]
 }

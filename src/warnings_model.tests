@@ -1,7 +1,7 @@
 // A slow model of the report's warnings. It tries every age, date and stay.
 import ./model
 import ./money { Money }
-import ./tariff { Room, Season, Tariff }
+import ./tariff { Offer, Room, Season, Tariff }
 
 fn shown(cents: Int) -> Text { Money.units(cents).text().with_commas() }
 
@@ -18,11 +18,31 @@ fn minimum_line(tariff: Tariff, room: Room, season: Season) -> Text? {
   "{place}: the minimum of {shown(minimum)} is above the lowest rate, {shown(lowest)}"
 }
 
+fn offer_lines(tariff: Tariff, offer: Offer) -> List<Text> {
+  days = model.open_days(tariff, tariff.rooms[0])
+  var lines = List<Text>()
+  for range in offer.dates {
+    if days.all(day => day.date < range.from or range.to < day.date) {
+      lines.push("{offer.name}: no open date from {range.from} to {range.to}")
+    }
+  }
+
+  nights_within = model.every_stay(tariff, days)
+    .filter(stay => tariff.channel.plans.any(plan => plan.min_stay <= stay.nights()))
+    .map(stay => days[stay.from..stay.to].count(day => model.has_date(offer.dates, day.date)))
+  if nights_within.all(nights => nights < offer.stay) {
+    lines.push("{offer.name}: no checked stay earns it")
+  }
+
+  lines
+}
+
 pub fn warning_lines(tariff: Tariff) -> List<Text> {
   var lines = List<Text>()
   for room in tariff.rooms {
     lines += tariff.seasons.filter_map(season => minimum_line(tariff, room, season))
   }
 
+  for offer in tariff.offers { lines += offer_lines(tariff, offer) }
   lines
 }
