@@ -4,7 +4,7 @@ import server/scenarios { CommandResult, check_all_or_nothing, read_file, run_co
 import ./against_model { expect_agreement }
 import ./random_tariffs { draw_tariff }
 import ./samples { dates, four_for_three, low_season, mara, mara_json, march, tent }
-import ./tariff { Offer, Plan, Rate, Room, Season, Tariff }
+import ./tariff { ChildBand, Offer, Plan, Rate, Room, Season, Tariff }
 
 fn with_tool(scene: fn()) {
   scenarios.run(
@@ -242,4 +242,63 @@ test "an offer that's cut by a closure, has no dates or is all closed is unearne
     "Tent,Standard,1,2027-03-01,2027-03-03,1,USD,480.00,320.00,320.00",
     "Tent,Standard,1,2027-03-05,2027-03-07,1,USD,480.00,320.00,320.00",
   ])
+}
+
+test "a closure outside the seasons is warned of, but not one that overlaps them" with scenarios {
+  lodge = Tariff {
+    ..low_season(),
+    closed: [dates("2026-03-03", "2026-03-04"), march(6, 9), march(7, 9)],
+  }
+
+  report = """
+    Mara Camp, in USD with park fees included
+    Checked stays of up to 4 nights, from every open date:
+      Tent: 4 parties on each of 14 stays
+
+    Warnings
+      Closed from 2026-03-03 to 2026-03-04: outside the seasons
+      Closed from 2027-03-07 to 2027-03-09: outside the seasons
+
+    Room  Plan      Result  Quotes  Matching  Mean gap  Most under  Most over
+    Tent  Standard  exact       56        56      0.00           -          -
+    """
+  expect_run(lodge, 0, report, ["Tent,Standard,1,2027-03-01,2027-03-05,1,USD,480.00,320.00,320.00"])
+}
+
+test "minimums come before offers and closures, however few examples are asked for" with scenarios {
+  lodge = Tariff {
+    ..low_season(minimum: 400),
+    child_bands: [ChildBand { up_to_age: 5, percent: 0 }],
+    offers: [four_for_three([dates("2026-03-01", "2026-03-06")])],
+    closed: [dates("2028-03-03", "2028-03-04")],
+  }
+
+  report = """
+    Mara Camp, in USD with park fees included
+    Checked stays of up to 4 nights, from every open date:
+      Tent: 5 parties on each of 18 stays
+
+    Warnings
+      Tent, Low: the minimum of 400.00 is above the lowest rate, 380.00
+      Stay 4, pay 3: no open date from 2026-03-01 to 2026-03-06
+      Stay 4, pay 3: no checked stay earns it
+      Closed from 2028-03-03 to 2028-03-04: outside the seasons
+
+    Room  Plan      Result       Quotes  Matching  Mean gap  Most under  Most over
+    Tent  Standard  approximate      90        72     88.89      800.00          -
+
+    Largest differences
+
+    1. Tent, Standard: the channel is 800.00 under the lodge
+       1 adult and 1 child (aged 11), 4 nights from 2027-03-01 or 2 other dates
+
+       Lodge    2027-03-01  1 adult           4 × 300.00  1,200.00
+                            child aged 11     4 × 300.00  1,200.00
+                            park fees         4 × 200.00    800.00
+                            total                         3,200.00
+       Channel  2027-03-01  room for 1 guest  4 × 500.00  2,000.00
+                            1 extra child     4 × 100.00    400.00
+                            total                         2,400.00
+    """
+  expect_run(lodge, 1, report, ["Tent,Standard,1,2027-03-01,2027-03-06,1,USD,500.00,300.00,100.00"])
 }

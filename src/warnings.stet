@@ -10,6 +10,7 @@ pub type Warning =
   | high_minimum(room: Name, season: Name, minimum: Money, lowest_rate: Money)
   | no_open_date(offer: Name, range: Dates)
   | unearned(offer: Name)
+  | stray_closure(Dates)
 
 pub fn Warning.line(self) -> Text {
   match self {
@@ -17,6 +18,7 @@ pub fn Warning.line(self) -> Text {
       "{room}, {season}: the minimum of {shown(minimum)} is above the lowest rate, {shown(lowest)}"
     :no_open_date(offer, range) => "{offer}: no open date from {range.from} to {range.to}"
     :unearned(offer) => "{offer}: no checked stay earns it"
+    :stray_closure(range) => "Closed from {range.from} to {range.to}: outside the seasons"
   }
 }
 
@@ -27,6 +29,11 @@ pub fn all_for(tariff: Tariff, rooms: [Translation]) -> List<Warning> {
 
   // Every room has the same open dates and stays, so the first stands for the rest.
   for at in 0..tariff.offers.size { found += about_offer(rooms[0].checks, at) }
+
+  for closure in tariff.closed {
+    if is_outside(tariff.seasons, closure) { found.push(:stray_closure(closure)) }
+  }
+
   found
 }
 
@@ -66,4 +73,10 @@ fn is_earned(checks: Checks, at: Size) -> Bool {
     within = stays.terms.count(terms => checks.calendar.terms[terms].offers.has(at))
     checks.can_sell(stays) and within >= checks.tariff.offers[at].stay
   })
+}
+
+// A closure in a gap between seasons isn't outside them, since the tariff needs it there.
+fn is_outside(seasons: [Season], closure: Dates) -> Bool {
+  seasons.all(season => season.dates.all(range => closure.to < range.from))
+    or seasons.all(season => season.dates.all(range => range.to < closure.from))
 }

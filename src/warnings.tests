@@ -1,4 +1,4 @@
-import ./samples { four_for_three, low_season, mara, march, tent }
+import ./samples { dates, four_for_three, low_season, mara, march, tent }
 import ./tariff { ChildBand, Offer, Plan, Rate, Room }
 
 fn lines(tariff: Tariff) -> List<Text> {
@@ -53,4 +53,10 @@ test "an offer is earned even if it saves nothing, or another beats it" {
 test "offers that share a name are judged apart" {
   offers: List<Offer> = [four_for_three([march(1, 6)]), four_for_three([march(6, 9)])]
   expect lines(Tariff { ..low_season(), offers }) == ["Stay 4, pay 3: no checked stay earns it"]
+}
+
+test "a closure is judged by the seasons' dates, whether or not they're open" {
+  closed: List<Dates> = [march(1, 2), march(1, 1), march(6, 6), dates("2027-02-28", "2027-02-28")]
+  expect lines(Tariff { ..low_season(), closed })
+    == ["Closed from 2027-02-28 to 2027-02-28: outside the seasons"]
 }

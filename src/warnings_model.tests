@@ -44,5 +44,16 @@ pub fn warning_lines(tariff: Tariff) -> List<Text> {
   }
 
   for offer in tariff.offers { lines += offer_lines(tariff, offer) }
+
+  dates = tariff.seasons
+    .flat_map(season => season.dates)
+    .flat_map(range => range.from.through(range.to))
+    .sorted()
+  for range in tariff.closed {
+    if range.to < dates[0] or range.from > dates[dates.size - 1] {
+      lines.push("Closed from {range.from} to {range.to}: outside the seasons")
+    }
+  }
+
   lines
 }
