@@ -1,13 +1,17 @@
 // Tells the lodge how closely the channel follows its tariff.
 import unicode
 import ./money { Money, shown }
+import ./stated
 import ./tally { Comparison }
 import ./tariff { Nights, Tariff }
-import ./translation { Translation, is_rightly_judged }
+import ./translation { Translation, are_rooms_of, is_rightly_judged }
 import ./warnings { Warning }
 import ./working
 
 pub fn text(tariff: Tariff, rooms: [Translation], examples: Size) -> Text {
+  proved require are_rooms_of(tariff, rooms)
+  proved require stated.are_shortest_first(tariff.channel.plans)
+
   var sections: List<Text> = [scope(tariff, rooms)]
   found = warnings.all_for(tariff, rooms)
   if not found.is_empty() { sections.push(warning_list(found)) }

@@ -6,7 +6,9 @@ import ./money { Amount }
 import ./parties { Party }
 import ./rate_plan { RatePlan }
 import ./rows { Row }
-import ./tariff { ChildBand, Dates, FeeBand, Offer, ParkFees, Plan, Rate, Room, Tariff, adult_age }
+import ./tariff {
+  ChildBand, Dates, FeeBand, Offer, ParkFees, Plan, Rate, Room, Season, Tariff, adult_age,
+}
 
 pub spec fn includes(ranges: [Dates], day: Int) -> Bool {
   any range in ranges { range.from.day_number() <= day <= range.to.day_number() }
@@ -296,4 +298,59 @@ pub spec fn never_overprices(tariff: Tariff, room: Room, rows: [Row]) -> Bool {
       if is_in_row(row, day) { is_no_dearer_than_needed(tariff, room, row.prices, day) }
     }
   }
+}
+
+// On some open night of the season, a party would pay less than the minimum, before offers and
+// park fees.
+pub spec fn has_high_minimum(tariff: Tariff, room: Room, season: Season) -> Bool {
+  any day: Int {
+    is_open(tariff, day) and includes(season.dates, day) and any party: Party {
+      night = lodge_night(tariff, room, party, day)
+      fits(room, party) and night.rate < night.minimum
+    }
+  }
+}
+
+// Some party that fits the room pays this for a night, and none pays less.
+pub spec fn is_lowest_rate(bands: [ChildBand], room: Room, rate: Rate, cents: Int) -> Bool {
+  any party: Party {
+    fits(room, party) and party_rate(bands, rate, party) == cents
+  }
+    and every party: Party {
+      if fits(room, party) { party_rate(bands, rate, party) >= cents }
+    }
+}
+
+pub spec fn has_open_date(tariff: Tariff, range: Dates) -> Bool {
+  any day: Int {
+    range.from.day_number() <= day <= range.to.day_number() and is_open(tariff, day)
+  }
+}
+
+// The stay from the day `arrival` is checked, and has enough nights within the offer's dates.
+pub spec fn earns(tariff: Tariff, offer: Offer, arrival: Int, nights: Int) -> Bool {
+  nights <= tariff.check_up_to_nights
+    and tariff.channel.plans.any(plan => plan.min_stay <= nights)
+    and every day in arrival..arrival + nights { is_open(tariff, day) }
+    and range_list(arrival, arrival + nights).count(day => includes(offer.dates, day)) >= offer.stay
+}
+
+pub spec fn is_earned(tariff: Tariff, offer: Offer) -> Bool {
+  any arrival: Int {
+    any nights: Int { earns(tariff, offer, arrival, nights) }
+  }
+}
+
+// Every date of every season is after the closure, or else every one is before it.
+pub spec fn is_outside_seasons(tariff: Tariff, closure: Dates) -> Bool {
+  every day: Int {
+    if is_in_a_season(tariff, day) { closure.to.day_number() < day }
+  }
+    or every day: Int {
+      if is_in_a_season(tariff, day) { day < closure.from.day_number() }
+    }
+}
+
+pub spec fn is_in_a_season(tariff: Tariff, day: Int) -> Bool {
+  any season in tariff.seasons { includes(season.dates, day) }
 }

@@ -74,6 +74,13 @@ pub spec fn is_true(checks: Checks, plans: [RatePlan], plan: Int, comparison: Co
       == stated.channel_quote(checks.tariff, checks.room, plans[plan].rows, booking)
 }
 
+// There's a translation for each of the tariff's rooms, in order.
+pub spec fn are_rooms_of(tariff: Tariff, rooms: [Translation]) -> Bool {
+  rooms.size == tariff.rooms.size and every at, one in rooms {
+    identical(one.checks.tariff, tariff) and identical(one.checks.room, tariff.rooms[at])
+  }
+}
+
 pub fn Translation.of(tariff: Tariff, room: Room) -> Translation {
   proved require stated.are_shortest_first(tariff.channel.plans)
   claim if succeeds {

@@ -1,10 +1,15 @@
 // Finds what may be a slip in the tariff, though it could also be meant.
-import ./calendar { Terms }
+part proofs/warnings
+
+import ./calendar { Terms, has_day }
 import ./checks { Checks }
 import ./lodge { NightCost }
 import ./money { Money, shown }
-import ./tariff { Dates, Name, Season, Tariff, is_among }
-import ./translation { Translation }
+import ./parties { Party }
+import ./stated
+import ./stays { has_terms, lists }
+import ./tariff { Dates, Name, Offer, Rate, Room, Season, Tariff, is_among }
+import ./translation { Translation, are_rooms_of, rates_are_alike }
 
 pub type Warning =
   | high_minimum(room: Name, season: Name, minimum: Money, lowest_rate: Money)
@@ -22,23 +27,98 @@ pub fn Warning.line(self) -> Text {
   }
 }
 
+// The tariff calls for this warning, with just these names, amounts and dates.
+pub spec fn Warning.is_due(self, tariff: Tariff) -> Bool {
+  match self {
+    :high_minimum(..) => any room in tariff.rooms {
+      any season in tariff.seasons { @is_true_of(tariff, room, season) }
+    }
+    :no_open_date(name, range) => not stated.has_open_date(tariff, range)
+      and any offer in tariff.offers { offer.name == name and offer.dates.has(range) }
+    :unearned(name) => any offer in tariff.offers {
+      offer.name == name and not stated.is_earned(tariff, offer)
+    }
+    :stray_closure(range) => tariff.closed.has(range) and stated.is_outside_seasons(tariff, range)
+  }
+}
+
+pub spec fn Warning.is_true_of(self, tariff: Tariff, room: Room, season: Season) -> Bool {
+  self is :high_minimum(room_name, season_name, minimum, lowest)
+    and room_name == room.name
+    and season_name == season.name
+    and stated.has_high_minimum(tariff, room, season)
+    and room.rates.get(season.name) is some(rate)
+    and minimum == rate.minimum
+    and stated.is_lowest_rate(tariff.child_bands, room, rate, lowest.units)
+}
+
+// The offer is named for each range with no open date, and if no checked stay earns it.
+pub spec fn mentions_offer(warnings: [Warning], tariff: Tariff, offer: Offer) -> Bool {
+  (stated.is_earned(tariff, offer) or warnings.has(:unearned(offer.name)))
+    and every range in offer.dates {
+      stated.has_open_date(tariff, range) or warnings.has(:no_open_date(offer.name, range))
+    }
+}
+
+// The room is named with each season whose minimum is above what some party would pay.
+pub spec fn mentions_room(warnings: [Warning], tariff: Tariff, room: Room) -> Bool {
+  every season in tariff.seasons {
+    if stated.has_high_minimum(tariff, room, season) {
+      any warning in warnings { warning.is_true_of(tariff, room, season) }
+    }
+  }
+}
+
 // Returns the warnings in the order that they're printed.
 pub fn all_for(tariff: Tariff, rooms: [Translation]) -> List<Warning> {
-  var found =
-    rooms.flat_map(room => tariff.seasons.filter_map(season => about_minimum(room.checks, season)))
+  proved require are_rooms_of(tariff, rooms)
+  proved require stated.are_shortest_first(tariff.channel.plans)
 
-  // Every room has the same open dates and stays, so the first stands for the rest.
-  for at in 0..tariff.offers.size { found += about_offer(rooms[0].checks, at) }
+  // There's no false alarm.
+  claim every warning in result { warning.is_due(tariff) }
 
-  for closure in tariff.closed {
-    if is_outside(tariff.seasons, closure) { found.push(:stray_closure(closure)) }
+  // No slip of these kinds goes unmentioned.
+  claim every room in tariff.rooms { mentions_room(result, tariff, room) }
+  claim every offer in tariff.offers { mentions_offer(result, tariff, offer) }
+  claim every closure in tariff.closed {
+    if stated.is_outside_seasons(tariff, closure) { result.has(:stray_closure(closure)) }
   }
 
-  found
+  var found = List<Warning>()
+  for at, room in rooms {
+    invariant every warning in found { warning.is_due(tariff) }
+    invariant every done in 0..at { mentions_room(found, tariff, tariff.rooms[done]) }
+
+    found += about_room(room.checks)
+  }
+
+  // Every room has the same open dates and stays, so the first stands for the rest.
+  for at in 0..tariff.offers.size {
+    invariant every warning in found { warning.is_due(tariff) }
+    invariant every room in tariff.rooms { mentions_room(found, tariff, room) }
+    invariant every done in 0..at { mentions_offer(found, tariff, tariff.offers[done]) }
+
+    found += about_offer(rooms[0].checks, at)
+  }
+
+  found + about_closures(tariff)
+}
+
+fn about_room(checks: Checks) -> List<Warning> {
+  proved require any room in checks.tariff.rooms { identical(room, checks.room) }
+  claim every warning in result { warning.is_due(checks.tariff) }
+  claim mentions_room(result, checks.tariff, checks.room)
+
+  checks.tariff.seasons.filter_map(season => about_minimum(checks, season))
 }
 
 // A season's nights all have the same rate and minimum, so its first open one stands for the rest.
 fn about_minimum(checks: Checks, season: Season) -> Warning? {
+  proved require checks.tariff.seasons.has(season)
+  claim (result is not none) == stated.has_high_minimum(checks.tariff, checks.room, season)
+  claim if result is some(warning) { warning.is_true_of(checks.tariff, checks.room, season) }
+
+  proof season_has_one_rate(checks, season)
   night = try checks.calendar.nights.first_where(one => is_among(one.date, season.dates))
   terms = checks.calendar.terms[night.terms]
   lowest = lowest_rate(checks, terms)
@@ -49,12 +129,21 @@ fn about_minimum(checks: Checks, season: Season) -> Warning? {
 
 // It isn't always a lone adult's, since two who share can pay less than one with the supplement.
 fn lowest_rate(checks: Checks, terms: Terms) -> Money {
-  checks.parties.map(one => NightCost.of(checks.tariff.child_bands, terms, one.party).rate).min()
-    else panic("a lone adult fits any room")
+  claim stated.is_lowest_rate(checks.tariff.child_bands, checks.room, terms.rate, result.units)
+
+  rates = checks.parties.map(one => NightCost.of(checks.tariff.child_bands, terms, one.party).rate)
+  lowest = rates.min() else panic("a lone adult fits any room")
+  proof listed_have_the_lowest(checks, terms.rate, lowest.units)
+  lowest
 }
 
 // `at` is a position in the tariff's offers.
 fn about_offer(checks: Checks, at: Size) -> List<Warning> {
+  proved require at < checks.tariff.offers.size
+  proved require stated.are_shortest_first(checks.tariff.channel.plans)
+  claim every warning in result { warning.is_due(checks.tariff) }
+  claim mentions_offer(result, checks.tariff, checks.tariff.offers[at])
+
   offer = checks.tariff.offers[at]
   var found = offer.dates
     .filter(range => not has_open_date(checks, range))
@@ -64,19 +153,46 @@ fn about_offer(checks: Checks, at: Size) -> List<Warning> {
 }
 
 fn has_open_date(checks: Checks, range: Dates) -> Bool {
+  claim result == stated.has_open_date(checks.tariff, range)
+
   checks.calendar.nights.any(night => range.from <= night.date <= range.to)
 }
 
 // The nights within the offer's dates needn't be in a row.
 fn is_earned(checks: Checks, at: Size) -> Bool {
-  checks.stays.any(stays => {
-    within = stays.terms.count(terms => checks.calendar.terms[terms].offers.has(at))
-    checks.can_sell(stays) and within >= checks.tariff.offers[at].stay
+  proved require at < checks.tariff.offers.size
+  proved require stated.are_shortest_first(checks.tariff.channel.plans)
+  claim result == stated.is_earned(checks.tariff, checks.tariff.offers[at])
+
+  proof listed_earn_alike(checks, at)
+  checks.stays.any(group => {
+    within = group.terms.count(terms => checks.calendar.terms[terms].offers.has(at))
+    checks.can_sell(group) and within >= checks.tariff.offers[at].stay
   })
 }
 
+fn about_closures(tariff: Tariff) -> List<Warning> {
+  claim every warning in result { warning.is_due(tariff) }
+  claim every closure in tariff.closed {
+    if stated.is_outside_seasons(tariff, closure) { result.has(:stray_closure(closure)) }
+  }
+
+  tariff.closed
+    .filter(range => is_outside(tariff, range))
+    .map(range => Warning.stray_closure(range))
+}
+
 // A closure in a gap between seasons isn't outside them, since the tariff needs it there.
-fn is_outside(seasons: [Season], closure: Dates) -> Bool {
-  seasons.all(season => season.dates.all(range => closure.to < range.from))
-    or seasons.all(season => season.dates.all(range => range.to < closure.from))
+fn is_outside(tariff: Tariff, closure: Dates) -> Bool {
+  claim result == stated.is_outside_seasons(tariff, closure)
+
+  prove every season in tariff.seasons {
+    every range in season.dates {
+      stated.is_in_a_season(tariff, range.from.day_number())
+        and stated.is_in_a_season(tariff, range.to.day_number())
+    }
+  }
+
+  tariff.seasons.all(season => season.dates.all(range => closure.to < range.from))
+    or tariff.seasons.all(season => season.dates.all(range => range.to < closure.from))
 }

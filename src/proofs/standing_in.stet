@@ -32,7 +32,7 @@ proof fn counts_are_alike(
   claim mix.count(f) == ages.count(f)
 }
 
-proof fn rates_are_alike(tariff: Tariff, rate: Rate, listed: Party, party: Party) {
+pub proof fn rates_are_alike(tariff: Tariff, rate: Rate, listed: Party, party: Party) {
   require listed.stands_for(tariff, party)
 
   spec bands = tariff.child_bands
