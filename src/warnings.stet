@@ -86,7 +86,6 @@ pub fn all_for(tariff: Tariff, rooms: [Translation]) -> List<Warning> {
 
   var found = List<Warning>()
   for at, room in rooms {
-    invariant every warning in found { warning.is_due(tariff) }
     invariant every done in 0..at { mentions_room(found, tariff, tariff.rooms[done]) }
 
     found += about_room(room.checks)

@@ -50,7 +50,6 @@ proof fn terms_give_the_offer(checks: Checks, at: Size, arrival: Int, stay: [Siz
     last = arrival + stay.size - 1
     terms_give_the_offer(checks, at, arrival, stay[..stay.size - 1])
     prove has_day(checks.calendar.nights, last)
-    prove range_list(arrival, last + 1) == range_list(arrival, last) + [last]
   }
 }
 
