@@ -1,7 +1,10 @@
 # Notes
 
 ## Open questions for the owner
-None.
+- With `age_bands`, should a band be 0.00 on a night when its children are free only because the
+  sharing rate is 0.00, or their part of it rounds to that? If the night has a single supplement and
+  an offer joins it to a dearer season, step 2 of the fit can give a charge, since the child changes
+  how the free night is spread. Rule 11 was taken to outrank the fit, so the charge is 0.00.
 
 ## Rules that must always hold
 1. No checked stay sells below the lodge's minimum.
@@ -14,6 +17,10 @@ None.
    the report warns of that room and season, and otherwise it doesn't.
 8. An offer that no checked stay earns is always named in a warning.
 9. A warning never changes a price, a verdict or the exit code.
+10. With `age_bands`, outside every offer's dates, a night for adults alone costs just what the lodge
+    asks for that night, unless a teenager's higher park fee forces it up.
+11. With `age_bands`, on a night when the lodge and the park take every age in a band free, its
+    charge is 0.00.
 
 ## Other rules
 - "Exact" covers the stays that a plan answers for: those from its minimum to just below the next
@@ -22,7 +29,6 @@ None.
   "exact" while the longer is "approximate".
 - A short stay gets part of an offer that it hasn't earned, if its plan is also meant for stays that
   earn it. With one plan, 100.00 a night and "stay 4, pay 3", one night sells at 78.57.
-- The extra adult's charge always covers an adult's park fee, even where only teenagers can pay it.
 - The stated minimum is an amount for each room and night, set by season, that the lodge keeps after
   park fees. A stay's minimum is the sum over its nights, free ones too.
 - The minimum wins over the lodge's rates and offers, in its own quote and in the channel's.
@@ -30,20 +36,13 @@ None.
   pays them has to allow for it in its minimum.
 - One adult with children pays the single supplement, unless a child pays the full rate. So an adult
   and a child can pay more than two adults.
-- The room price follows the adults that it includes, so that singles and families never pull a
-  couple's price away. The extra guest charges are fitted to all parties.
 - The tariff names the plans and their minimum stays. Only prices are fitted.
 - A child's rate is rounded to the cent for each night, with halves going up.
 - Only nights within an offer's dates count toward it, and the cheapest of those are free.
 - Offers don't combine. A stay gets the one that saves the most.
 - A party has at least one adult, and takes one room.
-- On the channel, adults take the included places first, and a child above its age limit is charged
-  as an adult. `max_adults` counts only those who are 18 or over.
-- Each extra guest charge covers the highest park fee of any age that the channel charges it for, so
-  an infant whom the lodge takes free may still be charged. A charge that no party pays is set to
-  just that fee.
-- The room price covers an adult's park fee for the first included place, and the highest fee of any
-  age for each of the others.
+- The channel charges a child above its age limit, or its last band, as an adult. Rule 10's
+  "teenager" is any such child. `max_adults` counts only those who are 18 or over.
 - Ages in the same band for the lodge, the park and the channel count as one party, which the report
   shows at the oldest age.
 - A room with over 100,000 such parties is refused, as one for 12 adults is with 8 groups of ages.
@@ -63,3 +62,20 @@ None.
 - The mean gap is rounded up, so that only an exact plan shows 0.00.
 - A tariff with an unknown field is refused, and so is an `--out` that names the tariff.
 - A closed output pipe ends the command with exit code 141.
+
+### With `child_up_to_age`
+- The extra adult's charge always covers an adult's park fee, even where only teenagers can pay it.
+- The room price follows the adults that it includes, so that singles and families never pull a
+  couple's price away. The extra guest charges are fitted to all parties.
+- On the channel, adults take the included places first.
+- Each extra guest charge covers the highest park fee of any age that the channel charges it for, so
+  an infant whom the lodge takes free may still be charged. A charge that no party pays is set to
+  just that fee.
+- The room price covers an adult's park fee for the first included place, and the highest fee of any
+  age for each of the others.
+
+### With `age_bands`
+- Each number of adults is priced on its own, so two can cost less than one, as at the lodge.
+- A place beyond `max_adults` has to cover only a teenager's park fee, even if an adult's is higher.
+- A tariff with neither `age_bands` nor `child_up_to_age` is refused, and so is a null for either
+  or for `included_guests`.
