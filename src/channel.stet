@@ -1,160 +1,54 @@
-// Prices a night as the channel would, and sets the lowest prices that are safe to give it.
-import ./calendar { Terms }
+// Prices a night as the channel would, in whichever way the tariff has set it up.
+import ./flat { Counting, Extras, FlatPrices }
 import ./money { Money }
 import ./parties { Party }
 import ./stated
-import ./tariff { ChildAge, Guests, adult_age }
+import ./tariff { Room, Tariff }
 
-// All that the channel knows about one night of one room and plan. Park fees are included.
-pub data Prices { room: Money, extra_adult: Money, extra_child: Money }
+// How the channel charges for a room's guests.
+pub type Scheme = | flat(Counting)
 
-// How the channel counts a room's guests. It takes an older child for an adult.
-pub data Counting { included_guests: Guests, child_up_to_age: ChildAge }
+pub fn Scheme.of(tariff: Tariff, room: Room) -> Scheme {
+  claim stated.scheme_for(tariff, room) == result
 
-// The guests that the room price doesn't cover.
-pub data Extras { adults: Size, children: Size }
-
-// Adults take the included places first.
-pub fn Counting.extras(self, party: Party) -> Extras {
-  claim result.adults == stated.extra_adults(@included_guests, @child_up_to_age, party)
-  claim result.children == stated.extra_children(@included_guests, @child_up_to_age, party)
-
-  children = party.children.count(age => age <= @child_up_to_age)
-  adults = party.adults + party.children.size - children
-  spare_places = max(@included_guests - adults, 0)
-  Extras { adults: max(adults - @included_guests, 0), children: max(children - spare_places, 0) }
+  :flat(Counting {
+    included_guests: room.included_guests,
+    child_up_to_age: tariff.channel.child_up_to_age,
+  })
 }
 
-pub fn Prices.for_night(self, extras: Extras) -> Money {
-  @room + @extra_adult * extras.adults + @extra_child * extras.children
+// All that the channel knows about one night of one room and plan. Park fees are included.
+pub type Prices = | flat(FlatPrices)
+
+// All that the channel knows about a party.
+pub type Headcount = | flat(Extras)
+
+pub fn Scheme.headcount(self, party: Party) -> Headcount {
+  claim @counts_as(party, result)
+
+  match self {
+    :flat(counting) => :flat(counting.extras(party))
+  }
+}
+
+// Whatever the prices are, the headcount pays what the party should.
+pub spec fn Scheme.counts_as(self, party: Party, headcount: Headcount) -> Bool {
+  every prices: Prices {
+    prices.cents_for(headcount) == stated.channel_night(self, prices, party)
+  }
+}
+
+pub fn Prices.for_night(self, headcount: Headcount) -> Money {
+  claim result.units == @cents_for(headcount)
+
+  match (self, headcount) {
+    (:flat(prices), :flat(extras)) => prices.for_night(extras)
+  }
 }
 
 // The same in cents, for claims, which can't overflow.
-pub spec fn Prices.cents_for(self, extras: Extras) -> Int {
-  @room.units + @extra_adult.units * extras.adults + @extra_child.units * extras.children
-}
-
-// The room price pays for the minimum and for the park fees of whoever takes its places, the first
-// of whom is an adult. Each extra guest's charge pays for that guest's park fee.
-pub spec fn are_safe(prices: Prices, terms: Terms, counting: Counting) -> Bool {
-  others = counting.included_guests - 1
-  prices.room >= terms.rate.minimum + terms.adult_fee * counting.included_guests
-    and prices.extra_adult >= terms.adult_fee
-    and every age in 0..adult_age {
-      charge = if age <= counting.child_up_to_age { prices.extra_child } else { prices.extra_adult }
-      charge >= terms.child_fee(age)
-        and prices.room >= terms.rate.minimum + terms.adult_fee + terms.child_fee(age) * others
-    }
-}
-
-// Some party that just fills the included places has park fees of this many cents.
-pub spec fn are_included_fees(cents: Int, terms: Terms, counting: Counting) -> Bool {
-  any party: Party {
-    party.adults + party.children.size == counting.included_guests
-      and stated.park_fees(terms.adult_fee, terms.child_fees, party) == cents
-  }
-}
-
-pub fn lowest_safe_prices(terms: Terms, counting: Counting) -> Prices {
-  claim are_safe(result, terms, counting)
-  claim are_included_fees(result.room.units - terms.rate.minimum.units, terms, counting)
-
-  spec older = counting.child_up_to_age + 1
-  claim result.extra_child.units == stated.highest_fee(terms.adult_fee, terms.child_fees, 0, older)
-  claim result.extra_adult.units == max(
-    terms.adult_fee.units,
-    stated.highest_fee(terms.adult_fee, terms.child_fees, older, adult_age),
-  )
-
-  var extra_adult: Money = terms.adult_fee, extra_child: Money = 0
-  for age in 0..adult_age {
-    invariant extra_child.units
-      == stated.highest_fee(terms.adult_fee, terms.child_fees, 0, min(age, older))
-
-    if age <= counting.child_up_to_age {
-      extra_child = max(extra_child, terms.child_fee(age))
-    } else {
-      extra_adult = max(extra_adult, terms.child_fee(age))
-    }
-  }
-
-  // Every party has an adult, and anyone may take the other included places.
-  highest = max(extra_adult, extra_child)
-  fees = terms.adult_fee + highest * (counting.included_guests - 1)
-  proof someone_fills_the_places(terms, counting, highest.units)
-  Prices { room: terms.rate.minimum + fees, extra_adult, extra_child }
-}
-
-// An adult takes the first included place, and guests who each pay `fee` take the others.
-proof fn someone_fills_the_places(terms: Terms, counting: Counting, fee: Int) {
-  require fee == terms.adult_fee.units or any age in 0..adult_age {
-    stated.child_fee(terms.adult_fee, terms.child_fees, age) == fee
-  }
-
-  spec others = counting.included_guests - 1
-  claim are_included_fees(terms.adult_fee.units + fee * others, terms, counting)
-
-  prove stated.park_fees(terms.adult_fee, terms.child_fees, Party { adults: others + 1 })
-    == terms.adult_fee.units * (others + 1)
-  ages = range_list(0, adult_age)
-  if ages.first_where(one => stated.child_fee(terms.adult_fee, terms.child_fees, one) == fee)
-      is some(age) {
-    family = Party { adults: 1, children: List.filled(others, age) }
-    prove stated.park_fees(terms.adult_fee, terms.child_fees, family)
-      == terms.adult_fee.units + fee * others
-  }
-}
-
-// Whoever books, the lodge can pay every guest's park fee in full and still keep its minimum.
-pub proof fn safe_prices_never_undersell(
-  prices: Prices,
-  terms: Terms,
-  counting: Counting,
-  party: Party,
-) {
-  require are_safe(prices, terms, counting)
-
-  spec fees = stated.park_fees(terms.adult_fee, terms.child_fees, party)
-  claim stated.channel_night(prices, counting.included_guests, counting.child_up_to_age, party)
-    >= fees + terms.rate.minimum.units
-
-  // After the first adult's, no guest's fee is more than an included place allows for, or than
-  // that guest's extra charge.
-  others = counting.included_guests - 1
-  for_others = prices.room.units - terms.rate.minimum.units - terms.adult_fee.units
-  place = if others > 0 {
-    for_others / others
-  } else {
-    max(prices.extra_adult.units, prices.extra_child.units)
-  }
-
-  adult = min(prices.extra_adult.units, place)
-  child = min(prices.extra_child.units, place)
-  prove 0 <= terms.adult_fee.units <= adult
-  prove 0 <= terms.child_fee(0).units <= child
-  fees_are_at_most(terms, party.children, counting.child_up_to_age, adult, child)
-
-  children = party.children.count(age => age <= counting.child_up_to_age)
-  adults = party.adults + party.children.size - children
-  prove fees <= terms.adult_fee.units + adult * (adults - 1) + child * children
-
-  extras = counting.extras(party)
-  prove adult * (adults - 1 - extras.adults) + child * (children - extras.children)
-    <= place * others
-  prove adult * extras.adults <= prices.extra_adult.units * extras.adults
-  prove child * extras.children <= prices.extra_child.units * extras.children
-}
-
-proof fn fees_are_at_most(terms: Terms, ages: [ChildAge], oldest: Int, adult: Int, child: Int) {
-  require every age in ages {
-    terms.child_fee(age).units <= if age <= oldest { child } else { adult }
-  }
-
-  spec children = ages.count(age => age <= oldest)
-  claim ages.sum(age => stated.child_fee(terms.adult_fee, terms.child_fees, age))
-    <= adult * (ages.size - children) + child * children
-
-  if ages.size > 0 {
-    fees_are_at_most(terms, ages[..ages.size - 1], oldest, adult, child)
+pub spec fn Prices.cents_for(self, headcount: Headcount) -> Int {
+  match (self, headcount) {
+    (:flat(prices), :flat(extras)) => prices.cents_for(extras)
   }
 }

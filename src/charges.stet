@@ -1,7 +1,7 @@
 // Finds the extra guest charges that bring one night's channel prices closest to the lodge's.
 part proofs/charges
 
-import ./channel { Extras, Prices }
+import ./flat { Extras, FlatPrices }
 import ./money { Money }
 import ./parties { Weight }
 
@@ -9,7 +9,7 @@ import ./parties { Weight }
 pub data Target { extras: Extras, price: Money, weight: Weight }
 
 // Some party pays a charge so many times that a cent less would put it below its target.
-pub spec fn is_needed(targets: [Target], prices: Prices, adult: Int, child: Int) -> Bool {
+pub spec fn is_needed(targets: [Target], prices: FlatPrices, adult: Int, child: Int) -> Bool {
   any target in targets {
     times = adult * target.extras.adults + child * target.extras.children
     times > 0 and prices.cents_for(target.extras) - times < target.price.units
@@ -18,7 +18,7 @@ pub spec fn is_needed(targets: [Target], prices: Prices, adult: Int, child: Int)
 
 // Raises the charges in `lowest` to those with the least weighted sum of differences from the
 // targets. A tie goes to the lower adult's charge, and then to the lower child's.
-pub fn fit(targets: [Target], lowest: Prices) -> Prices {
+pub fn fit(targets: [Target], lowest: FlatPrices) -> FlatPrices {
   claim result.room == lowest.room
   claim result.extra_adult >= lowest.extra_adult and result.extra_child >= lowest.extra_child
   claim result.extra_adult == lowest.extra_adult or is_needed(targets, result, 1, 0)
@@ -45,7 +45,7 @@ pub fn fit(targets: [Target], lowest: Prices) -> Prices {
         or step != 0.01
         or every way in directions[..at] { is_uphill(targets, lowest, best, way.0, way.1) }
 
-      next = Prices {
+      next = FlatPrices {
         room: best.room,
         extra_adult: best.extra_adult + step * adult,
         extra_child: best.extra_child + step * child,
@@ -97,7 +97,7 @@ fn directions_for(targets: [Target]) -> List<(Int, Int)> {
   directions
 }
 
-fn score(targets: [Target], prices: Prices) -> (i128, Money, Money) {
+fn score(targets: [Target], prices: FlatPrices) -> (i128, Money, Money) {
   claim is_score(targets, prices, result)
 
   difference = targets.sum(target => {

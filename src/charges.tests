@@ -1,4 +1,4 @@
-const bare = Prices { room: 500, extra_adult: 0, extra_child: 0 }
+const bare = FlatPrices { room: 500, extra_adult: 0, extra_child: 0 }
 
 fn target(adults: Size, children: Size, price: Money, weight: Int = 1) -> Target {
   Target { extras: Extras { adults, children }, price, weight }
@@ -6,7 +6,7 @@ fn target(adults: Size, children: Size, price: Money, weight: Int = 1) -> Target
 
 test "charges that match every party are found to the cent" {
   expect fit([target(2, 1, 977.77), target(1, 3, 933.26)], bare)
-    == Prices { room: 500, extra_adult: 200.01, extra_child: 77.75 }
+    == FlatPrices { room: 500, extra_adult: 200.01, extra_child: 77.75 }
 }
 
 test "where children's prices differ, the heavier party is matched" {
@@ -14,7 +14,7 @@ test "where children's prices differ, the heavier party is matched" {
 }
 
 test "a charge stays at its lowest if the lodge asks less, or if nobody pays it" {
-  lowest = Prices { room: 500, extra_adult: 100, extra_child: 50 }
+  lowest = FlatPrices { room: 500, extra_adult: 100, extra_child: 50 }
   expect fit([target(0, 1, 510)], lowest) == lowest
 }
 
@@ -40,8 +40,8 @@ test "no other charges do better" (drawn: List<(Few, Few, Cents, Few)>, floors: 
     == in_cents(room, best_adult, best_child)
 }
 
-fn in_cents(room: Int, adult: Int, child: Int) -> Prices {
-  Prices {
+fn in_cents(room: Int, adult: Int, child: Int) -> FlatPrices {
+  FlatPrices {
     room: Money.units(room),
     extra_adult: Money.units(adult),
     extra_child: Money.units(child),

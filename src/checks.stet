@@ -1,6 +1,6 @@
 // The bounded set of parties and stays that one room is fitted to and checked with.
 import ./calendar { Calendar }
-import ./channel { Counting }
+import ./channel { Scheme }
 import ./lodge { NightCost }
 import ./parties { Party, WeightedParty, are_all_for }
 import ./stated { Booking }
@@ -10,7 +10,7 @@ import ./tariff { Room, Tariff }
 pub type Checks {
   pub readonly tariff: read Tariff,
   pub readonly room: read Room,
-  pub readonly counting: Counting,
+  pub readonly scheme: Scheme,
   pub readonly calendar: Calendar,
   pub readonly parties: List<WeightedParty>,
   pub readonly stays: List<Stays>,
@@ -18,8 +18,7 @@ pub type Checks {
   claim @calendar.follows(@tariff, @room)
   claim are_all_for(@tariff, @room, @parties)
   claim are_all_in(@calendar.nights, @tariff.check_up_to_nights, @stays)
-  claim @counting.included_guests == @room.included_guests
-  claim @counting.child_up_to_age == @tariff.channel.child_up_to_age
+  claim stated.scheme_for(@tariff, @room) == @scheme
 
 pub fn Checks.of(tariff: Tariff, room: Room) -> Checks {
   claim if succeeds {
@@ -30,10 +29,7 @@ pub fn Checks.of(tariff: Tariff, room: Room) -> Checks {
   Checks {
     tariff,
     room,
-    counting: Counting {
-      included_guests: room.included_guests,
-      child_up_to_age: tariff.channel.child_up_to_age,
-    },
+    scheme: Scheme.of(tariff, room),
     parties: parties.all_for(tariff, room),
     stays: stays.all_in(calendar.nights, tariff.check_up_to_nights),
     calendar,

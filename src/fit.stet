@@ -3,7 +3,11 @@
 part proofs/fit
 
 import ./calendar { Night, Terms }
-import ./channel { Prices, are_included_fees, are_safe, lowest_safe_prices }
+import ./flat {
+  Counting, FlatPrices, are_included_fees, are_safe, lowest_safe_prices,
+  safe_prices_never_undersell,
+}
+import ./channel { Prices }
 import ./charges { Target, is_needed }
 import ./checks { Checks }
 import ./lodge { NightCost }
@@ -13,12 +17,18 @@ import ./stated
 import ./stays { Stays }
 import ./tariff { Offer }
 
-// On each night that has these terms, the prices are no higher than they need to be.
-pub spec fn are_modest(prices: Prices, checks: Checks, terms: Int) -> Bool {
+// On each night that has these terms, the prices are between their floor and their ceiling.
+pub spec fn are_within_bounds(prices: Prices, checks: Checks, terms: Int) -> Bool {
   opaque
   every night in checks.calendar.nights {
     if night.terms == terms {
-      stated.is_no_dearer_than_needed(checks.tariff, checks.room, prices, night.date.day_number())
+      stated.covers_costs(checks.tariff, checks.room, prices, night.date.day_number())
+        and stated.is_no_dearer_than_needed(
+          checks.tariff,
+          checks.room,
+          prices,
+          night.date.day_number(),
+        )
     }
   }
 }
@@ -26,47 +36,58 @@ pub spec fn are_modest(prices: Prices, checks: Checks, terms: Int) -> Bool {
 // Returns prices for each of the calendar's terms. `plan` is a position in the channel's plans.
 pub fn prices_for(checks: Checks, plan: Size) -> List<Prices> {
   claim result.size == checks.calendar.terms.size
-  claim every at, prices in result { are_safe(prices, checks.calendar.terms[at], checks.counting) }
-  claim every at, prices in result { are_modest(prices, checks, at) }
+  claim every at, prices in result { are_within_bounds(prices, checks, at) }
 
   stays = stays_meant_for(checks, plan)
-  rooms = typical_prices(checks, stays, Party { adults: checks.counting.included_guests })
+  match checks.scheme {
+    :flat(counting) => flat_prices(checks, stays, counting)
+  }
+}
+
+fn flat_prices(checks: Checks, stays: [Stays], counting: Counting) -> List<Prices> {
+  proved require checks.scheme == :flat(counting)
+  claim result.size == checks.calendar.terms.size
+  claim every at, prices in result { are_within_bounds(prices, checks, at) }
+
+  rooms = typical_prices(checks, stays, Party { adults: counting.included_guests })
   typical = checks.parties.map(weighted => typical_prices(checks, stays, weighted.party))
 
   var fitted = List<Prices>()
   for at, terms in checks.calendar.terms {
     // Each night's prices stay between their floor and their ceiling.
-    invariant fitted.size == at and every done, prices in fitted {
-      are_safe(prices, checks.calendar.terms[done], checks.counting)
-        and are_modest(prices, checks, done)
-    }
+    invariant fitted.size == at
+      and every done, prices in fitted { are_within_bounds(prices, checks, done) }
 
     targets = List.filled_by(checks.parties.size, party => Target {
-      extras: checks.counting.extras(checks.parties[party].party),
+      extras: counting.extras(checks.parties[party].party),
       price: typical[party][at],
       weight: checks.parties[party].weight,
     })
 
-    lowest = lowest_safe_prices(terms, checks.counting)
-    prices = charges.fit(targets, Prices { ..lowest, room: max(rooms[at], lowest.room) })
+    lowest = lowest_safe_prices(terms, counting)
+    prices = charges.fit(targets, FlatPrices { ..lowest, room: max(rooms[at], lowest.room) })
     prove every night in checks.calendar.nights {
       if night.terms == at {
-        stated.is_no_dearer_than_needed(checks.tariff, checks.room, prices, night.date.day_number())
+        day = night.date.day_number()
+        stated.covers_costs(checks.tariff, checks.room, :flat(prices), day)
+          and stated.is_flat_no_dearer(checks.tariff, checks.room, counting, prices, day)
       }
     } by {
+      safe_prices_cover_costs(checks, terms, counting, prices, night.date.day_number())
+
       // Each target is at most the lodge's full price for that party.
       prove every party, weighted in checks.parties {
         is_typical(checks, weighted.party, night, targets[party].price)
       }
 
       // The room price is the included adults' own, or else a floor that some party needs.
-      prove is_typical(checks, Party { adults: checks.room.included_guests }, night, rooms[at])
-      floor_is_needed(checks, terms, prices, night.date.day_number())
-      needed_by_a_party(checks, targets, prices, night, true)
-      needed_by_a_party(checks, targets, prices, night, false)
+      prove is_typical(checks, Party { adults: counting.included_guests }, night, rooms[at])
+      floor_is_needed(checks, terms, counting, prices, night.date.day_number())
+      needed_by_a_party(checks, counting, targets, prices, night, true)
+      needed_by_a_party(checks, counting, targets, prices, night, false)
     }
 
-    fitted.push(prices)
+    fitted.push(:flat(prices))
   }
 
   fitted

@@ -1,13 +1,13 @@
-import ./samples { date, mara, mara_with }
+import ./samples { as_flat, date, mara, mara_with }
 import ./tariff { Tariff }
 
 const tent = 0
 const cottage = 1
 
-fn prices_on(tariff: Tariff, room: Size, plan: Size, day: Str) -> Prices {
+fn prices_on(tariff: Tariff, room: Size, plan: Size, day: Str) -> FlatPrices {
   checks = Checks.of(tariff, tariff.rooms[room])
   night = checks.calendar.nights.first_where(one => one.date == date(day)) else panic("it's closed")
-  prices_for(checks, plan)[night.terms]
+  as_flat(prices_for(checks, plan)[night.terms])
 }
 
 test "the room price is that of the included adults, with their park fees" {

@@ -1,10 +1,9 @@
 // One room's prices on one plan, as they're given to the channel.
 import time { Date }
-import ./calendar { Night, Terms, has_day }
-import ./channel { Prices, are_safe, safe_prices_never_undersell }
+import ./calendar { Night, has_day }
+import ./channel { Prices }
 import ./checks { Checks }
 import ./fit
-import ./parties { Party }
 import ./rows { Row, join }
 import ./stated
 import ./tariff { Plan }
@@ -44,8 +43,7 @@ pub fn RatePlan.fitted(checks: Checks, plan: Size) -> RatePlan {
     prove has_day(checks.calendar.nights, day)
     if checks.calendar.nights.first_where(one => one.date.day_number() == day) is some(night) {
       prove row.prices == prices[night.terms]
-      prove fit.are_modest(row.prices, checks, night.terms)
-      safe_prices_cover_costs(checks, checks.calendar.terms[night.terms], row.prices, day)
+      prove fit.are_within_bounds(row.prices, checks, night.terms)
     }
   }
 
@@ -56,20 +54,6 @@ pub fn RatePlan.fitted(checks: Checks, plan: Size) -> RatePlan {
   }
 
   RatePlan { plan: checks.tariff.channel.plans[plan], rows }
-}
-
-proof fn safe_prices_cover_costs(checks: Checks, terms: Terms, prices: Prices, day: Int) {
-  require terms.apply_on(checks.tariff, checks.room, day)
-  require are_safe(prices, terms, checks.counting)
-  claim stated.covers_costs(checks.tariff, checks.room, prices, day)
-
-  prove every party: Party {
-    stated.channel_night(
-      prices, checks.room.included_guests, checks.counting.child_up_to_age, party,
-    ) >= stated.park_fees(terms.adult_fee, terms.child_fees, party) + terms.rate.minimum.units
-  } by {
-    safe_prices_never_undersell(prices, terms, checks.counting, party)
-  }
 }
 
 // Returns the prices of each night of a stay, which has to be open throughout.

@@ -1,4 +1,4 @@
-import ./samples { date, mara }
+import ./samples { as_flat, date, mara }
 
 fn standard(room: Size) -> RatePlan {
   tariff = mara()
@@ -12,5 +12,6 @@ test "rows end where a rate or a park fee changes, or the lodge closes" {
 }
 
 test "a stay takes each night's prices from that night's row" {
-  expect standard(0).nightly(date("2027-06-29"), 3).map(prices => prices.room) == [800, 800, 900]
+  expect standard(0).nightly(date("2027-06-29"), 3).map(prices => as_flat(prices).room)
+    == [800, 800, 900]
 }

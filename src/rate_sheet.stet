@@ -13,6 +13,7 @@ pub fn text(rooms: [Translation]) -> Text {
   for translation in rooms {
     for rate_plan in translation.plans {
       for row in rate_plan.rows {
+        :flat(prices) = row.prices
         sheet.write_row([
           translation.checks.room.name,
           rate_plan.plan.name,
@@ -21,9 +22,9 @@ pub fn text(rooms: [Translation]) -> Text {
           "{row.to}",
           "{translation.checks.room.included_guests}",
           translation.checks.tariff.currency,
-          row.prices.room.text(),
-          row.prices.extra_adult.text(),
-          row.prices.extra_child.text(),
+          prices.room.text(),
+          prices.extra_adult.text(),
+          prices.extra_child.text(),
         ])
       }
     }

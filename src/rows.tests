@@ -1,7 +1,8 @@
+import ./flat { FlatPrices }
 import ./samples { date }
 
-const cheap = Prices { room: 100, extra_adult: 40, extra_child: 20 }
-const dear = Prices { room: 100, extra_adult: 40, extra_child: 20.01 }
+const cheap = Prices.flat(FlatPrices { room: 100, extra_adult: 40, extra_child: 20 })
+const dear = Prices.flat(FlatPrices { room: 100, extra_adult: 40, extra_child: 20.01 })
 
 fn night(day: Str, terms: Size) -> Night { Night { date: date(day), terms } }
 

@@ -1,5 +1,7 @@
 // Tariffs and helpers that the tests share.
 import time { Date }
+import ./channel { Prices }
+import ./flat { FlatPrices }
 import ./money { Amount }
 import ./tariff { Channel, Dates, Offer, ParkFees, Plan, Rate, Room, Season, Tariff }
 
@@ -50,4 +52,9 @@ pub fn low_season(minimum: Amount = 250) -> Tariff {
     channel: Channel { child_up_to_age: 11, plans: [Plan { name: "Standard", min_stay: 1 }] },
     check_up_to_nights: 4,
   }
+}
+
+pub fn as_flat(prices: Prices) -> FlatPrices {
+  :flat(amounts) = prices
+  amounts
 }

@@ -1,7 +1,8 @@
 // What the tariff states, and how the channel bills, for claims to judge the program by. Amounts
 // are in cents, dates are day numbers, and nothing here runs. It must not call the code that it
 // judges, or one slip would change both.
-import ./channel { Prices }
+import ./channel { Prices, Scheme }
+import ./flat { Counting, FlatPrices }
 import ./money { Amount }
 import ./parties { Party }
 import ./rate_plan { RatePlan }
@@ -115,10 +116,24 @@ pub spec fn extra_adults(included: Int, oldest_child: Int, party: Party) -> Int 
   max(party.adults + party.children.count(age => age > oldest_child) - included, 0)
 }
 
-pub spec fn channel_night(prices: Prices, included: Int, oldest_child: Int, party: Party) -> Int {
+pub spec fn flat_night(prices: FlatPrices, included: Int, oldest_child: Int, party: Party) -> Int {
   prices.room.units
     + prices.extra_adult.units * extra_adults(included, oldest_child, party)
     + prices.extra_child.units * extra_children(included, oldest_child, party)
+}
+
+pub spec fn scheme_for(tariff: Tariff, room: Room) -> Scheme? {
+  :flat(Counting {
+    included_guests: room.included_guests,
+    child_up_to_age: tariff.channel.child_up_to_age,
+  })
+}
+
+pub spec fn channel_night(scheme: Scheme, prices: Prices, party: Party) -> Int {
+  match (scheme, prices) {
+    (:flat(counting), :flat(amounts)) =>
+      flat_night(amounts, counting.included_guests, counting.child_up_to_age, party)
+  }
 }
 
 pub spec fn is_in_row(row: Row, day: Int) -> Bool {
@@ -137,8 +152,9 @@ pub spec fn covers_costs(tariff: Tariff, room: Room, prices: Prices, day: Int) -
   is_unambiguous(tariff, day)
     and rate_on(tariff, room, day) is some(rate)
     and fees_on(tariff, day) is some(fees)
+    and scheme_for(tariff, room) is some(scheme)
     and every party: Party {
-      channel_night(prices, room.included_guests, tariff.channel.child_up_to_age, party)
+      channel_night(scheme, prices, party)
         >= park_fees(fees.adult, fees.children, party) + rate.minimum.units
     }
 }
@@ -192,7 +208,8 @@ pub spec fn prices_on(rows: [Row], day: Int) -> Prices? {
 
 pub spec fn channel_day(tariff: Tariff, room: Room, rows: [Row], party: Party, day: Int) -> Int {
   prices = prices_on(rows, day) else return 0
-  channel_night(prices, room.included_guests, tariff.channel.child_up_to_age, party)
+  scheme = scheme_for(tariff, room) else return 0
+  channel_night(scheme, prices, party)
 }
 
 pub spec fn channel_quote(tariff: Tariff, room: Room, rows: [Row], booking: Booking) -> Int {
@@ -244,12 +261,13 @@ pub spec fn highest_fee(adult: Amount, bands: [FeeBand], from: Int, to: Int) -> 
 pub spec fn is_charge_needed(
   tariff: Tariff,
   room: Room,
-  prices: Prices,
+  counting: Counting,
+  prices: FlatPrices,
   day: Int,
   for_adults: Bool,
 ) -> Bool {
-  included = room.included_guests
-  oldest = tariff.channel.child_up_to_age
+  included = counting.included_guests
+  oldest = counting.child_up_to_age
   any party: Party {
     times = if for_adults {
       extra_adults(included, oldest, party)
@@ -259,37 +277,57 @@ pub spec fn is_charge_needed(
 
     fits(room, party)
       and times > 0
-      and channel_night(prices, included, oldest, party) - times
+      and flat_night(prices, included, oldest, party) - times
         < lodge_night(tariff, room, party, day).full_price()
   }
 }
 
 // At a cent less, some party that fits the room wouldn't pay its park fees and the minimum.
-pub spec fn is_room_price_needed(tariff: Tariff, room: Room, prices: Prices, day: Int) -> Bool {
+pub spec fn is_room_price_needed(
+  tariff: Tariff,
+  room: Room,
+  counting: Counting,
+  prices: FlatPrices,
+  day: Int,
+) -> Bool {
   any party: Party {
     night = lodge_night(tariff, room, party, day)
     fits(room, party)
-      and channel_night(prices, room.included_guests, tariff.channel.child_up_to_age, party) - 1
+      and flat_night(prices, counting.included_guests, counting.child_up_to_age, party) - 1
         < night.park_fees + night.minimum
   }
 }
 
 // The room costs what the lodge asks of the included adults. It's only less within an offer's
 // dates, and only more if it has to be. Each extra charge has a floor, which covers a park fee.
-pub spec fn is_no_dearer_than_needed(tariff: Tariff, room: Room, prices: Prices, day: Int) -> Bool {
+pub spec fn is_flat_no_dearer(
+  tariff: Tariff,
+  room: Room,
+  counting: Counting,
+  prices: FlatPrices,
+  day: Int,
+) -> Bool {
   fees = fees_on(tariff, day) else return false
-  older = tariff.channel.child_up_to_age + 1
+  older = counting.child_up_to_age + 1
   adult_floor = max(fees.adult.units, highest_fee(fees.adult, fees.children, older, adult_age))
   child_floor = highest_fee(fees.adult, fees.children, 0, older)
-  adults = lodge_night(tariff, room, Party { adults: room.included_guests }, day)
+  adults = lodge_night(tariff, room, Party { adults: counting.included_guests }, day)
 
   (prices.room.units >= adults.full_price() or adults.offers.has(true))
     and (prices.room.units <= adults.full_price()
-      or is_room_price_needed(tariff, room, prices, day))
+      or is_room_price_needed(tariff, room, counting, prices, day))
     and (prices.extra_adult.units == adult_floor
-      or is_charge_needed(tariff, room, prices, day, true))
+      or is_charge_needed(tariff, room, counting, prices, day, true))
     and (prices.extra_child.units == child_floor
-      or is_charge_needed(tariff, room, prices, day, false))
+      or is_charge_needed(tariff, room, counting, prices, day, false))
+}
+
+pub spec fn is_no_dearer_than_needed(tariff: Tariff, room: Room, prices: Prices, day: Int) -> Bool {
+  match (scheme_for(tariff, room), prices) {
+    (some(:flat(counting)), :flat(amounts)) =>
+      is_flat_no_dearer(tariff, room, counting, amounts, day)
+    else => false
+  }
 }
 
 pub spec fn never_overprices(tariff: Tariff, room: Room, rows: [Row]) -> Bool {

@@ -2,7 +2,7 @@
 part proofs/translation, proofs/standing_in
 
 import ./calendar { has_day }
-import ./channel { Extras, Prices }
+import ./channel { Headcount, Prices }
 import ./checks { Checks }
 import ./lodge { NightCost }
 import ./money { Amount, Money }
@@ -104,7 +104,7 @@ fn compare(checks: Checks, plans: [RatePlan]) -> List<Tally> {
   }
 
   costs = checks.parties.map(weighted => checks.costs_for(weighted.party))
-  extras = checks.parties.map(weighted => checks.counting.extras(weighted.party))
+  headcounts = checks.parties.map(weighted => checks.scheme.headcount(weighted.party))
 
   var tallies = List.filled(plans.size, Tally.new())
   for at, stays in checks.stays {
@@ -128,9 +128,9 @@ fn compare(checks: Checks, plans: [RatePlan]) -> List<Tally> {
 
       spec before = tallies
       asked = lodge.quote(checks.tariff.offers, stays.terms.map(terms => costs[party][terms]))
-      quotes = quotes_to_check(nightly, extras[party])
+      quotes = quotes_to_check(nightly, headcounts[party])
       proof lodge_asks_as_stated(checks, costs[party], party, at)
-      proof quotes_are_those_judged(checks, plans, nightly, extras[party], quotes, party, at)
+      proof quotes_are_those_judged(checks, plans, nightly, headcounts[party], quotes, party, at)
       for position, (plan, channel) in quotes {
         invariant are_sound(checks, plans, tallies) and widen(before, tallies)
         invariant every done in quotes[..position] {
@@ -152,8 +152,8 @@ fn compare(checks: Checks, plans: [RatePlan]) -> List<Tally> {
 // A stay is checked on the plan that's meant for it, which is the last that it can book. The
 // channel has no maximum stays, so it's also checked on a shorter plan that's cheaper than all the
 // longer ones, since a guest would choose that.
-fn quotes_to_check(bookable: [List<Prices>], extras: Extras) -> List<(Size, Money)> {
-  spec totals = bookable.map(nightly => cents_for(nightly, extras))
+fn quotes_to_check(bookable: [List<Prices>], headcount: Headcount) -> List<(Size, Money)> {
+  spec totals = bookable.map(nightly => cents_for(nightly, headcount))
   claim are_undercutting(totals, 0, result)
 
   var quotes = List<(Size, Money)>()
@@ -163,7 +163,7 @@ fn quotes_to_check(bookable: [List<Prices>], extras: Extras) -> List<(Size, Mone
       quotes.any(quote => quote.1.units <= totals[longer])
     }
 
-    total = nightly.sum(prices => prices.for_night(extras))
+    total = nightly.sum(prices => prices.for_night(headcount))
     if quotes.all(((_, longer)) => total < longer) { quotes.push((plan, total)) }
   }
 

@@ -1,5 +1,6 @@
 import tasks
 import ./calendar { Calendar }
+import ./flat { Extras, FlatPrices }
 import ./random_tariffs { draw_tariff, stretched }
 import ./samples { date, mara, mara_json }
 import ./tally { Verdict }
@@ -55,6 +56,11 @@ test "any tariff takes under 100 bytes a date, however long its seasons are" (se
 
 test "a shorter plan is checked on a long stay only if it's cheaper" {
   rooms: List<Money> = [80, 95, 90, 90]
-  bookable = rooms.map(room => List.filled(2, Prices { room, extra_adult: 0, extra_child: 0 }))
-  expect quotes_to_check(bookable, Extras { adults: 0, children: 0 }) == [(3, 180), (0, 160)]
+  bookable = rooms.map(room => List.filled(2, Prices.flat(FlatPrices {
+    room,
+    extra_adult: 0,
+    extra_child: 0,
+  })))
+
+  expect quotes_to_check(bookable, :flat(Extras { adults: 0, children: 0 })) == [(3, 180), (0, 160)]
 }

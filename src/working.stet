@@ -2,6 +2,7 @@
 import time { Date }
 import unicode
 import ./checks { Checks }
+import ./flat { Counting, FlatPrices }
 import ./lodge
 import ./money { Money, shown }
 import ./parties { Party }
@@ -107,22 +108,24 @@ fn lodge_lines(checks: Checks, party: Party, stays: Stays) -> List<Line> {
 }
 
 fn channel_lines(checks: Checks, rate_plan: RatePlan, party: Party, stays: Stays) -> List<Line> {
-  extras = checks.counting.extras(party)
-  room = "room for {checks.counting.included_guests.with_noun("guest")}"
+  runs_of(stays).flat_map(run => match (rate_plan.nightly(run.first, 1)[0], checks.scheme) {
+    (:flat(prices), :flat(counting)) => flat_lines(run, prices, counting, party)
+  })
+}
+
+fn flat_lines(run: Run, prices: FlatPrices, counting: Counting, party: Party) -> List<Line> {
+  extras = counting.extras(party)
+  room = "room for {counting.included_guests.with_noun("guest")}"
   adults = extras.adults.with_noun("extra adult")
   children = extras.children.with_noun("extra child", "extra children")
 
-  var lines = List<Line>()
-  for run in runs_of(stays) {
-    prices = rate_plan.nightly(run.first, 1)[0]
-    lines.push(run.line(room, prices.room, starts: run.first))
-    if extras.adults > 0 {
-      lines.push(run.line(adults, prices.extra_adult * extras.adults))
-    }
+  var lines: List<Line> = [run.line(room, prices.room, starts: run.first)]
+  if extras.adults > 0 {
+    lines.push(run.line(adults, prices.extra_adult * extras.adults))
+  }
 
-    if extras.children > 0 {
-      lines.push(run.line(children, prices.extra_child * extras.children))
-    }
+  if extras.children > 0 {
+    lines.push(run.line(children, prices.extra_child * extras.children))
   }
 
   lines

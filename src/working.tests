@@ -13,7 +13,7 @@ test "the lines of every stay add up to its two quotes" {
 
     nightly = rate_plan.nightly(stays.arrivals.first, stays.terms.size)
     expect channel_lines(checks, rate_plan, party, stays).sum(line => line.amount)
-      == nightly.sum(prices => prices.for_night(checks.counting.extras(party)))
+      == nightly.sum(prices => prices.for_night(checks.scheme.headcount(party)))
   }
 }
 

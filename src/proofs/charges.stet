@@ -1,11 +1,11 @@
 part of charges
 
-spec fn distance(targets: [Target], prices: Prices, adult: Int, child: Int) -> Int {
+spec fn distance(targets: [Target], prices: FlatPrices, adult: Int, child: Int) -> Int {
   targets.sum(target => miss(target, prices, adult, child) * target.weight)
 }
 
 // How far the party is from its target, once the charges have moved by these many cents.
-spec fn miss(target: Target, prices: Prices, adult: Int, child: Int) -> Int {
+spec fn miss(target: Target, prices: FlatPrices, adult: Int, child: Int) -> Int {
   over = prices.cents_for(target.extras)
     - target.price.units
     + adult * target.extras.adults
@@ -13,7 +13,7 @@ spec fn miss(target: Target, prices: Prices, adult: Int, child: Int) -> Int {
   max(over, -over)
 }
 
-spec fn is_score(targets: [Target], prices: Prices, scored: (i128, Money, Money)) -> Bool {
+spec fn is_score(targets: [Target], prices: FlatPrices, scored: (i128, Money, Money)) -> Bool {
   scored.0 == distance(targets, prices, 0, 0)
     and scored.1 == prices.extra_adult
     and scored.2 == prices.extra_child
@@ -22,8 +22,8 @@ spec fn is_score(targets: [Target], prices: Prices, scored: (i128, Money, Money)
 // If the move takes a cent off one charge, it isn't allowed, or it makes the fit worse.
 spec fn is_uphill(
   targets: [Target],
-  lowest: Prices,
-  prices: Prices,
+  lowest: FlatPrices,
+  prices: FlatPrices,
   adult: Int,
   child: Int,
 ) -> Bool {
@@ -37,8 +37,8 @@ spec fn is_uphill(
 
 proof fn moving_shifts_distance(
   targets: [Target],
-  prices: Prices,
-  moved: Prices,
+  prices: FlatPrices,
+  moved: FlatPrices,
   adult: Int,
   child: Int,
 ) {
@@ -48,7 +48,7 @@ proof fn moving_shifts_distance(
   claim distance(targets, moved, 0, 0) == distance(targets, prices, adult, child)
 }
 
-proof fn needed_if_uphill(targets: [Target], prices: Prices, adult: Int, child: Int) {
+proof fn needed_if_uphill(targets: [Target], prices: FlatPrices, adult: Int, child: Int) {
   require adult == 1 and child == 0 or adult == 0 and child == 1
   claim if distance(targets, prices, -adult, -child) > distance(targets, prices, 0, 0) {
     is_needed(targets, prices, adult, child)

@@ -38,22 +38,49 @@ proof fn spread_is_typical(
   }
 }
 
-proof fn floor_is_needed(checks: Checks, terms: Terms, prices: Prices, day: Int) {
+proof fn safe_prices_cover_costs(
+  checks: Checks,
+  terms: Terms,
+  counting: Counting,
+  prices: FlatPrices,
+  day: Int,
+) {
   require terms.apply_on(checks.tariff, checks.room, day)
-  claim if are_included_fees(prices.room.units - terms.rate.minimum.units, terms, checks.counting) {
-    stated.is_room_price_needed(checks.tariff, checks.room, prices, day)
+  require checks.scheme == :flat(counting) and are_safe(prices, terms, counting)
+  claim stated.covers_costs(checks.tariff, checks.room, :flat(prices), day)
+
+  prove every party: Party {
+    stated.flat_night(prices, counting.included_guests, counting.child_up_to_age, party)
+      >= stated.park_fees(terms.adult_fee, terms.child_fees, party) + terms.rate.minimum.units
+  } by {
+    safe_prices_never_undersell(prices, terms, counting, party)
+  }
+}
+
+proof fn floor_is_needed(
+  checks: Checks,
+  terms: Terms,
+  counting: Counting,
+  prices: FlatPrices,
+  day: Int,
+) {
+  require terms.apply_on(checks.tariff, checks.room, day)
+  require checks.scheme == :flat(counting)
+  claim if are_included_fees(prices.room.units - terms.rate.minimum.units, terms, counting) {
+    stated.is_room_price_needed(checks.tariff, checks.room, counting, prices, day)
   }
 }
 
 proof fn needed_by_a_party(
   checks: Checks,
+  counting: Counting,
   targets: [Target],
-  prices: Prices,
+  prices: FlatPrices,
   night: Night,
   for_adults: Bool,
 ) {
-  spec included = checks.room.included_guests
-  spec oldest = checks.tariff.channel.child_up_to_age
+  spec included = counting.included_guests
+  spec oldest = counting.child_up_to_age
 
   require targets.size == checks.parties.size
   require every at, weighted in checks.parties {
@@ -63,6 +90,13 @@ proof fn needed_by_a_party(
   }
 
   claim if is_needed(targets, prices, Int(for_adults), Int(not for_adults)) {
-    stated.is_charge_needed(checks.tariff, checks.room, prices, night.date.day_number(), for_adults)
+    stated.is_charge_needed(
+      checks.tariff,
+      checks.room,
+      counting,
+      prices,
+      night.date.day_number(),
+      for_adults,
+    )
   }
 }

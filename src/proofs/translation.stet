@@ -40,8 +40,8 @@ spec fn have_seen(
   checks.booking(party, stays) is some(booking) and allow_for(checks, plans, tallies, booking)
 }
 
-spec fn cents_for(nightly: [Prices], extras: Extras) -> Int {
-  nightly.sum(prices => prices.cents_for(extras))
+spec fn cents_for(nightly: [Prices], headcount: Headcount) -> Int {
+  nightly.sum(prices => prices.cents_for(headcount))
 }
 
 spec fn undercuts(totals: [Int], plan: Int) -> Bool {
@@ -122,32 +122,26 @@ proof fn lodge_asks_as_stated(checks: Checks, costs: [NightCost], party: Int, st
   }
 }
 
-spec fn are_extras(checks: Checks, party: Party, extras: Extras) -> Bool {
-  oldest = checks.tariff.channel.child_up_to_age
-  extras.adults == stated.extra_adults(checks.room.included_guests, oldest, party)
-    and extras.children == stated.extra_children(checks.room.included_guests, oldest, party)
-}
-
 proof fn channel_asks_as_stated(
   checks: Checks,
   rows: [Row],
   booking: Booking,
   nightly: [Prices],
-  extras: Extras,
+  headcount: Headcount,
 ) {
-  require are_extras(checks, booking.party, extras) and nightly.size == booking.nights
+  require checks.scheme.counts_as(booking.party, headcount) and nightly.size == booking.nights
   require every at in 0..booking.nights {
     stated.prices_on(rows, booking.arrival + at) == nightly[at]
   }
 
-  claim cents_for(nightly, extras)
+  claim cents_for(nightly, headcount)
     == stated.channel_quote(checks.tariff, checks.room, rows, booking)
 
   decreases nightly.size
 
   if nightly.size > 0 {
     shorter = Booking { ..booking, nights: booking.nights - 1 }
-    channel_asks_as_stated(checks, rows, shorter, nightly[..nightly.size - 1], extras)
+    channel_asks_as_stated(checks, rows, shorter, nightly[..nightly.size - 1], headcount)
     prove booking.days() == shorter.days() + [booking.arrival + shorter.nights]
   }
 }
@@ -156,7 +150,7 @@ proof fn quotes_are_those_judged(
   checks: Checks,
   plans: [RatePlan],
   nightly: [List<Prices>],
-  extras: Extras,
+  headcount: Headcount,
   quotes: [(Size, Money)],
   party: Int,
   stays: Int,
@@ -164,9 +158,9 @@ proof fn quotes_are_those_judged(
   require 0 <= party < checks.parties.size and 0 <= stays < checks.stays.size
   require checks.booking(party, stays) is some(booking)
     and are_nightly(plans, booking.arrival, booking.nights, nightly)
-    and are_extras(checks, booking.party, extras)
+    and checks.scheme.counts_as(booking.party, headcount)
 
-  spec totals = nightly.map(prices => cents_for(prices, extras))
+  spec totals = nightly.map(prices => cents_for(prices, headcount))
 
   require are_undercutting(totals, 0, quotes)
 
@@ -187,7 +181,7 @@ proof fn quotes_are_those_judged(
     prove every plan in 0..totals.size {
       totals[plan] == stated.channel_quote(checks.tariff, checks.room, plans[plan].rows, booking)
     } by {
-      channel_asks_as_stated(checks, plans[plan].rows, booking, nightly[plan], extras)
+      channel_asks_as_stated(checks, plans[plan].rows, booking, nightly[plan], headcount)
     }
   }
 }

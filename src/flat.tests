@@ -19,16 +19,16 @@ test "a child takes an included place only if no adult needs it" {
 }
 
 test "a night costs the room price and a charge for each extra guest" {
-  prices = Prices { room: 500, extra_adult: 200, extra_child: 75.50 }
+  prices = FlatPrices { room: 500, extra_adult: 200, extra_child: 75.50 }
   expect prices.for_night(Extras { adults: 1, children: 2 }) == 851
 }
 
 test "the lowest prices are the minimum and the highest park fees" {
   expect lowest_safe_prices(terms(100), double)
-    == Prices { room: 450, extra_adult: 100, extra_child: 30 }
+    == FlatPrices { room: 450, extra_adult: 100, extra_child: 30 }
 }
 
 test "they allow for a child whose fee is above an adult's, except in the first place" {
   expect lowest_safe_prices(terms(10), double)
-    == Prices { room: 310, extra_adult: 50, extra_child: 30 }
+    == FlatPrices { room: 310, extra_adult: 50, extra_child: 30 }
 }
