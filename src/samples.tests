@@ -3,7 +3,9 @@ import time { Date }
 import ./channel { Prices }
 import ./flat { FlatPrices }
 import ./money { Amount }
-import ./tariff { Channel, Dates, Offer, ParkFees, Plan, Rate, Room, Season, Tariff }
+import ./tariff {
+  AgeBand, AgeBands, Channel, Dates, Offer, ParkFees, Plan, Rate, Room, Season, Tariff,
+}
 
 const mara_bytes: [u8] = embed "../examples/mara.json"
 
@@ -58,3 +60,5 @@ pub fn as_flat(prices: Prices) -> FlatPrices {
   :flat(amounts) = prices
   amounts
 }
+
+pub fn bands_ending(ages: [Int]) -> AgeBands { ages.map(up_to_age => AgeBand { up_to_age }) }

@@ -56,6 +56,12 @@ pub data Offer { name: Name, stay: Nights, pay: Nights, dates: List<Dates>, repe
 
 pub data Plan { name: Name, min_stay: Nights }
 
+pub data AgeBand { up_to_age: ChildAge }
+
+pub type AgeBands = List<AgeBand>
+  where 1 <= it.size <= 5 and every at in 1..it.size { it[at - 1].up_to_age < it[at].up_to_age },
+    "must be one to five bands, each with an up_to_age above the one before it"
+
 pub data Channel { child_up_to_age: ChildAge, plans: List<Plan> }
 
 pub data Tariff {

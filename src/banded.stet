@@ -1,0 +1,60 @@
+// Prices a night as a channel would that goes by the number of adults and each child's age band,
+// and sets the lowest prices that are safe to give it.
+import ./calendar { Terms }
+import ./money { Money }
+import ./parties { Party }
+import ./tariff { AgeBands, ChildAge, Guests, Room, adult_age }
+
+// `adults` has the room's price for 1 adult, for 2 and so on. `children` has each band's charge.
+pub data BandedPrices { adults: List<Money>, children: List<Money> }
+
+// Both ends are included.
+pub data Ages { youngest: ChildAge, oldest: ChildAge }
+
+pub fn ages_in(bands: AgeBands, band: Size) -> Ages {
+  youngest = if band == 0 { 0 } else { bands[band - 1].up_to_age + 1 }
+  Ages { youngest, oldest: bands[band].up_to_age }
+}
+
+// The channel takes anyone of this age or more for an adult.
+fn youngest_adult(bands: AgeBands) -> Int { bands[bands.size - 1].up_to_age + 1 }
+
+// The most adults that the channel can count in the room.
+pub fn most_adults(bands: AgeBands, room: Room) -> Guests {
+  if youngest_adult(bands) == adult_age { room.max_adults } else { room.max_guests }
+}
+
+// A party as the channel counts it. `children` has the position of each child's band.
+pub data Occupancy { adults: Size, children: List<Size> }
+
+pub fn Occupancy.of(bands: AgeBands, party: Party) -> Occupancy {
+  children: List<Size> =
+    party.children.filter_map(age => bands.find_where(band => age <= band.up_to_age))
+  Occupancy { adults: party.adults + party.children.size - children.size, children }
+}
+
+pub fn BandedPrices.for_night(self, occupancy: Occupancy) -> Money {
+  @adults[occupancy.adults - 1] + occupancy.children.sum(band => @children[band])
+}
+
+// The minimum, and the highest park fees of any party that's counted as this many adults alone.
+// The first guest is an adult, those beyond `max_adults` are teenagers, and the rest may be either.
+pub fn lowest_room_price(terms: Terms, bands: AgeBands, room: Room, counted: Guests) -> Money {
+  adults = min(counted, room.max_adults)
+  teenager_fee = highest_fee(terms, youngest_adult(bands), adult_age)
+  fees = terms.adult_fee
+    + max(teenager_fee, terms.adult_fee) * (adults - 1)
+    + teenager_fee * (counted - adults)
+  terms.rate.minimum + fees
+}
+
+pub fn lowest_charge(terms: Terms, ages: Ages) -> Money {
+  highest_fee(terms, ages.youngest, ages.oldest + 1)
+}
+
+// Returns 0 if `from..to` has no age.
+fn highest_fee(terms: Terms, from: Int, to: Int) -> Money {
+  var highest: Money = 0
+  for age in from..to { highest = max(highest, terms.child_fee(age)) }
+  highest
+}
