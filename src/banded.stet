@@ -3,6 +3,7 @@
 import ./calendar { Terms }
 import ./money { Money }
 import ./parties { Party }
+import ./stated
 import ./tariff { AgeBands, ChildAge, Guests, Room, adult_age }
 
 // `adults` has the room's price for 1 adult, for 2 and so on. `children` has each band's charge.
@@ -35,6 +36,12 @@ pub fn Occupancy.of(bands: AgeBands, party: Party) -> Occupancy {
 
 pub fn BandedPrices.for_night(self, occupancy: Occupancy) -> Money {
   @adults[occupancy.adults - 1] + occupancy.children.sum(band => @children[band])
+}
+
+// The same in cents, for claims, which can't overflow.
+pub spec fn BandedPrices.cents_for(self, occupancy: Occupancy) -> Int {
+  stated.cents_at(@adults, occupancy.adults - 1)
+    + occupancy.children.sum(band => stated.cents_at(@children, band))
 }
 
 // The minimum, and the highest park fees of any party that's counted as this many adults alone.

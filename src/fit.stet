@@ -2,6 +2,7 @@
 // for.
 part proofs/fit
 
+import ./banded { Ages, BandedPrices, ages_in, lowest_charge, lowest_room_price, most_adults }
 import ./calendar { Night, Terms }
 import ./flat {
   Counting, FlatPrices, are_included_fees, are_safe, lowest_safe_prices,
@@ -15,7 +16,7 @@ import ./money { Money }
 import ./parties { Party }
 import ./stated
 import ./stays { Stays }
-import ./tariff { Offer }
+import ./tariff { AgeBands, ChildAge, Guests, Offer, Room, adult_age }
 
 // On each night that has these terms, the prices are between their floor and their ceiling.
 pub spec fn are_within_bounds(prices: Prices, checks: Checks, terms: Int) -> Bool {
@@ -41,6 +42,7 @@ pub fn prices_for(checks: Checks, plan: Size) -> List<Prices> {
   stays = stays_meant_for(checks, plan)
   match checks.scheme {
     :flat(counting) => flat_prices(checks, stays, counting)
+    :banded(bands) => banded_prices(checks, stays, bands)
   }
 }
 
@@ -91,6 +93,46 @@ fn flat_prices(checks: Checks, stays: [Stays], counting: Counting) -> List<Price
   }
 
   fitted
+}
+
+fn banded_prices(checks: Checks, stays: [Stays], bands: AgeBands) -> List<Prices> {
+  rooms =
+    List.filled_by(most_adults(bands, checks.room), at => room_prices(checks, stays, bands, at + 1))
+  children =
+    List.filled_by(bands.size, band => band_charges(checks, stays, ages_in(bands, band), rooms))
+  List.filled_by(checks.calendar.terms.size, terms => Prices.banded(BandedPrices {
+    adults: rooms.map(prices => prices[terms]),
+    children: children.map(prices => prices[terms]),
+  }))
+}
+
+// Returns the price for that many adults, as the channel counts them, for each of the terms.
+fn room_prices(checks: Checks, stays: [Stays], bands: AgeBands, counted: Guests) -> List<Money> {
+  adults = min(counted, checks.room.max_adults)
+  party = Party { adults, children: List.filled(counted - adults, ChildAge(adult_age - 1)) }
+  typical = typical_prices(checks, stays, party)
+  List.filled_by(typical.size, at => {
+    max(typical[at], lowest_room_price(checks.calendar.terms[at], bands, checks.room, counted))
+  })
+}
+
+// Returns the median of what one child of these ages adds to the room's price, for each of the
+// terms. `rooms` has the room's prices for 1 adult, for 2 and so on.
+fn band_charges(checks: Checks, stays: [Stays], ages: Ages, rooms: [List<Money>]) -> List<Money> {
+  var counts = List.filled(checks.calendar.terms.size, Map<Money, Int>())
+  for adults in 1..min(checks.room.max_adults + 1, checks.room.max_guests) {
+    for age in ages.youngest..ages.oldest + 1 {
+      for at, price in typical_prices(checks, stays, Party { adults, children: [age] }) {
+        counts[at].increment(price - rooms[adults - 1][at])
+      }
+    }
+  }
+
+  List.filled_by(counts.size, at => {
+    lowest = lowest_charge(checks.calendar.terms[at], ages)
+    added = median(counts[at]) else return lowest  // No child fits a room for one.
+    max(added, lowest)
+  })
 }
 
 // A plan is meant for the stays that reach its minimum, but not the next plan's.

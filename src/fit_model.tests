@@ -86,10 +86,11 @@ fn expect_best_charges(wanted: [Wanted], row: SheetRow, lowest: (Int, Int), reac
 }
 
 pub fn expect_fitted(tariff: Tariff, sheet: [SheetRow], room: Room, plan: Size) {
-  oldest_child = tariff.channel.child_up_to_age
+  oldest_child = model.oldest_child(tariff)
+  places = room.included_guests else panic("the room price includes some guests")
   bookings = bookings_for(tariff, room, plan)
   rows = model.daily_rows(sheet, room, tariff.channel.plans[plan], bookings.days)
-  included = medians(tariff, bookings, List.filled(room.included_guests, 18))
+  included = medians(tariff, bookings, List.filled(places, 18))
   parties = model.every_party(room)
   typical = parties.map(party => medians(tariff, bookings, party))
 
@@ -104,13 +105,13 @@ pub fn expect_fitted(tariff: Tariff, sheet: [SheetRow], room: Room, plan: Size) 
 
     // The room price alone has to do for each party that pays no extra charge.
     fees = parties
-      .filter(party => party.size <= room.included_guests)
+      .filter(party => party.size <= places)
       .map(party => party.sum(age => model.guest_fee(conditions, age)))
     floor = conditions.rate.minimum.units + (fees.max() else panic("a lone adult fits"))
     expect row.room_price.units == max(included[kind], floor)
 
     wanted = List.filled_by(parties.size, at => {
-      extras = parties[at][min(room.included_guests, parties[at].size)..]
+      extras = parties[at][min(places, parties[at].size)..]
       adults = extras.count(age => age > oldest_child)
       weight = weight_of(room, parties[at])
       Wanted { adults, children: extras.size - adults, cents: typical[at][kind], weight }

@@ -32,7 +32,7 @@ fn run(options: Options) {
   source = read_tariff(options) catch io.Error(e) { fail Failure.cannot_start("{e}") }
   lodge = parse(source)
   rooms = lodge.rooms.map(room => Translation.of(lodge, room))
-  io.save_or_print(options.out.path(), add => add(rate_sheet.text(rooms))) catch e {
+  io.save_or_print(options.out.path(), add => add(rate_sheet.text(lodge, rooms))) catch e {
     fail Failure.write_failed("couldn't write the rate plans: {e}")
   }
 

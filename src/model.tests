@@ -61,10 +61,14 @@ pub fn every_party(room: Room) -> List<List<Int>> {
   parties.filter(party => party.count(age => age == 18) <= room.max_adults)
 }
 
+pub fn oldest_child(tariff: Tariff) -> Int {
+  tariff.channel.child_up_to_age else panic("the channel has an age limit")
+}
+
 // Returns the position of each band that the age falls in, and of the channel's.
 fn bands_of(tariff: Tariff, age: Int) -> List<Int> {
   var bands: List<Int> = [
-    Int(age > tariff.channel.child_up_to_age),
+    Int(age > oldest_child(tariff)),
     tariff.child_bands.count(band => age > band.up_to_age),
   ]
 
@@ -177,7 +181,7 @@ pub fn daily_rows(sheet: [SheetRow], room: Room, plan: Plan, days: [Day]) -> Lis
 pub fn channel_night(tariff: Tariff, row: SheetRow, party: [Int]) -> Int {
   var total = row.room_price.units
   for at, age in party {
-    charge = if age <= tariff.channel.child_up_to_age { row.extra_child } else { row.extra_adult }
+    charge = if age <= oldest_child(tariff) { row.extra_child } else { row.extra_adult }
     if at >= row.included_guests { total += charge.units }
   }
 

@@ -21,6 +21,7 @@ pub type Weight = Int where it >= 0
 pub spec fn ends_band(tariff: Tariff, age: Int) -> Bool {
   age == adult_age - 1
     or age == tariff.channel.child_up_to_age
+    or tariff.channel.age_bands is some(bands) and bands.any(band => band.up_to_age == age)
     or tariff.child_bands.any(band => band.up_to_age == age)
     or tariff.park_fees.any(fees => fees.children.any(band => band.up_to_age == age))
 }
@@ -118,7 +119,9 @@ fn age_groups(tariff: Tariff) -> List<AgeGroup> {
     if ends_band(tariff, age) { result.any(group => group.oldest == age) }
   }
 
-  var ends: List<ChildAge> = [tariff.channel.child_up_to_age, adult_age - 1]
+  var ends: List<ChildAge> = [adult_age - 1]
+  if tariff.channel.child_up_to_age is some(age) { ends.push(age) }
+  if tariff.channel.age_bands is some(bands) { ends += bands.map(band => band.up_to_age) }
   ends += tariff.child_bands.map(band => band.up_to_age)
   ends += tariff.park_fees.flat_map(fees => fees.children).map(band => band.up_to_age)
 

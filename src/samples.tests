@@ -4,7 +4,8 @@ import ./channel { Prices }
 import ./flat { FlatPrices }
 import ./money { Amount }
 import ./tariff {
-  AgeBand, AgeBands, Channel, Dates, Offer, ParkFees, Plan, Rate, Room, Season, Tariff,
+  AgeBand, AgeBands, Channel, ChildBand, Dates, FeeBand, Offer, ParkFees, Percent, Plan, Rate, Room,
+  Season, Tariff,
 }
 
 const mara_bytes: [u8] = embed "../examples/mara.json"
@@ -57,8 +58,18 @@ pub fn low_season(minimum: Amount = 250) -> Tariff {
 }
 
 pub fn as_flat(prices: Prices) -> FlatPrices {
-  :flat(amounts) = prices
+  :flat(amounts) = prices else panic("the tariff has no age bands")
   amounts
 }
 
 pub fn bands_ending(ages: [Int]) -> AgeBands { ages.map(up_to_age => AgeBand { up_to_age }) }
+
+// The low season, on a channel with age bands. Each percent and fee follows its band's last age.
+pub fn banded_camp(ends: [Int], percents: [(Int, Percent)], fees: [(Int, Amount)]) -> Tariff {
+  var camp = low_season(minimum: 200)
+  camp.channel = Channel { age_bands: bands_ending(ends), plans: camp.channel.plans }
+  camp.rooms[0].included_guests = none
+  camp.child_bands = percents.map(((up_to_age, percent)) => ChildBand { up_to_age, percent })
+  camp.park_fees[0].children = fees.map(((up_to_age, fee)) => FeeBand { up_to_age, fee })
+  camp
+}

@@ -1,14 +1,15 @@
 // What the tariff states, and how the channel bills, for claims to judge the program by. Amounts
 // are in cents, dates are day numbers, and nothing here runs. It must not call the code that it
 // judges, or one slip would change both.
+import ./banded { BandedPrices }
 import ./channel { Prices, Scheme }
 import ./flat { Counting, FlatPrices }
-import ./money { Amount }
+import ./money { Amount, Money }
 import ./parties { Party }
 import ./rate_plan { RatePlan }
 import ./rows { Row }
 import ./tariff {
-  ChildBand, Dates, FeeBand, Offer, ParkFees, Plan, Rate, Room, Season, Tariff, adult_age,
+  AgeBand, ChildBand, Dates, FeeBand, Offer, ParkFees, Plan, Rate, Room, Season, Tariff, adult_age,
 }
 
 pub spec fn includes(ranges: [Dates], day: Int) -> Bool {
@@ -122,10 +123,33 @@ pub spec fn flat_night(prices: FlatPrices, included: Int, oldest_child: Int, par
     + prices.extra_child.units * extra_children(included, oldest_child, party)
 }
 
+// The position of the first band that reaches the age. Past the last, a child counts as an adult.
+pub spec fn band_of(bands: [AgeBand], age: Int) -> Int? {
+  bands.find_where(band => age <= band.up_to_age)
+}
+
+pub spec fn counted_adults(bands: [AgeBand], party: Party) -> Int {
+  party.adults + party.children.count(age => band_of(bands, age) is none)
+}
+
+// A price that the channel wasn't given brings the lodge nothing.
+pub spec fn cents_at(prices: [Money], at: Int) -> Int { prices.get(at)?.units else 0 }
+
+pub spec fn band_charge(prices: BandedPrices, bands: [AgeBand], age: Int) -> Int {
+  if band_of(bands, age) is some(band) { cents_at(prices.children, band) } else { 0 }
+}
+
+pub spec fn banded_night(prices: BandedPrices, bands: [AgeBand], party: Party) -> Int {
+  cents_at(prices.adults, counted_adults(bands, party) - 1)
+    + party.children.sum(age => band_charge(prices, bands, age))
+}
+
 pub spec fn scheme_for(tariff: Tariff, room: Room) -> Scheme? {
+  if tariff.channel.age_bands is some(bands) { return :banded(bands) }
+
   :flat(Counting {
-    included_guests: room.included_guests,
-    child_up_to_age: tariff.channel.child_up_to_age,
+    included_guests: try room.included_guests,
+    child_up_to_age: try tariff.channel.child_up_to_age,
   })
 }
 
@@ -133,6 +157,8 @@ pub spec fn channel_night(scheme: Scheme, prices: Prices, party: Party) -> Int {
   match (scheme, prices) {
     (:flat(counting), :flat(amounts)) =>
       flat_night(amounts, counting.included_guests, counting.child_up_to_age, party)
+    (:banded(bands), :banded(amounts)) => banded_night(amounts, bands, party)
+    else => 0
   }
 }
 

@@ -45,11 +45,14 @@ pub data Room {
   name: Name,
   max_guests: Guests,
   max_adults: Guests,
-  included_guests: Guests,  // how many the channel's room price covers
-  rates: Map<Text, Rate>,   // by the season's name
+  included_guests: Guests?,  // how many the channel's room price covers, if it has no age bands
+  rates: Map<Text, Rate>,    // by the season's name
 }
-  where included_guests <= max_adults <= max_guests,
-    "needs included_guests <= max_adults <= max_guests"
+  where included_guests is not some(included) or included <= max_adults <= max_guests,
+    "needs included_guests <= max_adults <= max_guests",
+    max_adults <= max_guests, "needs max_adults <= max_guests"
+
+Room is Json { null_is_none = false }
 
 pub data Offer { name: Name, stay: Nights, pay: Nights, dates: List<Dates>, repeats: Bool = true }
   where pay < stay, "needs pay to be less than stay"
@@ -62,7 +65,14 @@ pub type AgeBands = List<AgeBand>
   where 1 <= it.size <= 5 and every at in 1..it.size { it[at - 1].up_to_age < it[at].up_to_age },
     "must be one to five bands, each with an up_to_age above the one before it"
 
-pub data Channel { child_up_to_age: ChildAge, plans: List<Plan> }
+// `parse` accepts a channel that has just one of the first two fields.
+pub data Channel {
+  child_up_to_age: ChildAge? = none,
+  age_bands: AgeBands? = none,
+  plans: List<Plan>,
+}
+
+Channel is Json { null_is_none = false }
 
 pub data Tariff {
   lodge: Name,
@@ -89,6 +99,11 @@ pub fn parse(source: [u8]) -> Tariff {
   tariff = json.decode_strict<Tariff>(source) catch e { fail BadTariff { message: "{e}" } }
   plans = tariff.channel.plans
 
+  check_flat_field(tariff.channel, "channel.child_up_to_age", tariff.channel.child_up_to_age)
+  for at, room in tariff.rooms {
+    check_flat_field(tariff.channel, "rooms[{at}].included_guests", room.included_guests)
+  }
+
   check_names("seasons", tariff.seasons.map(season => season.name))
   check_names("rooms", tariff.rooms.map(room => room.name))
   check_names("channel.plans", plans.map(plan => plan.name))
@@ -108,6 +123,17 @@ pub fn parse(source: [u8]) -> Tariff {
   }
 
   tariff
+}
+
+// The field is needed if the channel has no age bands, and refused if it has them.
+fn check_flat_field(channel: Channel, path: Str, value: Int?) {
+  if channel.age_bands is none and value is none {
+    fail BadTariff { message: "\"{path}\": is needed" }
+  }
+
+  if channel.age_bands is not none and value is not none {
+    fail BadTariff { message: "\"{path}\": can't be used with age_bands" }
+  }
 }
 
 fn check_names(list: Str, names: [Text]) {

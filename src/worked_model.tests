@@ -91,7 +91,7 @@ fn channel_items(tariff: Tariff, days: [Day], rows: [SheetRow], party: [Int]) ->
     items.push(Item { night, name: room, cents: row.room_price.units })
 
     extras = party[min(row.included_guests, party.size)..]
-    adults = extras.count(age => age > tariff.channel.child_up_to_age)
+    adults = extras.count(age => age > model.oldest_child(tariff))
     if adults > 0 {
       name = adults.with_noun("extra adult")
       items.push(Item { night, name, cents: adults * row.extra_adult.units })

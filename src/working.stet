@@ -1,6 +1,7 @@
 // Works through one difference line by line, as the lodge and the channel would each bill it.
 import time { Date }
 import unicode
+import ./banded { BandedPrices, Occupancy, ages_in }
 import ./checks { Checks }
 import ./flat { Counting, FlatPrices }
 import ./lodge
@@ -9,6 +10,7 @@ import ./parties { Party }
 import ./rate_plan { RatePlan }
 import ./stays { Stays }
 import ./tally { Comparison }
+import ./tariff { AgeBands }
 import ./translation { Translation }
 
 pub fn text(translation: Translation, plan: Size, comparison: Comparison) -> Text {
@@ -110,6 +112,8 @@ fn lodge_lines(checks: Checks, party: Party, stays: Stays) -> List<Line> {
 fn channel_lines(checks: Checks, rate_plan: RatePlan, party: Party, stays: Stays) -> List<Line> {
   runs_of(stays).flat_map(run => match (rate_plan.nightly(run.first, 1)[0], checks.scheme) {
     (:flat(prices), :flat(counting)) => flat_lines(run, prices, counting, party)
+    (:banded(prices), :banded(bands)) => banded_lines(run, prices, bands, party)
+    else => panic("a room's prices follow its scheme")
   })
 }
 
@@ -126,6 +130,28 @@ fn flat_lines(run: Run, prices: FlatPrices, counting: Counting, party: Party) ->
 
   if extras.children > 0 {
     lines.push(run.line(children, prices.extra_child * extras.children))
+  }
+
+  lines
+}
+
+fn banded_lines(run: Run, prices: BandedPrices, bands: AgeBands, party: Party) -> List<Line> {
+  occupancy = Occupancy.of(bands, party)
+  room = "room for {occupancy.adults.with_noun("adult")}"
+
+  var lines: List<Line> = [run.line(room, prices.adults[occupancy.adults - 1], starts: run.first)]
+  for band, charge in prices.children {
+    count = occupancy.children.count(one => one == band)
+    if count == 0 { continue }
+
+    ages = ages_in(bands, band)
+    span = if ages.youngest == ages.oldest {
+      "{ages.oldest}"
+    } else {
+      "{ages.youngest} to {ages.oldest}"
+    }
+
+    lines.push(run.line("{count.with_noun("child", "children")} aged {span}", charge * count))
   }
 
   lines

@@ -97,12 +97,29 @@ proof fn channel_days_are_alike(
   claim stated.channel_day(tariff, room, rows, listed, day)
     == stated.channel_day(tariff, room, rows, party, day)
 
-  counts_are_alike(
-    tariff,
-    listed.children,
-    party.children,
-    age => age <= tariff.channel.child_up_to_age,
-  )
+  if tariff.channel.child_up_to_age is some(oldest) {
+    counts_are_alike(tariff, listed.children, party.children, age => age <= oldest)
+  }
+
+  if tariff.channel.age_bands is some(bands)
+      and stated.prices_on(rows, day) is some(:banded(prices)) {
+    prove every age in party.children {
+      stated.band_of(bands, oldest_alike(tariff, age)) == stated.band_of(bands, age)
+    }
+
+    counts_are_alike(
+      tariff,
+      listed.children,
+      party.children,
+      age => stated.band_of(bands, age) is none,
+    )
+    sums_are_alike(
+      tariff,
+      listed.children,
+      party.children,
+      age => stated.band_charge(prices, bands, age),
+    )
+  }
 }
 
 // The two days are open, and have the same terms.
