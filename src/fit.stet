@@ -4,19 +4,19 @@ part proofs/fit
 
 import ./banded { Ages, BandedPrices, ages_in, lowest_charge, lowest_room_price, most_adults }
 import ./calendar { Night, Terms }
+import ./channel { Prices }
+import ./charges { Target, is_needed }
+import ./checks { Checks }
 import ./flat {
   Counting, FlatPrices, are_included_fees, are_safe, lowest_safe_prices,
   safe_prices_never_undersell,
 }
-import ./channel { Prices }
-import ./charges { Target, is_needed }
-import ./checks { Checks }
 import ./lodge { NightCost }
 import ./money { Money }
 import ./parties { Party }
 import ./stated
 import ./stays { Stays }
-import ./tariff { AgeBands, ChildAge, Guests, Offer, Room, adult_age }
+import ./tariff { AgeBands, ChildAge, ChildBand, Guests, Offer, adult_age }
 
 // On each night that has these terms, the prices are between their floor and their ceiling.
 pub spec fn are_within_bounds(prices: Prices, checks: Checks, terms: Int) -> Bool {
@@ -129,10 +129,22 @@ fn band_charges(checks: Checks, stays: [Stays], ages: Ages, rooms: [List<Money>]
   }
 
   List.filled_by(counts.size, at => {
-    lowest = lowest_charge(checks.calendar.terms[at], ages)
+    // Even a free child can have a median above 0, by changing how an offer's saving is spread.
+    terms = checks.calendar.terms[at]
+    if are_free(checks.tariff.child_bands, terms, ages) { return 0 }
+
+    lowest = lowest_charge(terms, ages)
     added = median(counts[at]) else return lowest  // No child fits a room for one.
     max(added, lowest)
   })
+}
+
+fn are_free(bands: [ChildBand], terms: Terms, ages: Ages) -> Bool {
+  for age in ages.youngest..ages.oldest + 1 {
+    if lodge.child_rate(bands, terms, age) > 0 or terms.child_fee(age) > 0 { return false }
+  }
+
+  true
 }
 
 // A plan is meant for the stays that reach its minimum, but not the next plan's.

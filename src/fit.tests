@@ -1,5 +1,5 @@
-import ./samples { as_flat, date, mara, mara_with }
-import ./tariff { Tariff }
+import ./samples { as_flat, banded_camp, date, four_for_three, mara, mara_with, march }
+import ./tariff { Plan, Rate, Room, Season, Tariff }
 
 const tent = 0
 const cottage = 1
@@ -52,4 +52,27 @@ test "the median goes by the counts" {
   expect median(Map()) is none
   expect median(Map.of_pairs([(Money.units(9), 1), (Money.units(2), 2)])) == 0.02
   expect median(Map.of_pairs([(Money.units(9), 2), (Money.units(2), 2)])) == 0.09
+}
+
+fn first_prices(tariff: Tariff) -> Prices { prices_for(Checks.of(tariff, tariff.rooms[0]), 0)[0] }
+
+test "in a room for one, a band's charge is just its highest park fee" {
+  var tariff = banded_camp([2, 11], percents: [(11, 50)], fees: [(6, 0), (11, 40)])
+  tariff.rooms = [Room { ..tariff.rooms[0], max_guests: 1, max_adults: 1 }]
+  expect first_prices(tariff) == :banded(BandedPrices { adults: [480], children: [0, 40] })
+}
+
+// A lone adult's share of the free night is 100 * 100 / 1,200, but with a child it's only
+// 100 * 100 / 1,600. So the median alone would charge 2.08 for a child who's free that night.
+test "a band that's free on a night costs nothing, even if an offer spans dearer nights" {
+  var tariff = banded_camp([17], percents: [(17, 50)], fees: [(17, 0)])
+  tariff.seasons = [
+    Season { name: "Low", dates: [march(1, 2)] },
+    Season { name: "High", dates: [march(3, 4)] },
+  ]
+  tariff.rooms[0].rates["Low"] = Rate { sharing: 0, single_supplement: 100, minimum: 0 }
+  tariff.rooms[0].rates["High"] = Rate { sharing: 400, single_supplement: 100, minimum: 0 }
+  tariff.offers = [four_for_three([march(1, 4)])]
+  tariff.channel.plans = [Plan { name: "Four nights", min_stay: 4 }]
+  expect first_prices(tariff) == :banded(BandedPrices { adults: [191.67, 200], children: [0] })
 }
