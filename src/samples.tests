@@ -14,6 +14,10 @@ pub fn mara_json() -> Text { mara_bytes.utf8() else panic("the example is UTF-8"
 
 pub fn mara() -> Tariff { tariff.parse(mara_bytes) }
 
+const banded_mara_bytes: [u8] = embed "../examples/mara_age_bands.json"
+
+pub fn banded_mara() -> Tariff { tariff.parse(banded_mara_bytes) }
+
 // The example, with a piece of its text replaced.
 pub fn mara_with(before: Str, after: Str) -> Tariff {
   require mara_json().contains(before)

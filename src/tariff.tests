@@ -1,4 +1,4 @@
-import ./samples { mara, mara_json, mara_with }
+import ./samples { banded_mara, bands_ending, mara, mara_json, mara_with }
 
 fn refusal(before: Str, after: Str) -> Text {
   _ = mara_with(before, after) catch e { return e.message }
@@ -63,8 +63,47 @@ test "the checked stays have to reach every plan and offer" {
     == `"Stay 4, pay 3" needs 11 nights, but check_up_to_nights is 10`
 }
 
+test "the second example is the first, with age bands" {
+  var tariff = mara()
+  tariff.channel = Channel {
+    age_bands: bands_ending([2, 8, 11, 15, 17]),
+    plans: tariff.channel.plans,
+  }
+
+  for edit room in tariff.rooms { room.included_guests = none }
+  expect banded_mara() == tariff
+}
+
+fn bands_refusal(ends: [Int]) -> Text {
+  bands = ends.map(age => "\{ \"up_to_age\": {age} }").join(", ")
+  refusal(`"child_up_to_age": 11`, "\"age_bands\": [{bands}]")
+}
+
+test "bad age bands are refused" {
+  bad =
+    `"channel.age_bands": must be one to five bands, each with an up_to_age above the one before it`
+  expect bands_refusal([]) == bad
+  expect bands_refusal([1, 2, 3, 4, 5, 6]) == bad
+  expect bands_refusal([2, 11, each(11, 5)]) == bad
+  expect bands_refusal([each(-1, 18)]) == `"channel.age_bands[0].up_to_age": must be 0 to 17`
+  expect refusal(`"child_up_to_age": 11`, `"age_bands": null`) == `"channel.age_bands": is null`
+}
+
+test "without age bands, both of the fields that they replace are needed" {
+  expect refusal(`"child_up_to_age": 11,`, "") == `"channel.child_up_to_age": is needed`
+  expect refusal(`"included_guests": 2,`, "") == `"rooms[1].included_guests": is needed`
+  expect refusal(`"included_guests": 2`, `"included_guests": null`)
+    == `"rooms[1].included_guests": is null`
+}
+
+test "with age bands too, a room can't hold more adults than guests" {
+  expect parse(
+    json.encode(banded_mara()).replace(`"max_adults":3`, `"max_adults":5`)
+  ) fails BadTariff { message: `"rooms[1]": needs max_adults <= max_guests` }
+}
+
 test "a damaged file is read or refused, and never panics" (position: u16, new_byte: u8?) {
-  var source = mara_json().into_bytes()
+  var source = each(mara_json(), json.encode(banded_mara())).into_bytes()
   at = Int(position) % source.size
   if new_byte is some(byte) { source[at] = byte } else { source.truncate(at) }
   _ = parse(source) catch e { expect not e.message.is_empty() }

@@ -2,7 +2,7 @@ import tasks
 import ./calendar { Calendar }
 import ./flat { Extras, FlatPrices }
 import ./random_tariffs { draw_tariff, stretched }
-import ./samples { date, mara, mara_json }
+import ./samples { banded_mara, date, mara, mara_json }
 import ./tally { Verdict }
 import ./tariff { Dates, Plan, parse }
 
@@ -20,6 +20,10 @@ fn verdicts(tariff: Tariff) -> List<Verdict> {
 
 test "a tariff that the channel can express is exact" {
   expect verdicts(Tariff { ..without_child_prices([1, 4], 10), offers: [] }) == [:exact, :exact]
+}
+
+test "with age bands, the example's tent is exact until its stays earn the offer" {
+  expect verdicts(banded_mara()) == [:exact, :approximate, :approximate]
 }
 
 test "an offer's plan is exact only while it has one length of stay and one season" {
