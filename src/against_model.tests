@@ -161,7 +161,7 @@ fn expect_examples(tariff: Tariff, sheet: [SheetRow], gaps: [Gap], sections: [St
 
 // `csv` and `report` are what the command wrote and printed, when asked for that many examples.
 pub fn expect_agreement(tariff: Tariff, examples: Size, csv: Str, report: Str) {
-  sheet = model.read_sheet(csv)
+  sheet = model.read_sheet(tariff, csv)
   expect_one_price_a_night(tariff, sheet)
   for room in tariff.rooms {
     for plan in 0..tariff.channel.plans.size { expect_fitted(tariff, sheet, room, plan) }

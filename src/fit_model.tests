@@ -67,14 +67,14 @@ data Wanted { adults: Int, children: Int, cents: Int, weight: Int }
 // The distance is convex, so charges are best if no small step, in any direction, improves on them.
 // A tie goes to the lower adult's charge, and then to the lower child's.
 fn expect_best_charges(wanted: [Wanted], row: SheetRow, lowest: (Int, Int), reach: Int) {
-  written = (row.extra_adult.units, row.extra_child.units)
+  written = (row.cents("extra_adult"), row.cents("extra_child"))
   expect written.0 >= lowest.0 and written.1 >= lowest.1
 
   var tries = List<(i128, Int, Int)>()
   for adult in max(written.0 - reach, lowest.0)..=written.0 + reach {
     for child in max(written.1 - reach, lowest.1)..=written.1 + reach {
       distance = wanted.sum(party => {
-        price = row.room_price.units + party.adults * adult + party.children * child
+        price = row.cents("room_price") + party.adults * adult + party.children * child
         i128((price - party.cents).abs()) * party.weight
       })
 
@@ -85,12 +85,66 @@ fn expect_best_charges(wanted: [Wanted], row: SheetRow, lowest: (Int, Int), reac
   expect tries.min().map(((_, adult, child)) => (adult, child)) == written
 }
 
+// `typical` has every party that fits the room, with its typical price.
+fn banded_prices(
+  tariff: Tariff,
+  room: Room,
+  conditions: Conditions,
+  typical: Map<List<Int>, Int>,
+) -> Map<Text, Int> {
+  var rooms = List<Int>(), prices = Map<Text, Int>()
+  for count in 1..=model.most_counted(tariff, room) {
+    guests = List.filled_by(count, at => if at < room.max_adults { 18 } else { 17 })
+    var price = typical.get(guests) else panic("they fit the room")
+    for party, _ in typical {
+      if party.size == count and party.all(age => age > model.oldest_child(tariff)) {
+        fees = party.sum(age => model.guest_fee(conditions, age))
+        price = max(price, conditions.rate.minimum.units + fees)
+      }
+    }
+
+    rooms.push(price)
+    prices["adults_{count}"] = price
+  }
+
+  for band in model.channel_bands(tariff) {
+    var added = List<Int>()
+    for party, price in typical {
+      if party.count(age => age < 18) == 1 and band.children_of(party) == 1 {
+        added.push(price - rooms[party.size - 2])
+      }
+    }
+
+    fee = highest_fee(conditions, band.from, band.to)
+    ages = List.filled_by(band.to - band.from + 1, at => band.from + at)
+    is_free = fee == 0 and ages.all(age => model.guest_rate(tariff, conditions, age) == 0)
+    prices[band.column()] = if is_free or room.max_guests == 1 {
+      fee
+    } else {
+      max(added.sorted()[added.size / 2], fee)
+    }
+  }
+
+  prices
+}
+
+// Outside the offers, only a teenager whose fee is above an adult's can make adults pay more.
+fn expect_adults_pay_as_asked(tariff: Tariff, room: Room, conditions: Conditions, row: SheetRow) {
+  if conditions.offers.has(true) { return }
+
+  highest = highest_fee(conditions, model.oldest_child(tariff) + 1, 18)
+  for count in 1..=room.max_adults {
+    if count > 1 and highest > conditions.adult_fee.units { break }
+    party = List.filled(count, 18)
+    bill = model.lodge_bill(tariff, [model.lodge_night(tariff, conditions, party)])
+    expect model.channel_night(tariff, row, party) == bill.total
+  }
+}
+
 pub fn expect_fitted(tariff: Tariff, sheet: [SheetRow], room: Room, plan: Size) {
   oldest_child = model.oldest_child(tariff)
-  places = room.included_guests else panic("the room price includes some guests")
   bookings = bookings_for(tariff, room, plan)
   rows = model.daily_rows(sheet, room, tariff.channel.plans[plan], bookings.days)
-  included = medians(tariff, bookings, List.filled(places, 18))
   parties = model.every_party(room)
   typical = parties.map(party => medians(tariff, bookings, party))
 
@@ -103,12 +157,20 @@ pub fn expect_fitted(tariff: Tariff, sheet: [SheetRow], room: Room, plan: Size) 
     row = written[0]
     expect written.all(other => SheetRow { ..other, from: row.from, to: row.to } == row)
 
+    places = room.included_guests else {
+      by_party = Map.of_pairs(List.filled_by(parties.size, at => (parties[at], typical[at][kind])))
+      expect row.prices == banded_prices(tariff, room, conditions, by_party)
+      expect_adults_pay_as_asked(tariff, room, conditions, row)
+      continue
+    }
+
     // The room price alone has to do for each party that pays no extra charge.
     fees = parties
       .filter(party => party.size <= places)
       .map(party => party.sum(age => model.guest_fee(conditions, age)))
     floor = conditions.rate.minimum.units + (fees.max() else panic("a lone adult fits"))
-    expect row.room_price.units == max(included[kind], floor)
+    included = parties.find(List.filled(places, 18)) else panic("the included adults fit")
+    expect row.cents("room_price") == max(typical[included][kind], floor)
 
     wanted = List.filled_by(parties.size, at => {
       extras = parties[at][min(places, parties[at].size)..]

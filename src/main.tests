@@ -2,9 +2,9 @@
 import json
 import server/scenarios { CommandResult, check_all_or_nothing, read_file, run_command, write_file }
 import ./against_model { expect_agreement }
-import ./random_tariffs { draw_tariff }
+import ./random_tariffs { draw_banded_tariff, draw_tariff }
 import ./samples {
-  banded_camp, bands_ending, dates, four_for_three, low_season, mara, mara_json, march, tent,
+  banded_camp, banded_mara, dates, four_for_three, low_season, mara, mara_json, march, tent,
 }
 import ./tariff { ChildBand, Offer, Plan, Rate, Room, Season, Tariff }
 
@@ -51,6 +51,14 @@ test "the example agrees with the slow model, whatever --examples asks for" with
 
 test "any tariff's plans and report agree with the slow model" (seed: u64) with scenarios {
   expect_model_agrees(draw_tariff(seed), "--examples 99", 99)
+}
+
+test "the example with age bands agrees with the slow model" with scenarios {
+  expect_model_agrees(banded_mara(), "--examples 99", 99)
+}
+
+test "any tariff with age bands agrees with the slow model" (seed: u64) with scenarios {
+  expect_model_agrees(draw_banded_tariff(seed), "--examples 99", 99)
 }
 
 test "a bad tariff leaves the old rates alone" with scenarios {

@@ -61,14 +61,34 @@ pub fn every_party(room: Room) -> List<List<Int>> {
   parties.filter(party => party.count(age => age == 18) <= room.max_adults)
 }
 
+// One of the channel's age bands. Both ends are included.
+pub data Band { from: Int, to: Int }
+
+pub fn Band.column(self) -> Text { "child_{@from}_{@to}" }
+
+pub fn Band.children_of(self, party: [Int]) -> Int { party.count(age => @from <= age <= @to) }
+
+pub fn channel_bands(tariff: Tariff) -> List<Band> {
+  var bands = List<Band>()
+  given = tariff.channel.age_bands else return bands
+  for band in given {
+    bands.push(Band { from: (bands.last()?.to else -1) + 1, to: band.up_to_age })
+  }
+
+  bands
+}
+
 pub fn oldest_child(tariff: Tariff) -> Int {
-  tariff.channel.child_up_to_age else panic("the channel has an age limit")
+  tariff.channel.child_up_to_age
+    else tariff.channel.age_bands?.last()?.up_to_age
+    else panic("no age limit")
 }
 
 // Returns the position of each band that the age falls in, and of the channel's.
 fn bands_of(tariff: Tariff, age: Int) -> List<Int> {
   var bands: List<Int> = [
     Int(age > oldest_child(tariff)),
+    channel_bands(tariff).count(band => age > band.to),
     tariff.child_bands.count(band => age > band.up_to_age),
   ]
 
@@ -151,22 +171,58 @@ pub fn lodge_bill(tariff: Tariff, nights: [Night]) -> Bill {
   }
 }
 
+// `prices` has the cents in each column of prices, unless its cell is empty.
 pub data SheetRow {
   room: Text,
   plan: Text,
   min_stay: Int,
   from: Date,
   to: Date,
-  included_guests: Int,
+  included_guests: Int? = none,
   currency: Text,
-  room_price: Money,
-  extra_adult: Money,
-  extra_child: Money,
+  prices: Map<Text, Int> = Map(),
 }
 
-SheetRow is csv.Csv
+SheetRow is csv.Csv {
+  skip included_guests
+  skip prices
+}
 
-pub fn read_sheet(text: Str) -> List<SheetRow> { csv.decode<SheetRow>(text, ',') }
+pub fn SheetRow.cents(self, column: Str) -> Int { @prices.get(column) else panic("no such price") }
+
+// A room has prices for up to this many adults, on a channel with age bands.
+pub fn most_counted(tariff: Tariff, room: Room) -> Int {
+  if oldest_child(tariff) == 17 { room.max_adults } else { room.max_guests }
+}
+
+fn price_columns(tariff: Tariff) -> List<Text> {
+  if tariff.channel.age_bands is none { return ["room_price", "extra_adult", "extra_child"] }
+
+  most = tariff.rooms.map(room => most_counted(tariff, room)).max() else panic("there's a room")
+  List.filled_by(most, at => "adults_{at + 1}") + channel_bands(tariff).map(band => band.column())
+}
+
+pub fn read_sheet(tariff: Tariff, text: Str) -> List<SheetRow> {
+  lines = csv.rows(text, ',')
+  first_price = 1 + (lines[0].find("currency") else panic("there's a currency"))
+  expect lines[0][first_price..] == price_columns(tariff)
+
+  var sheet = csv.decode<SheetRow>(text, ',')
+  for at, cells in lines[1..] {
+    expect cells.size == lines[0].size
+    if lines[0].find("included_guests") is some(column) {
+      sheet[at].included_guests = cells[column].to_int() else panic("a number is expected")
+    }
+
+    for column in first_price..cells.size {
+      if cells[column].is_empty() { continue }
+      price = Money.read(cells[column]) else panic("a price is expected")
+      sheet[at].prices[lines[0][column]] = price.units
+    }
+  }
+
+  sheet
+}
 
 pub fn rows_of(sheet: [SheetRow], room: Room, plan: Plan) -> List<SheetRow> {
   sheet.filter(row => row.room == room.name and row.plan == plan.name)
@@ -179,13 +235,19 @@ pub fn daily_rows(sheet: [SheetRow], room: Room, plan: Plan, days: [Day]) -> Lis
 }
 
 pub fn channel_night(tariff: Tariff, row: SheetRow, party: [Int]) -> Int {
-  var total = row.room_price.units
+  included = row.included_guests else return banded_night(tariff, row, party)
+  var total = row.cents("room_price")
   for at, age in party {
-    charge = if age <= oldest_child(tariff) { row.extra_child } else { row.extra_adult }
-    if at >= row.included_guests { total += charge.units }
+    column = if age <= oldest_child(tariff) { "extra_child" } else { "extra_adult" }
+    if at >= included { total += row.cents(column) }
   }
 
   total
+}
+
+fn banded_night(tariff: Tariff, row: SheetRow, party: [Int]) -> Int {
+  row.cents("adults_{party.count(age => age > oldest_child(tariff))}")
+    + channel_bands(tariff).sum(band => band.children_of(party) * row.cents(band.column()))
 }
 
 // The report's columns are at least two spaces apart.

@@ -2,7 +2,7 @@
 import random { Rng }
 import time { Date }
 import ./money { Money }
-import ./samples { date }
+import ./samples { bands_ending, date }
 import ./tariff {
   Channel, ChildBand, Dates, FeeBand, Offer, ParkFees, Percent, Plan, Rate, Room, Season, Tariff,
 }
@@ -150,6 +150,18 @@ pub fn draw_tariff(seed: u64) -> Tariff {
     tariff = draw(edit rng)
     if opens(tariff) { return tariff }
   }
+}
+
+// The same tariff, on a channel with one to five age bands. The last often ends at 17.
+pub fn draw_banded_tariff(seed: u64) -> Tariff {
+  var tariff = draw_tariff(seed), rng = random.new(~seed)
+  count = 1 + rng.below(5)
+  var ends = draw_rising(edit rng, count, 0, 17)
+  if rng.below(3) == 0 { ends[ends.size - 1] = 17 }
+
+  tariff.channel = Channel { age_bands: bands_ending(ends), plans: tariff.channel.plans }
+  for edit room in tariff.rooms { room.included_guests = none }
+  tariff
 }
 
 // Turns each of the tariff's days into as many as it takes for its seasons to span about `days`.

@@ -1,7 +1,7 @@
 import tasks
 import ./calendar { Calendar }
 import ./flat { Extras, FlatPrices }
-import ./random_tariffs { draw_tariff, stretched }
+import ./random_tariffs { draw_banded_tariff, draw_tariff, stretched }
 import ./samples { banded_mara, date, mara, mara_json }
 import ./tally { Verdict }
 import ./tariff { Dates, Plan, parse }
@@ -48,7 +48,7 @@ test "a season with no end in sight fits in a little memory" {
 
 test "any tariff takes under 100 bytes a date, however long its seasons are" (seed: u64) {
   days = 20_000
-  tariff = stretched(draw_tariff(seed), days)
+  tariff = stretched(each(draw_tariff(seed), draw_banded_tariff(seed)), days)
 
   // Each stay that crosses a change of terms is priced apart, and is allowed a kilobyte.
   runs = Calendar.of(tariff, tariff.rooms[0]).nights.chunks_by(night => night.terms).size

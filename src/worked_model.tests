@@ -83,26 +83,46 @@ fn lodge_items(tariff: Tariff, days: [Day], party: [Int]) -> List<Item> {
   items + [Item { night: none, name: "total", cents: bill.total }]
 }
 
-fn channel_items(tariff: Tariff, days: [Day], rows: [SheetRow], party: [Int]) -> List<Item> {
-  var items = List<Item>()
-  for at, row in rows {
-    night = days[at].date
-    room = "room for {row.included_guests.with_noun("guest")}"
-    items.push(Item { night, name: room, cents: row.room_price.units })
+fn night_items(tariff: Tariff, night: Date, row: SheetRow, party: [Int]) -> List<Item> {
+  included = row.included_guests else return banded_items(tariff, night, row, party)
+  room = "room for {included.with_noun("guest")}"
+  var items: List<Item> = [Item { night, name: room, cents: row.cents("room_price") }]
 
-    extras = party[min(row.included_guests, party.size)..]
-    adults = extras.count(age => age > model.oldest_child(tariff))
-    if adults > 0 {
-      name = adults.with_noun("extra adult")
-      items.push(Item { night, name, cents: adults * row.extra_adult.units })
-    }
+  extras = party[min(included, party.size)..]
+  adults = extras.count(age => age > model.oldest_child(tariff))
+  if adults > 0 {
+    name = adults.with_noun("extra adult")
+    items.push(Item { night, name, cents: adults * row.cents("extra_adult") })
+  }
 
-    children = extras.size - adults
+  children = extras.size - adults
+  if children > 0 {
+    name = children.with_noun("extra child", "extra children")
+    items.push(Item { night, name, cents: children * row.cents("extra_child") })
+  }
+
+  items
+}
+
+fn banded_items(tariff: Tariff, night: Date, row: SheetRow, party: [Int]) -> List<Item> {
+  adults = party.count(age => age > model.oldest_child(tariff))
+  room = "room for {adults.with_noun("adult")}"
+  var items: List<Item> = [Item { night, name: room, cents: row.cents("adults_{adults}") }]
+  for band in model.channel_bands(tariff) {
+    children = band.children_of(party)
+    var name = "{children.with_noun("child", "children")} aged {band.from}"
+    if band.to > band.from { name += " to {band.to}" }
     if children > 0 {
-      name = children.with_noun("extra child", "extra children")
-      items.push(Item { night, name, cents: children * row.extra_child.units })
+      items.push(Item { night, name, cents: children * row.cents(band.column()) })
     }
   }
+
+  items
+}
+
+fn channel_items(tariff: Tariff, days: [Day], rows: [SheetRow], party: [Int]) -> List<Item> {
+  var items = List<Item>()
+  for at, row in rows { items += night_items(tariff, days[at].date, row, party) }
 
   total = rows.sum(row => model.channel_night(tariff, row, party))
   items + [Item { night: none, name: "total", cents: total }]
