@@ -348,6 +348,20 @@ pub spec fn is_flat_no_dearer(
       or is_charge_needed(tariff, room, counting, prices, day, false))
 }
 
+// The party fits the room, and the channel counts it as this many adults and no children.
+pub spec fn books_as_adults(room: Room, bands: [AgeBand], party: Party, counted: Int) -> Bool {
+  fits(room, party)
+    and party.adults + party.children.size == counted
+    and every age in party.children { band_of(bands, age) is none }
+}
+
+// A child whom the channel counts as an adult has a higher park fee than an adult.
+pub spec fn has_dear_teenager(adult: Amount, fees: [FeeBand], bands: [AgeBand]) -> Bool {
+  any age in 0..adult_age {
+    band_of(bands, age) is none and child_fee(adult, fees, age) > adult.units
+  }
+}
+
 pub spec fn is_no_dearer_than_needed(tariff: Tariff, room: Room, prices: Prices, day: Int) -> Bool {
   match (scheme_for(tariff, room), prices) {
     (some(:flat(counting)), :flat(amounts)) =>

@@ -12,7 +12,7 @@ import ./rows { Row }
 import ./stated { Booking }
 import ./stays { has_terms, lists }
 import ./tally { Comparison, Tally, Verdict }
-import ./tariff { ChildAge, ChildBand, FeeBand, Rate, Room, Tariff }
+import ./tariff { AgeBand, ChildAge, ChildBand, FeeBand, Rate, Room, Tariff }
 
 // There's a tally for each plan. The CSV and the report are made from these alone.
 pub type Translation {

@@ -15,6 +15,11 @@ proof fn share_is_alike(bands: [ChildBand], age: Int, oldest: Int) {
   if bands.size > 0 { share_is_alike(bands[1..], age, oldest) }
 }
 
+proof fn band_is_alike(bands: [AgeBand], age: Int, oldest: Int) {
+  require every band in bands { (age <= band.up_to_age) == (oldest <= band.up_to_age) }
+  claim stated.band_of(bands, age) == stated.band_of(bands, oldest)
+}
+
 proof fn sums_are_alike(tariff: Tariff, mix: [ChildAge], ages: [ChildAge], f: fn(ChildAge) -> Int) {
   require is_mix_of(tariff, mix, ages)
   require every age in ages { f(oldest_alike(tariff, age)) == f(age) }
@@ -105,6 +110,9 @@ proof fn channel_days_are_alike(
       and stated.prices_on(rows, day) is some(:banded(prices)) {
     prove every age in party.children {
       stated.band_of(bands, oldest_alike(tariff, age)) == stated.band_of(bands, age)
+    } by {
+      prove every band in bands { ends_band(tariff, band.up_to_age) }
+      band_is_alike(bands, age, oldest_alike(tariff, age))
     }
 
     counts_are_alike(
