@@ -9,7 +9,8 @@ import ./parties { Party }
 import ./rate_plan { RatePlan }
 import ./rows { Row }
 import ./tariff {
-  AgeBand, ChildBand, Dates, FeeBand, Offer, ParkFees, Plan, Rate, Room, Season, Tariff, adult_age,
+  AgeBand, ChildAge, ChildBand, Dates, FeeBand, Guests, Offer, ParkFees, Plan, Rate, Room, Season,
+  Tariff, adult_age,
 }
 
 pub spec fn includes(ranges: [Dates], day: Int) -> Bool {
@@ -173,15 +174,18 @@ pub spec fn prices_each_date_once(tariff: Tariff, rows: [Row]) -> Bool {
   }
 }
 
-// Any party at all pays that date's park fees in full, and its season's minimum on top.
+// Any party at all pays that date's park fees in full, and its season's minimum on top. With age
+// bands, it has to fit the room, or there may be no price for its number of adults.
 pub spec fn covers_costs(tariff: Tariff, room: Room, prices: Prices, day: Int) -> Bool {
   is_unambiguous(tariff, day)
     and rate_on(tariff, room, day) is some(rate)
     and fees_on(tariff, day) is some(fees)
     and scheme_for(tariff, room) is some(scheme)
     and every party: Party {
-      channel_night(scheme, prices, party)
-        >= park_fees(fees.adult, fees.children, party) + rate.minimum.units
+      if scheme is :flat(_) or fits(room, party) {
+        channel_night(scheme, prices, party)
+          >= park_fees(fees.adult, fees.children, party) + rate.minimum.units
+      }
     }
 }
 
@@ -362,10 +366,114 @@ pub spec fn has_dear_teenager(adult: Amount, fees: [FeeBand], bands: [AgeBand]) 
   }
 }
 
+// Outside the offers, adults pay what the lodge asks, unless a dear teenager could be one of them.
+pub spec fn adults_pay_as_asked(
+  tariff: Tariff,
+  room: Room,
+  bands: [AgeBand],
+  prices: BandedPrices,
+  day: Int,
+) -> Bool {
+  fees = fees_on(tariff, day) else return false
+  every adults in 1..room.max_adults + 1 {
+    asked = lodge_night(tariff, room, Party { adults }, day)
+    banded_night(prices, bands, Party { adults }) == asked.full_price()
+      or asked.offers.has(true)
+      or adults > 1 and has_dear_teenager(fees.adult, fees.children, bands)
+  }
+}
+
+// The price is what the lodge asks of that many adults, of whom any beyond `max_adults` are 17.
+// It's only less within an offer's dates, and only more if it just covers some party's costs.
+pub spec fn is_fair_for_adults(
+  tariff: Tariff,
+  room: Room,
+  bands: [AgeBand],
+  counted: Guests,
+  cents: Int,
+  day: Int,
+) -> Bool {
+  adults = min(counted, room.max_adults)
+  children = List.filled(counted - adults, ChildAge(17))
+  asked = lodge_night(tariff, room, Party { adults, children }, day)
+
+  (cents >= asked.full_price() or asked.offers.has(true))
+    and (cents <= asked.full_price() or any party: Party {
+      night = lodge_night(tariff, room, party, day)
+      books_as_adults(room, bands, party, counted) and cents == night.park_fees + night.minimum
+    })
+}
+
+// The charge is the park fee of an age in the band, or else leaves some adults with one such child
+// at no more than their full price. `rooms` has the prices for 1 adult, for 2 and so on.
+pub spec fn is_fair_for_band(
+  tariff: Tariff,
+  room: Room,
+  bands: [AgeBand],
+  band: Int,
+  rooms: [Money],
+  cents: Int,
+  day: Int,
+) -> Bool {
+  fees = fees_on(tariff, day) else return false
+  is_a_fee = any age in 0..adult_age {
+    band_of(bands, age) == band and cents == child_fee(fees.adult, fees.children, age)
+  }
+
+  is_a_fee or any party: Party {
+    asked = lodge_night(tariff, room, party, day)
+    fits(room, party)
+      and party.children.size == 1
+      and band_of(bands, party.children[0]) == band
+      and cents_at(rooms, party.adults - 1) + cents <= asked.full_price()
+  }
+}
+
+// Neither the lodge nor the park asks anything for any age in the band.
+pub spec fn is_free_band(
+  tariff: Tariff,
+  room: Room,
+  bands: [AgeBand],
+  band: Int,
+  day: Int,
+) -> Bool {
+  rate_on(tariff, room, day) is some(rate)
+    and fees_on(tariff, day) is some(fees)
+    and every age in 0..adult_age {
+      if band_of(bands, age) == band {
+        child_rate(tariff.child_bands, rate, age) == 0
+          and child_fee(fees.adult, fees.children, age) == 0
+      }
+    }
+}
+
+// There's a fair price for each number of adults that the channel can count, and for each band.
+pub spec fn is_banded_no_dearer(
+  tariff: Tariff,
+  room: Room,
+  bands: [AgeBand],
+  prices: BandedPrices,
+  day: Int,
+) -> Bool {
+  most = if band_of(bands, 17) is none { room.max_guests } else { room.max_adults }
+  prices.adults.size == most
+    and prices.children.size == bands.size
+    and adults_pay_as_asked(tariff, room, bands, prices, day)
+    and every at, price in prices.adults {
+      is_fair_for_adults(tariff, room, bands, at + 1, price.units, day)
+    }
+    and every band, charge in prices.children {
+      is_fair_for_band(tariff, room, bands, band, prices.adults, charge.units, day)
+        and (charge == 0 or not is_free_band(tariff, room, bands, band, day))
+    }
+}
+
 pub spec fn is_no_dearer_than_needed(tariff: Tariff, room: Room, prices: Prices, day: Int) -> Bool {
   match (scheme_for(tariff, room), prices) {
     (some(:flat(counting)), :flat(amounts)) =>
       is_flat_no_dearer(tariff, room, counting, amounts, day)
+    (some(:banded(bands)), :banded(amounts)) =>
+      is_banded_no_dearer(tariff, room, bands, amounts, day)
     else => false
   }
 }
