@@ -20,7 +20,6 @@ pub fn ages_in(bands: AgeBands, band: Size) -> Ages {
     (stated.band_of(bands, age) == band) == (result.youngest <= age <= result.oldest)
   }
 
-  proof bands_rise(bands)
   youngest = if band == 0 { 0 } else { bands[band - 1].up_to_age + 1 }
   Ages { youngest, oldest: bands[band].up_to_age }
 }
@@ -29,7 +28,6 @@ pub fn ages_in(bands: AgeBands, band: Size) -> Ages {
 fn youngest_adult(bands: AgeBands) -> Int {
   claim every age in 0..adult_age { (stated.band_of(bands, age) is none) == (age >= result) }
 
-  proof bands_rise(bands)
   bands[bands.size - 1].up_to_age + 1
 }
 
@@ -100,11 +98,7 @@ fn highest_fee(terms: Terms, from: Int, to: Int) -> Money {
   claim is_highest_fee(terms, from, to, result.units)
 
   var highest: Money = 0
-  for age in from..to {
-    invariant is_highest_fee(terms, from, age, highest.units)
-
-    highest = max(highest, terms.child_fee(age))
-  }
+  for age in from..to { highest = max(highest, terms.child_fee(age)) }
 
   highest
 }

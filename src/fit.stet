@@ -225,8 +225,6 @@ fn are_free(bands: [ChildBand], terms: Terms, ages: Ages) -> Bool {
   claim result == cost_nothing(bands, terms, ages.youngest, ages.oldest + 1)
 
   for age in ages.youngest..ages.oldest + 1 {
-    invariant cost_nothing(bands, terms, ages.youngest, age)
-
     if lodge.child_rate(bands, terms, age) > 0 or terms.child_fee(age) > 0 { return false }
   }
 

@@ -42,7 +42,6 @@ pub fn RatePlan.fitted(checks: Checks, plan: Size) -> RatePlan {
   } by {
     prove has_day(checks.calendar.nights, day)
     if checks.calendar.nights.first_where(one => one.date.day_number() == day) is some(night) {
-      prove row.prices == prices[night.terms]
       prove fit.are_within_bounds(row.prices, checks, night.terms)
     }
   }

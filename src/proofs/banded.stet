@@ -50,12 +50,6 @@ pub spec fn is_highest_fee(terms: Terms, from: Int, to: Int, cents: Int) -> Bool
     and any age in from..to { fee_at(terms, age) == cents }
 }
 
-proof fn bands_rise(bands: AgeBands) {
-  claim every i in 0..bands.size {
-    every j in i + 1..bands.size { bands[i].up_to_age < bands[j].up_to_age }
-  }
-}
-
 // The party has at most `adults` adults, and none of its children pays more than `fee`.
 proof fn fees_are_at_most(terms: Terms, party: Party, adults: Int, fee: Int) {
   spec guests = party.adults + party.children.size
@@ -69,8 +63,6 @@ proof fn fees_are_at_most(terms: Terms, party: Party, adults: Int, fee: Int) {
 
   prove party.children.sum(age => stated.child_fee(terms.adult_fee, terms.child_fees, age))
     <= fee * party.children.size
-  prove adult_fee * (party.adults - 1) <= max(fee, adult_fee) * (party.adults - 1)
-  prove fee * (adults - party.adults) <= max(fee, adult_fee) * (adults - party.adults)
 }
 
 // Some party pays all the fees that the floor allows for. `fee` is a teenager's highest.
@@ -121,8 +113,6 @@ pub proof fn safe_bands_never_undersell(
     children: party.children.filter(age => stated.band_of(bands, age) is none),
   }
 
-  prove stated.books_as_adults(room, bands, older, counted)
-  prove youngest_adult(bands) < adult_age or counted == party.adults
   prove stated.cents_at(prices.adults, counted - 1) >= costs(terms, older)
   charges_cover_fees(prices, terms, bands, party.children)
 }

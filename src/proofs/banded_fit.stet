@@ -37,8 +37,6 @@ proof fn higher_suits_adults(
     and banded.is_lowest_for_adults(terms, bands, checks.room, counted, lowest)
 
   claim suits_adults(checks, bands, counted, night, max(typical, lowest))
-
-  prove counted > checks.room.max_adults or party == Party { adults: counted }
 }
 
 spec fn prices_at(rooms: [List<Money>], terms: Int) -> [Money] {

@@ -193,7 +193,6 @@ proof fn channel_quotes_are_alike(
     stated.channel_day(tariff, room, rows, listed.party, listed.arrival + at)
       == stated.channel_day(tariff, room, rows, booking.party, booking.arrival + at)
   } by {
-    prove are_alike(checks, listed.arrival + at, booking.arrival + at)
     channel_days_are_alike(tariff, room, rows, listed.party, booking.party, booking.arrival + at)
   }
 }

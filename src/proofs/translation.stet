@@ -142,7 +142,6 @@ proof fn channel_asks_as_stated(
   if nightly.size > 0 {
     shorter = Booking { ..booking, nights: booking.nights - 1 }
     channel_asks_as_stated(checks, rows, shorter, nightly[..nightly.size - 1], headcount)
-    prove booking.days() == shorter.days() + [booking.arrival + shorter.nights]
   }
 }
 
