@@ -1,10 +1,10 @@
 # Notes
 
 ## Open questions for the owner
-- With `age_bands`, should a band be 0.00 on a night when its children are free only because the
-  sharing rate is 0.00, or their part of it rounds to that? If the night has a single supplement and
-  an offer joins it to a dearer season, step 2 of the fit can give a charge, since the child changes
-  how the free night is spread. Rule 11 was taken to outrank the fit, so the charge is 0.00.
+- With `round_to`, should a price go up when its nearest multiple wouldn't cover the minimum and
+  park fees? Rules 1 and 2 were taken to outrank "nearest", so it does. Rule 2 was read guest by
+  guest: with a step of 5, a charge that's just a child's park fee of 42.00 becomes 45.00 and not
+  40.00, even if the room's price has enough to spare.
 
 ## Rules that must always hold
 1. No checked stay sells below the lodge's minimum.
@@ -18,9 +18,14 @@
 8. An offer that no checked stay earns is always named in a warning.
 9. A warning never changes a price, a verdict or the exit code.
 10. With `age_bands`, outside every offer's dates, a night for adults alone costs just what the lodge
-    asks for that night, unless a teenager's higher park fee forces it up.
+    asks for that night, unless a teenager's higher park fee forces it up. With `round_to`, it costs
+    that price, rounded by rule 13.
 11. With `age_bands`, on a night when the lodge and the park take every age in a band free, its
-    charge is 0.00.
+    charge is 0.00, whatever makes it free, even a sharing rate of 0.00. The owner has settled this.
+12. With `round_to`, every price that's written is a multiple of the step, and less than one step
+    from what it would be without. So 0.00 stays 0.00.
+13. That multiple is the nearest, with halves going up, unless it's below the minimum and park fees
+    that the price has to cover. Then it's the next one up.
 
 ## Other rules
 - "Exact" covers the stays that a plan answers for: those from its minimum to just below the next
@@ -79,3 +84,9 @@
 - A place beyond `max_adults` has to cover only a teenager's park fee, even if an adult's is higher.
 - A tariff with neither `age_bands` nor `child_up_to_age` is refused, and so is a null for either
   or for `included_guests`.
+
+### With `round_to`
+- A charge is kept at or above its park fee even if no party that fits the room pays it.
+- Without `age_bands`, adults beyond the included guests pay a sum of rounded prices, which may not
+  be the lodge's price rounded: 481.00 + 320.50 for 801.20, with a step of 0.50.
+- A null for `round_to` is refused.
