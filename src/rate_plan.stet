@@ -4,6 +4,7 @@ import ./calendar { Night, has_day }
 import ./channel { Prices }
 import ./checks { Checks }
 import ./fit
+import ./rounding { rounded }
 import ./rows { Row, join }
 import ./stated
 import ./tariff { Plan }
@@ -30,7 +31,7 @@ pub fn RatePlan.fitted(checks: Checks, plan: Size) -> RatePlan {
   claim stated.never_overprices(checks.tariff, checks.room, result.rows)
   claim result.goes_by_terms(checks.calendar.nights)
 
-  prices = fit.prices_for(checks, plan)
+  prices = prices_to_write(checks, plan)
   rows = join(checks.calendar.nights, prices)
   prove every row in rows {
     every day: Int {
@@ -53,6 +54,13 @@ pub fn RatePlan.fitted(checks: Checks, plan: Size) -> RatePlan {
   }
 
   RatePlan { plan: checks.tariff.channel.plans[plan], rows }
+}
+
+// Returns prices for each of the calendar's terms.
+fn prices_to_write(checks: Checks, plan: Size) -> List<Prices> {
+  fitted = fit.prices_for(checks, plan)
+  step = checks.tariff.channel.round_to else return fitted
+  List.filled_by(fitted.size, at => rounded(checks, checks.calendar.terms[at], fitted[at], step))
 }
 
 // Returns the prices of each night of a stay, which has to be open throughout.

@@ -1,7 +1,7 @@
 // The tariff file: what the lodge charges, and how the channel is set up.
 import json { Json }
 import time { Date }
-import ./money { Amount }
+import ./money { Amount, Money }
 import ./stated
 
 pub const adult_age = 18
@@ -65,10 +65,14 @@ pub type AgeBands = List<AgeBand>
   where 1 <= it.size <= 5 and every at in 1..it.size { it[at - 1].up_to_age < it[at].up_to_age },
     "must be one to five bands, each with an up_to_age above the one before it"
 
+// The channel's prices can be rounded to multiples of this.
+pub type Step = Money where 0.01 <= it <= 1000
+
 // `parse` accepts a channel that has just one of the first two fields.
 pub data Channel {
   child_up_to_age: ChildAge? = none,
   age_bands: AgeBands? = none,
+  round_to: Step? = none,
   plans: List<Plan>,
 }
 
