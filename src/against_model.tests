@@ -2,6 +2,7 @@
 import ./fit_model { expect_fitted }
 import ./model { SheetRow, cells_of }
 import ./money { Money }
+import ./rounding_model { expect_rounded }
 import ./tariff { Room, Tariff }
 import ./warnings_model { warning_lines }
 import ./worked_model { expect_worked }
@@ -160,12 +161,16 @@ fn expect_examples(tariff: Tariff, sheet: [SheetRow], gaps: [Gap], sections: [St
 }
 
 // `csv` and `report` are what the command wrote and printed, when asked for that many examples.
-pub fn expect_agreement(tariff: Tariff, examples: Size, csv: Str, report: Str) {
+// `unrounded_csv` is what it wrote without any `round_to`.
+pub fn expect_agreement(tariff: Tariff, examples: Size, unrounded_csv: Str, csv: Str, report: Str) {
   sheet = model.read_sheet(tariff, csv)
+  unrounded = model.read_sheet(tariff, unrounded_csv)
   expect_one_price_a_night(tariff, sheet)
   for room in tariff.rooms {
-    for plan in 0..tariff.channel.plans.size { expect_fitted(tariff, sheet, room, plan) }
+    for plan in 0..tariff.channel.plans.size { expect_fitted(tariff, unrounded, room, plan) }
   }
+
+  if tariff.channel.round_to is some(step) { expect_rounded(tariff, step, unrounded, sheet) }
 
   by_room = tariff.rooms.map(room => findings(tariff, room, sheet))
   sections = report.split_text("\n\n")

@@ -2,7 +2,7 @@
 import json
 import server/scenarios { CommandResult, check_all_or_nothing, read_file, run_command, write_file }
 import ./against_model { expect_agreement }
-import ./random_tariffs { draw_banded_tariff, draw_tariff }
+import ./random_tariffs { draw_banded_tariff, draw_step, draw_tariff }
 import ./samples {
   banded_camp, banded_mara, dates, four_for_three, low_season, mara, mara_json, march, tent,
 }
@@ -34,13 +34,28 @@ test "the rate plans are written as CSV" with scenarios {
   })
 }
 
+fn csv_and_report(lodge: Tariff, options: Str = "") -> (Text, Text) {
+  write_file("lodge.json", json.encode(lodge))
+  ran = run_command("lodge.json --out rates.csv {options}")
+  expect ran.exit_code == 0 and ran.stderr == ""
+  (read_file("rates.csv") else panic("there are no rates"), ran.stdout)
+}
+
+fn with_step(take lodge: Tariff, step: Step?) -> Tariff {
+  lodge.channel.round_to = step
+  lodge
+}
+
 fn expect_model_agrees(lodge: Tariff, options: Str, examples: Size) {
   with_tool(() => {
-    write_file("lodge.json", json.encode(lodge))
-    ran = run_command("lodge.json --out rates.csv {options}")
-    expect ran.exit_code == 0 and ran.stderr == ""
-    sheet = read_file("rates.csv") else panic("there are no rates")
-    expect_agreement(lodge, examples, sheet, ran.stdout)
+    (sheet, report) = csv_and_report(lodge, options)
+    unrounded = if lodge.channel.round_to is none {
+      sheet
+    } else {
+      csv_and_report(with_step(lodge, none)).0
+    }
+
+    expect_agreement(lodge, examples, unrounded, sheet, report)
   })
 }
 
@@ -59,6 +74,18 @@ test "the example with age bands agrees with the slow model" with scenarios {
 
 test "any tariff with age bands agrees with the slow model" (seed: u64) with scenarios {
   expect_model_agrees(draw_banded_tariff(seed), "--examples 99", 99)
+}
+
+test "both examples agree with the slow model when they're rounded" with scenarios {
+  expect_model_agrees(with_step(each(mara(), banded_mara()), 20), "--examples 99", 99)
+}
+
+test "any tariff with a step agrees with the slow model" (seed: u64) with scenarios {
+  expect_model_agrees(with_step(draw_tariff(seed), draw_step(seed)), "--examples 99", 99)
+}
+
+test "any tariff with age bands and a step agrees with the slow model" (seed: u64) with scenarios {
+  expect_model_agrees(with_step(draw_banded_tariff(seed), draw_step(seed)), "--examples 99", 99)
 }
 
 test "a bad tariff leaves the old rates alone" with scenarios {
@@ -519,16 +546,14 @@ test "either old field is refused beside age bands" with scenarios {
 fn rounded_banded_camp(step: Step, rate: Rate) -> Tariff {
   var lodge = banded_camp([2, 11], percents: [(2, 0), (11, 50)], fees: [(2, 0), (11, 40)])
   lodge.rooms[0].rates["Low"] = rate
-  lodge.channel.round_to = step
-  lodge
+  with_step(lodge, step)
 }
 
 fn rounded_flat_camp(step: Step, rate: Rate) -> Tariff {
   var lodge = Tariff { ..low_season(), child_bands: [ChildBand { up_to_age: 11, percent: 50 }] }
   lodge.park_fees[0].children = [FeeBand { up_to_age: 11, fee: 40 }]
   lodge.rooms[0].rates["Low"] = rate
-  lodge.channel.round_to = step
-  lodge
+  with_step(lodge, step)
 }
 
 test "an offer's prices are rounded, and a plan that was round stays exact" with scenarios {
@@ -630,10 +655,7 @@ test "a step can be less than 1.00, and each price is rounded on its own" with s
 
 fn expect_last_prices(lodge: Tariff, prices: Str) {
   with_tool(() => {
-    write_file("lodge.json", json.encode(lodge))
-    expect run_command("lodge.json --out rates.csv").exit_code == 0
-
-    sheet = read_file("rates.csv") else panic("there are no rates")
+    (sheet, _) = csv_and_report(lodge)
     expect sheet.ends_with(",USD,{prices}\n")
   })
 }

@@ -4,7 +4,8 @@ import time { Date }
 import ./money { Money }
 import ./samples { bands_ending, date }
 import ./tariff {
-  Channel, ChildBand, Dates, FeeBand, Offer, ParkFees, Percent, Plan, Rate, Room, Season, Tariff,
+  Channel, ChildBand, Dates, FeeBand, Offer, ParkFees, Percent, Plan, Rate, Room, Season, Step,
+  Tariff,
 }
 
 // The model tries every age on every stay, so a larger room gets fewer and shorter stays.
@@ -162,6 +163,13 @@ pub fn draw_banded_tariff(seed: u64) -> Tariff {
   tariff.channel = Channel { age_bands: bands_ending(ends), plans: tariff.channel.plans }
   for edit room in tariff.rooms { room.included_guests = none }
   tariff
+}
+
+// The small steps often meet a half or a floor exactly, and the large ones are above most prices.
+pub fn draw_step(seed: u64) -> Step {
+  var rng = random.new(seed +% 1)
+  ordinary = 1 + rng.below(100_000)
+  Money.units([1, 2, 3, 50, 500, 8000, ordinary, 100_000][rng.below(8)])
 }
 
 // Turns each of the tariff's days into as many as it takes for its seasons to span about `days`.
