@@ -24,6 +24,7 @@ pub spec fn are_within_bounds(prices: Prices, checks: Checks, terms: Int) -> Boo
   every night in checks.calendar.nights {
     if night.terms == terms {
       stated.covers_costs(checks.tariff, checks.room, prices, night.date.day_number())
+        and stated.are_each_enough(checks.tariff, checks.room, prices, night.date.day_number())
         and stated.is_no_dearer_than_needed(
           checks.tariff,
           checks.room,
@@ -72,6 +73,7 @@ fn flat_prices(checks: Checks, stays: [Stays], counting: Counting) -> List<Price
       if night.terms == at {
         day = night.date.day_number()
         stated.covers_costs(checks.tariff, checks.room, :flat(prices), day)
+          and stated.are_each_enough(checks.tariff, checks.room, :flat(prices), day)
           and stated.is_flat_no_dearer(checks.tariff, checks.room, counting, prices, day)
       }
     } by {
@@ -114,6 +116,7 @@ fn banded_prices(checks: Checks, stays: [Stays], bands: AgeBands) -> List<Prices
       if night.terms == terms {
         day = night.date.day_number()
         stated.covers_costs(checks.tariff, checks.room, :banded(prices), day)
+          and stated.are_each_enough(checks.tariff, checks.room, :banded(prices), day)
           and stated.is_banded_no_dearer(checks.tariff, checks.room, bands, prices, day)
       }
     } by {

@@ -4,7 +4,7 @@ import ./calendar { Night, has_day }
 import ./channel { Prices }
 import ./checks { Checks }
 import ./fit
-import ./rounding { rounded }
+import ./rounding { lowest_prices, rounded }
 import ./rows { Row, join }
 import ./stated
 import ./tariff { Plan }
@@ -35,15 +35,12 @@ pub fn RatePlan.fitted(checks: Checks, plan: Size) -> RatePlan {
   rows = join(checks.calendar.nights, prices)
   prove every row in rows {
     every day: Int {
-      if stated.is_in_row(row, day) {
-        stated.covers_costs(checks.tariff, checks.room, row.prices, day)
-          and stated.is_no_dearer_than_needed(checks.tariff, checks.room, row.prices, day)
-      }
+      if stated.is_in_row(row, day) { meet_the_rules(row.prices, checks, day) }
     }
   } by {
     prove has_day(checks.calendar.nights, day)
     if checks.calendar.nights.first_where(one => one.date.day_number() == day) is some(night) {
-      prove fit.are_within_bounds(row.prices, checks, night.terms)
+      prove can_be_written(row.prices, checks, night.terms)
     }
   }
 
@@ -56,11 +53,41 @@ pub fn RatePlan.fitted(checks: Checks, plan: Size) -> RatePlan {
   RatePlan { plan: checks.tariff.channel.plans[plan], rows }
 }
 
+spec fn meet_the_rules(prices: Prices, checks: Checks, day: Int) -> Bool {
+  opaque
+  stated.covers_costs(checks.tariff, checks.room, prices, day)
+    and stated.are_each_enough(checks.tariff, checks.room, prices, day)
+    and stated.is_fairly_priced(checks.tariff, checks.room, prices, day)
+}
+
+spec fn can_be_written(prices: Prices, checks: Checks, terms: Int) -> Bool {
+  opaque
+  every night in checks.calendar.nights {
+    if night.terms == terms { meet_the_rules(prices, checks, night.date.day_number()) }
+  }
+}
+
 // Returns prices for each of the calendar's terms.
 fn prices_to_write(checks: Checks, plan: Size) -> List<Prices> {
+  claim result.size == checks.calendar.terms.size
+  claim every at, prices in result { can_be_written(prices, checks, at) }
+
   fitted = fit.prices_for(checks, plan)
   step = checks.tariff.channel.round_to else return fitted
-  List.filled_by(fitted.size, at => rounded(checks, checks.calendar.terms[at], fitted[at], step))
+  List.filled_by(fitted.size, at => {
+    terms = checks.calendar.terms[at]
+    lowest = lowest_prices(checks, terms)
+    prices = rounded(fitted[at], lowest, step)
+    prove every night in checks.calendar.nights {
+      if night.terms == at { meet_the_rules(prices, checks, night.date.day_number()) }
+    } by {
+      day = night.date.day_number()
+      rounding.rounding_keeps_the_rules(checks, terms, fitted[at], lowest, step, prices, day)
+    }
+
+    prove can_be_written(prices, checks, at)
+    prices
+  })
 }
 
 // Returns the prices of each night of a stay, which has to be open throughout.

@@ -1,51 +1,76 @@
 // Rounds a night's fitted prices to the channel's step, each on its own.
-import ./banded { BandedPrices, ages_in, lowest_charge, lowest_room_price }
+part proofs/rounding
+
+import ./banded { BandedPrices, ages_in, lowest_charge, lowest_room_price, most_adults }
 import ./calendar { Terms }
 import ./channel { Prices }
 import ./checks { Checks }
+import ./fit
 import ./flat { Counting, FlatPrices, lowest_safe_prices }
 import ./money { Money }
-import ./tariff { AgeBands, Room, Step }
+import ./parties { Party }
+import ./stated { Column }
+import ./tariff { AgeBands, Guests, Room, Step, Tariff, adult_age }
 
-pub fn rounded(checks: Checks, terms: Terms, fitted: Prices, step: Step) -> Prices {
-  match (fitted, checks.scheme) {
-    (:flat(prices), :flat(counting)) => :flat(round_flat(prices, terms, counting, step))
-    (:banded(prices), :banded(bands)) =>
-      :banded(round_banded(prices, terms, bands, checks.room, step))
-    else => panic("a room's prices follow its scheme")
+// Returns the floor of each price, which is the minimum and park fees that it has to cover.
+pub fn lowest_prices(checks: Checks, terms: Terms) -> Prices {
+  claim every day: Int {
+    if terms.apply_on(checks.tariff, checks.room, day) { are_floors(checks, result, day) }
+  }
+
+  lowest: Prices = match checks.scheme {
+    :flat(counting) => :flat(lowest_safe_prices(terms, counting))
+    :banded(bands) => {
+      room = checks.room
+      most = most_adults(bands, room)
+      :banded(BandedPrices {
+        adults: List.filled_by(most, at => lowest_room_price(terms, bands, room, at + 1)),
+        children: List.filled_by(bands.size, band => lowest_charge(terms, ages_in(bands, band))),
+      })
+    }
+  }
+
+  prove every day: Int {
+    if terms.apply_on(checks.tariff, checks.room, day) { are_floors(checks, lowest, day) }
+  } by {
+    lowest_are_floors(checks, terms, lowest, day)
+  }
+
+  lowest
+}
+
+pub fn rounded(fitted: Prices, lowest: Prices, step: Step) -> Prices {
+  claim are_rounded_above(fitted, lowest, step, result)
+
+  match (fitted, lowest) {
+    (:flat(prices), :flat(floors)) => :flat(FlatPrices {
+      room: round_price(prices.room, floors.room, step),
+      extra_adult: round_price(prices.extra_adult, floors.extra_adult, step),
+      extra_child: round_price(prices.extra_child, floors.extra_child, step),
+    })
+    (:banded(prices), :banded(floors)) => :banded(BandedPrices {
+      adults: round_each(prices.adults, floors.adults, step),
+      children: round_each(prices.children, floors.children, step),
+    })
+    else => panic("a room's prices and their floors have the same scheme")
   }
 }
 
-fn round_flat(fitted: FlatPrices, terms: Terms, counting: Counting, step: Step) -> FlatPrices {
-  lowest = lowest_safe_prices(terms, counting)
-  FlatPrices {
-    room: round_price(fitted.room, lowest.room, step),
-    extra_adult: round_price(fitted.extra_adult, lowest.extra_adult, step),
-    extra_child: round_price(fitted.extra_child, lowest.extra_child, step),
+fn round_each(prices: [Money], floors: [Money], step: Step) -> List<Money> {
+  require prices.size == floors.size
+  claim result.size == prices.size
+  claim every at, price in result {
+    is_rounded_above(prices[at].units, floors[at].units, step, price.units)
   }
-}
 
-fn round_banded(
-  fitted: BandedPrices,
-  terms: Terms,
-  bands: AgeBands,
-  room: Room,
-  step: Step,
-) -> BandedPrices {
-  adults = List.filled_by(fitted.adults.size, at => {
-    round_price(fitted.adults[at], lowest_room_price(terms, bands, room, at + 1), step)
-  })
-
-  children = List.filled_by(fitted.children.size, band => {
-    round_price(fitted.children[band], lowest_charge(terms, ages_in(bands, band)), step)
-  })
-
-  BandedPrices { adults, children }
+  List.filled_by(prices.size, at => round_price(prices[at], floors[at], step))
 }
 
 // Returns the nearest multiple of the step, with halves going up. If that's below `lowest`, it
 // would cut into the minimum or a park fee, so this returns the next one.
 fn round_price(price: Money, lowest: Money, step: Step) -> Money {
+  claim is_rounded_above(price.units, lowest.units, step, result.units)
+
   excess = Money.units(price.units.floor_mod(step.units))
   below = price - excess
   if excess * 2 < step and below >= lowest { below } else { below + step }

@@ -10,7 +10,7 @@ import ./rate_plan { RatePlan }
 import ./rows { Row }
 import ./tariff {
   AgeBand, ChildAge, ChildBand, Dates, FeeBand, Guests, Offer, ParkFees, Plan, Rate, Room, Season,
-  Tariff, adult_age,
+  Step, Tariff, adult_age,
 }
 
 pub spec fn includes(ranges: [Dates], day: Int) -> Bool {
@@ -192,7 +192,10 @@ pub spec fn covers_costs(tariff: Tariff, room: Room, prices: Prices, day: Int) -
 pub spec fn never_undersells(tariff: Tariff, room: Room, rows: [Row]) -> Bool {
   every row in rows {
     every day: Int {
-      if is_in_row(row, day) { covers_costs(tariff, room, row.prices, day) }
+      if is_in_row(row, day) {
+        covers_costs(tariff, room, row.prices, day)
+          and are_each_enough(tariff, room, row.prices, day)
+      }
     }
   }
 }
@@ -478,10 +481,105 @@ pub spec fn is_no_dearer_than_needed(tariff: Tariff, room: Room, prices: Prices,
   }
 }
 
+// One of a night's prices. `adults` has their number, and `band` has a position.
+pub spec type Column = room | extra_adult | extra_child | adults(Int) | band(Int)
+
+pub spec fn cents_in(prices: Prices, column: Column) -> Int? {
+  match (prices, column) {
+    (:flat(amounts), :room) => amounts.room.units
+    (:flat(amounts), :extra_adult) => amounts.extra_adult.units
+    (:flat(amounts), :extra_child) => amounts.extra_child.units
+    (:banded(amounts), :adults(counted)) => amounts.adults.get(counted - 1)?.units
+    (:banded(amounts), :band(band)) => amounts.children.get(band)?.units
+    else => none
+  }
+}
+
+// A room price has to cover the minimum and the park fees of any party that just fills its places,
+// and a charge has to cover the park fee of any guest that it's for.
+pub spec fn is_enough(tariff: Tariff, room: Room, column: Column, cents: Int, day: Int) -> Bool {
+  opaque
+  rate = rate_on(tariff, room, day) else return false
+  fees = fees_on(tariff, day) else return false
+  scheme = scheme_for(tariff, room) else return false
+  match (scheme, column) {
+    (:flat(counting), :room) => every party: Party {
+      if party.adults + party.children.size == counting.included_guests {
+        cents >= park_fees(fees.adult, fees.children, party) + rate.minimum.units
+      }
+    }
+    (:flat(counting), :extra_adult) => cents >= fees.adult.units
+      and cents >= highest_fee(fees.adult, fees.children, counting.child_up_to_age + 1, adult_age)
+    (:flat(counting), :extra_child) =>
+      cents >= highest_fee(fees.adult, fees.children, 0, counting.child_up_to_age + 1)
+    (:banded(bands), :adults(counted)) => every party: Party {
+      if books_as_adults(room, bands, party, counted) {
+        cents >= park_fees(fees.adult, fees.children, party) + rate.minimum.units
+      }
+    }
+    (:banded(bands), :band(band)) => every age in 0..adult_age {
+      if band_of(bands, age) == band { cents >= child_fee(fees.adult, fees.children, age) }
+    }
+    else => false
+  }
+}
+
+pub spec fn are_each_enough(tariff: Tariff, room: Room, prices: Prices, day: Int) -> Bool {
+  opaque
+  every column: Column {
+    if cents_in(prices, column) is some(cents) { is_enough(tariff, room, column, cents, day) }
+  }
+}
+
+// Halves go up.
+pub spec fn nearest_multiple(cents: Int, step: Step) -> Int {
+  (2 * cents + step.units).floor_div(2 * step.units) * step.units
+}
+
+// Each price is a multiple of the step, and less than a step from the fitted one. It's the nearest
+// multiple whenever that's enough.
+pub spec fn are_rounded(
+  tariff: Tariff,
+  room: Room,
+  step: Step,
+  fitted: Prices,
+  written: Prices,
+  day: Int,
+) -> Bool {
+  opaque
+  every column: Column {
+    match (cents_in(fitted, column), cents_in(written, column)) {
+      (some(before), some(after)) => {
+        nearest = nearest_multiple(before, step)
+        after.floor_mod(step.units) == 0
+          and (after - before).abs() < step.units
+          and after
+            == if is_enough(tariff, room, column, nearest, day) {
+              nearest
+            } else {
+              nearest + step.units
+            }
+      }
+      (none, none) => true
+      else => false
+    }
+  }
+}
+
+// With a step, the prices are the rounding of some that are between their floor and their ceiling.
+pub spec fn is_fairly_priced(tariff: Tariff, room: Room, prices: Prices, day: Int) -> Bool {
+  step = tariff.channel.round_to else return is_no_dearer_than_needed(tariff, room, prices, day)
+  any fitted: Prices {
+    are_each_enough(tariff, room, fitted, day)
+      and is_no_dearer_than_needed(tariff, room, fitted, day)
+      and are_rounded(tariff, room, step, fitted, prices, day)
+  }
+}
+
 pub spec fn never_overprices(tariff: Tariff, room: Room, rows: [Row]) -> Bool {
   every row in rows {
     every day: Int {
-      if is_in_row(row, day) { is_no_dearer_than_needed(tariff, room, row.prices, day) }
+      if is_in_row(row, day) { is_fairly_priced(tariff, room, row.prices, day) }
     }
   }
 }

@@ -27,6 +27,13 @@ pub spec fn is_safe_for_band(terms: Terms, bands: AgeBands, band: Int, charge: M
   }
 }
 
+pub spec fn are_safe(prices: BandedPrices, terms: Terms, bands: AgeBands, room: Room) -> Bool {
+  prices.adults.size == most_adults(bands, room)
+    and prices.children.size == bands.size
+    and every at, price in prices.adults { is_safe_for_adults(terms, bands, room, at + 1, price) }
+    and every band, charge in prices.children { is_safe_for_band(terms, bands, band, charge) }
+}
+
 // The price is safe, and a cent less wouldn't be. Only a dear teenager puts it above adults' costs.
 pub spec fn is_lowest_for_adults(
   terms: Terms,
@@ -102,9 +109,7 @@ pub proof fn safe_bands_never_undersell(
   party: Party,
 ) {
   require stated.fits(room, party)
-  require prices.adults.size == most_adults(bands, room) and prices.children.size == bands.size
-  require every at, price in prices.adults { is_safe_for_adults(terms, bands, room, at + 1, price) }
-  require every band, charge in prices.children { is_safe_for_band(terms, bands, band, charge) }
+  require are_safe(prices, terms, bands, room)
   claim stated.banded_night(prices, bands, party) >= costs(terms, party)
 
   counted = stated.counted_adults(bands, party)

@@ -1,0 +1,217 @@
+part of rounding
+
+spec fn is_floor(checks: Checks, column: Column, floor: Int, day: Int) -> Bool {
+  every cents: Int {
+    stated.is_enough(checks.tariff, checks.room, column, cents, day) == (cents >= floor)
+  }
+}
+
+pub spec fn are_floors(checks: Checks, lowest: Prices, day: Int) -> Bool {
+  opaque
+  every column: Column {
+    if stated.cents_in(lowest, column) is some(floor) { is_floor(checks, column, floor, day) }
+  }
+}
+
+// The same, as flat.stet and banded.stet claim it.
+spec fn are_lowest(checks: Checks, terms: Terms, lowest: Prices) -> Bool {
+  match (checks.scheme, lowest) {
+    (:flat(counting), :flat(prices)) => {
+      older = counting.child_up_to_age + 1
+      flat.are_safe(prices, terms, counting)
+        and flat.are_included_fees(prices.room.units - terms.rate.minimum.units, terms, counting)
+        and prices.extra_child.units
+          == stated.highest_fee(terms.adult_fee, terms.child_fees, 0, older)
+        and prices.extra_adult.units == max(
+          terms.adult_fee.units,
+          stated.highest_fee(terms.adult_fee, terms.child_fees, older, adult_age),
+        )
+    }
+    (:banded(bands), :banded(prices)) => every at, price in prices.adults {
+      at < checks.room.max_guests
+        and banded.is_lowest_for_adults(terms, bands, checks.room, at + 1, price)
+    } and every band, charge in prices.children { is_lowest_for_band(terms, bands, band, charge) }
+    else => false
+  }
+}
+
+spec fn is_lowest_for_band(terms: Terms, bands: AgeBands, band: Int, charge: Money) -> Bool {
+  banded.is_safe_for_band(terms, bands, band, charge) and any age in 0..adult_age {
+    stated.band_of(bands, age) == band
+      and charge.units == stated.child_fee(terms.adult_fee, terms.child_fees, age)
+  }
+}
+
+proof fn lowest_are_floors(checks: Checks, terms: Terms, lowest: Prices, day: Int) {
+  require terms.apply_on(checks.tariff, checks.room, day) and are_lowest(checks, terms, lowest)
+  claim are_floors(checks, lowest, day)
+
+  if checks.scheme is :flat(counting) and lowest is :flat(prices) {
+    fit.safe_prices_cover_costs(checks, terms, counting, prices, day)
+    prove stated.is_enough(checks.tariff, checks.room, :room, prices.room.units, day)
+    prove is_floor(checks, :room, prices.room.units, day)
+    prove is_floor(checks, :extra_adult, prices.extra_adult.units, day)
+    prove is_floor(checks, :extra_child, prices.extra_child.units, day)
+  }
+
+  if lowest is :banded(prices) {
+    prove every at, price in prices.adults { is_floor(checks, :adults(at + 1), price.units, day) }
+    prove every band, charge in prices.children { is_floor(checks, :band(band), charge.units, day) }
+  }
+}
+
+spec fn is_rounded_above(before: Int, floor: Int, step: Step, after: Int) -> Bool {
+  nearest = stated.nearest_multiple(before, step)
+  before < floor
+    or after >= floor
+      and after.floor_mod(step.units) == 0
+      and (after - before).abs() < step.units
+      and after == if nearest >= floor { nearest } else { nearest + step.units }
+}
+
+pub spec fn are_rounded_above(fitted: Prices, lowest: Prices, step: Step, written: Prices) -> Bool {
+  opaque
+  every column: Column {
+    match (
+      stated.cents_in(fitted, column),
+      stated.cents_in(lowest, column),
+      stated.cents_in(written, column),
+    ) {
+      (some(before), some(floor), some(after)) => is_rounded_above(before, floor, step, after)
+      (none, none, none) => true
+      else => false
+    }
+  }
+}
+
+pub proof fn rounding_keeps_the_rules(
+  checks: Checks,
+  terms: Terms,
+  fitted: Prices,
+  lowest: Prices,
+  step: Step,
+  written: Prices,
+  day: Int,
+) {
+  spec tariff = checks.tariff
+  spec room = checks.room
+
+  require tariff.channel.round_to == step and terms.apply_on(tariff, room, day)
+  require stated.are_each_enough(tariff, room, fitted, day)
+  require stated.is_no_dearer_than_needed(tariff, room, fitted, day)
+  require are_floors(checks, lowest, day) and are_rounded_above(fitted, lowest, step, written)
+
+  claim stated.covers_costs(tariff, room, written, day)
+  claim stated.are_each_enough(tariff, room, written, day)
+  claim stated.is_fairly_priced(tariff, room, written, day)
+
+  prove stated.are_each_enough(tariff, room, written, day)
+  prove stated.are_rounded(tariff, room, step, fitted, written, day)
+  prove every column: Column {
+    (stated.cents_in(written, column) is none) == (stated.cents_in(fitted, column) is none)
+  }
+
+  if checks.scheme is :flat(counting) {
+    prove stated.cents_in(written, :room) is not none
+    if written is :flat(prices) {
+      enough_flat_cover_costs(checks, terms, counting, prices, day)
+    }
+  }
+
+  if checks.scheme is :banded(bands) {
+    most = most_adults(bands, room)
+    prove fitted is :banded(prices)
+      and prices.adults.size == most
+      and prices.children.size == bands.size
+    prove stated.cents_in(written, :adults(most)) is not none
+    prove stated.cents_in(written, :adults(most + 1)) is none
+    prove stated.cents_in(written, :band(bands.size - 1)) is not none
+    prove stated.cents_in(written, :band(bands.size)) is none
+    if written is :banded(prices) { enough_bands_cover_costs(checks, terms, bands, prices, day) }
+  }
+}
+
+proof fn enough_flat_cover_costs(
+  checks: Checks,
+  terms: Terms,
+  counting: Counting,
+  prices: FlatPrices,
+  day: Int,
+) {
+  require checks.scheme == :flat(counting) and terms.apply_on(checks.tariff, checks.room, day)
+  require stated.are_each_enough(checks.tariff, checks.room, :flat(prices), day)
+  claim stated.covers_costs(checks.tariff, checks.room, :flat(prices), day)
+
+  prove stated.is_enough(checks.tariff, checks.room, :room, prices.room.units, day)
+  prove stated.is_enough(checks.tariff, checks.room, :extra_adult, prices.extra_adult.units, day)
+  prove stated.is_enough(checks.tariff, checks.room, :extra_child, prices.extra_child.units, day)
+
+  lowest = lowest_safe_prices(terms, counting)
+  prove prices.room >= lowest.room
+  fit.safe_prices_cover_costs(checks, terms, counting, prices, day)
+}
+
+proof fn enough_bands_cover_costs(
+  checks: Checks,
+  terms: Terms,
+  bands: AgeBands,
+  prices: BandedPrices,
+  day: Int,
+) {
+  require checks.scheme == :banded(bands) and terms.apply_on(checks.tariff, checks.room, day)
+  require prices.adults.size == most_adults(bands, checks.room)
+    and prices.children.size == bands.size
+  require stated.are_each_enough(checks.tariff, checks.room, :banded(prices), day)
+  claim stated.covers_costs(checks.tariff, checks.room, :banded(prices), day)
+
+  prove every at, price in prices.adults {
+    stated.is_enough(checks.tariff, checks.room, :adults(at + 1), price.units, day)
+  }
+
+  prove every band, charge in prices.children {
+    stated.is_enough(checks.tariff, checks.room, :band(band), charge.units, day)
+  }
+
+  fit.safe_bands_cover_costs(checks, terms, bands, prices, day)
+}
+
+// With a step or without, a band that the lodge and the park take free is written as 0.00.
+pub proof fn free_bands_stay_free(
+  tariff: Tariff,
+  room: Room,
+  bands: AgeBands,
+  written: Prices,
+  band: Size,
+  day: Int,
+) {
+  require tariff.channel.age_bands == bands and stated.is_fairly_priced(tariff, room, written, day)
+  require band < bands.size and stated.is_free_band(tariff, room, bands, band, day)
+  claim stated.cents_in(written, :band(band)) == 0
+}
+
+// Adults alone who would pay just what the lodge asks pay that price, rounded.
+pub proof fn adults_pay_as_asked_rounded(
+  tariff: Tariff,
+  room: Room,
+  bands: AgeBands,
+  step: Step,
+  written: Prices,
+  adults: Guests,
+  day: Int,
+) {
+  spec asked = stated.lodge_night(tariff, room, Party { adults }, day)
+  spec nearest = stated.nearest_multiple(asked.full_price(), step)
+
+  require tariff.channel.age_bands == bands and tariff.channel.round_to == step
+  require stated.is_fairly_priced(tariff, room, written, day)
+  require adults <= room.max_adults and not asked.offers.has(true)
+  require stated.fees_on(tariff, day) is some(fees)
+    and (adults == 1 or not stated.has_dear_teenager(fees.adult, fees.children, bands))
+
+  claim stated.cents_in(written, :adults(adults))
+    == if stated.is_enough(tariff, room, :adults(adults), nearest, day) {
+      nearest
+    } else {
+      nearest + step.units
+    }
+}
