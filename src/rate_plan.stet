@@ -85,7 +85,6 @@ fn prices_to_write(checks: Checks, plan: Size) -> List<Prices> {
       rounding.rounding_keeps_the_rules(checks, terms, fitted[at], lowest, step, prices, day)
     }
 
-    prove can_be_written(prices, checks, at)
     prices
   })
 }

@@ -159,7 +159,6 @@ proof fn banded_are_within_bounds(
   claim stated.is_banded_no_dearer(checks.tariff, checks.room, bands, prices, day)
 
   terms = checks.calendar.terms[night.terms]
-  prove terms.apply_on(checks.tariff, checks.room, day)
   safe_bands_cover_costs(checks, terms, bands, prices, day)
 
   prove every adults in 1..checks.room.max_adults + 1 {

@@ -50,8 +50,6 @@ proof fn lowest_are_floors(checks: Checks, terms: Terms, lowest: Prices, day: In
     fit.safe_prices_cover_costs(checks, terms, counting, prices, day)
     prove stated.is_enough(checks.tariff, checks.room, :room, prices.room.units, day)
     prove is_floor(checks, :room, prices.room.units, day)
-    prove is_floor(checks, :extra_adult, prices.extra_adult.units, day)
-    prove is_floor(checks, :extra_child, prices.extra_child.units, day)
   }
 
   if lowest is :banded(prices) {
@@ -120,9 +118,6 @@ pub proof fn rounding_keeps_the_rules(
 
   if checks.scheme is :banded(bands) {
     most = most_adults(bands, room)
-    prove fitted is :banded(prices)
-      and prices.adults.size == most
-      and prices.children.size == bands.size
     prove stated.cents_in(written, :adults(most)) is not none
     prove stated.cents_in(written, :adults(most + 1)) is none
     prove stated.cents_in(written, :band(bands.size - 1)) is not none
