@@ -45,3 +45,49 @@ Each of these follows the rules in README.md or NOTES.md, but could cost the lod
 These named gaps were seen too, but the owner has already accepted them: one night at 100.00 sells
 for 78.57 if its plan also serves "stay 4, pay 3", and of two plans with the same prices, the shorter
 can be "exact" while the longer is "approximate".
+
+## 2027-01-08, a second review, of what the first left out
+
+**No bug was found.**
+
+### What was tried
+- Whether the two flat extra charges are the best pair, on about 22,000 random tariffs with up to 12
+  guests. A separate search agreed on all 143,000 pairs, ties included. It tried every adult's charge
+  where prices were a few hundred cents, and otherwise a sample, both near and far.
+- 981 random tariffs of 2 to 4 rooms, with and without bands and a step. Each room got the same prices
+  and summary as it does alone, and the examples were the largest of all the rooms', in order.
+- Those tariffs rewritten to mean the same: lists reversed, offers and dates given twice, park fees
+  split in two, last year's fees left in, and dates moved from around a leap day to the years 1, 1969,
+  2100 and 9999. Only the two rewrites in items 1 and 2 below changed a price.
+- Missing, repeated and odd options. `--out` as a named pipe, standard output, a private file and a
+  file that can't grow, which kept its old contents. A full or closed standard output.
+- 100 rooms (13 s), 30 plans (2 s), a midweek offer of 50 ranges for 12 adults (37 s), and a room of
+  75,582 parties (108 s), all checked to 30 nights. None took over 42 MB.
+
+### For the owner to decide
+None of these breaks a written rule. The five from the first review are still open too.
+
+1. **Nights on which nobody can earn an offer can still be discounted.** Take March 2027 at 400.00 a
+   night, "stay 4, pay 3" for the 1st to 15th and the 25th to 26th, plans from 1 and 4 nights, and
+   `check_up_to_nights` 4. The longer plan sells the 25th and 26th at 300.00, so 4 nights from the 24th
+   cost 1,400.00 for the lodge's 1,600.00. The summary counts those gaps, but there's no warning. If
+   the park fees from the 21st spell out that children pay the adult's fee, which changes no fee, the
+   two nights go back to 400.00. Should a range that no checked stay can earn get a warning?
+2. **The order of the offers can change prices.** Take the same month, rate and plans, checked to 7
+   nights, with "stay 3, pay 2" for the 1st to 7th and "stay 4, pay 3" all month. The longer plan sells
+   the first week at 300.00, or at 320.00 with the offers swapped, and its "most under" falls from
+   233.34 to 133.34. The lodge's quotes are the same. README.md and NOTES.md don't say which offer
+   wins when two save the same. Should the order matter?
+3. **Two more slips reach the channel as "exact", with no warning.** A `percent` of 0.5, meant as a
+   half, charges a child 2.00 where sharing is 400.00. A season whose amounts were all left at 0 gives
+   the room away. Should those get warnings?
+4. **A step can make a paying child free,** as README.md says. With sharing 400.00, children at 10%, no
+   fees and a step of 100, the charge of 40.00 is written as 0.00. If room prices get the warning that
+   the first review's item 4 asks about, should charges too?
+5. **A large room with many offers takes minutes, and prints nothing meanwhile.** The example with a
+   cottage for 12 adults, 20 offers of 61 days that start 15 days apart, and `check_up_to_nights` 30
+   took 294 s. It isn't counted as a bug, since it needs two limits and an unlikely number of offers
+   at once: 6 offers took 72 s, or 20 s at the default 14 nights. Does a real tariff come near it?
+6. **A name that looks like a formula is written as it is,** such as `=1+1` or one that begins with
+   `-10%`. That's right for the channel, but a spreadsheet may work it out. Do people open the CSV in
+   one before they load it?
