@@ -1,10 +1,7 @@
 # Notes
 
 ## Open questions for the owner
-- With `round_to`, should a price go up when its nearest multiple wouldn't cover the minimum and
-  park fees? Rules 1 and 2 were taken to outrank "nearest", so it does. Rule 2 was read guest by
-  guest: with a step of 5, a charge that's just a child's park fee of 42.00 becomes 45.00 and not
-  40.00, even if the room's price has enough to spare.
+None.
 
 ## Rules that must always hold
 1. No checked stay sells below the lodge's minimum.
@@ -25,7 +22,7 @@
 12. With `round_to`, every price that's written is a multiple of the step, and less than one step
     from what it would be without. So 0.00 stays 0.00.
 13. That multiple is the nearest, with halves going up, unless it's below the minimum and park fees
-    that the price has to cover. Then it's the next one up.
+    that the price has to cover. Then it's the next one up. The owner has settled this.
 
 ## Other rules
 - "Exact" covers the stays that a plan answers for: those from its minimum to just below the next
@@ -86,7 +83,9 @@
   or for `included_guests`.
 
 ### With `round_to`
+- Each guest's charge covers that guest's park fee by itself, even if the room's price has enough to
+  spare. The owner has settled this.
 - A charge is kept at or above its park fee even if no party that fits the room pays it.
-- Without `age_bands`, adults beyond the included guests pay a sum of rounded prices, which may not
-  be the lodge's price rounded: 481.00 + 320.50 for 801.20, with a step of 0.50.
+- Each price is rounded on its own, even where that moves a couple's round total. Without
+  `age_bands`, a step of 10 takes 485.00 + 275.00 to 490.00 + 280.00. The owner has settled this.
 - A null for `round_to` is refused.
