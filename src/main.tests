@@ -2,11 +2,14 @@
 import json
 import server/scenarios { CommandResult, check_all_or_nothing, read_file, run_command, write_file }
 import ./against_model { expect_agreement }
+import ./model
+import ./money { Money }
 import ./random_tariffs { draw_banded_tariff, draw_step, draw_tariff }
 import ./samples {
-  banded_camp, banded_mara, dates, four_for_three, low_season, mara, mara_json, march, tent,
+  banded_camp, banded_mara, dates, four_for_three, low_season, mara, mara_json, march, plain_camp,
+  tent, without_bands,
 }
-import ./tariff { ChildBand, FeeBand, Offer, Plan, Rate, Room, Season, Step, Tariff }
+import ./tariff { ChildBand, FeeBand, Nights, Offer, Plan, Rate, Room, Season, Step, Tariff }
 
 fn with_tool(scene: fn()) {
   scenarios.run(
@@ -686,4 +689,58 @@ test "a bad step is refused by name" with scenarios {
     write_file("mara.json", mara_json().replace(`"plans"`, "\"round_to\": {step}, \"plans\""))
     expect run_command("mara.json --out rates.csv") == refusal(1, "in the tariff, {message}")
   })
+}
+
+// A tent for one at 400, with plans from one night and from four.
+fn offer_camp(offers: [Offer], longest: Nights) -> Tariff {
+  var lodge = Tariff { ..plain_camp(1, longest), offers }
+  lodge.channel.plans.push(Plan { name: "Four nights", min_stay: 4 })
+  lodge
+}
+
+// Expects the report, and each of the longer plan's rows as its first day, last day and room price,
+// with age bands and without.
+fn expect_four_nights(lodge: Tariff, report: Str, prices: [(Int, Int, Money)]) {
+  with_tool(() => {
+    tried = each(lodge, without_bands(lodge))
+    (sheet, printed) = csv_and_report(tried, "-n 0")
+    rows = model.read_sheet(tried, sheet).filter(row => row.plan == "Four nights")
+    written = rows.map(
+      row => (
+        Int(row.from.day),
+        Int(row.to.day),
+        Money.units(model.channel_night(tried, row, [18])),
+      )
+    )
+    expect written == prices
+    expect printed == "{report}\n"
+  })
+}
+
+test "an offer's range that's too short to earn it isn't discounted" with scenarios {
+  lodge = offer_camp([four_for_three([march(1, 15), march(25, 26)])], longest: 4)
+  report = """
+    Mara Camp, in USD with park fees included
+    Checked stays of up to 4 nights, from every open date:
+      Tent: 1 party on each of 118 stays
+
+    Room  Plan         Result       Quotes  Matching  Mean gap  Most under  Most over
+    Tent  Standard     exact            90        90      0.00           -          -
+    Tent  Four nights  approximate      28        25     21.43      300.00          -
+    """
+  expect_four_nights(lodge, report, [(1, 15, 300), (16, 31, 400)])
+}
+
+test "a lone night is discounted only if a stay that earns the offer reaches it" with scenarios {
+  lodge = offer_camp([four_for_three([march(1, 15), march(17, 17), march(19, 19)])], longest: 5)
+  report = """
+    Mara Camp, in USD with park fees included
+    Checked stays of up to 5 nights, from every open date:
+      Tent: 1 party on each of 145 stays
+
+    Room  Plan         Result       Quotes  Matching  Mean gap  Most under  Most over
+    Tent  Standard     exact            90        90      0.00           -          -
+    Tent  Four nights  approximate      55        32     45.10      240.00      80.00
+    """
+  expect_four_nights(lodge, report, [(1, 15, 320), (16, 16, 400), (17, 17, 320), (18, 31, 400)])
 }

@@ -4,8 +4,8 @@ import ./channel { Prices }
 import ./flat { FlatPrices }
 import ./money { Amount }
 import ./tariff {
-  AgeBand, AgeBands, Channel, ChildBand, Dates, FeeBand, Offer, ParkFees, Percent, Plan, Rate, Room,
-  Season, Tariff,
+  AgeBand, AgeBands, Channel, ChildBand, Dates, FeeBand, Guests, Nights, Offer, ParkFees, Percent,
+  Plan, Rate, Room, Season, Tariff,
 }
 
 const mara_bytes: [u8] = embed "../examples/mara.json"
@@ -75,5 +75,37 @@ pub fn banded_camp(ends: [Int], percents: [(Int, Percent)], fees: [(Int, Amount)
   camp.rooms[0].included_guests = none
   camp.child_bands = percents.map(((up_to_age, percent)) => ChildBand { up_to_age, percent })
   camp.park_fees[0].children = fees.map(((up_to_age, fee)) => FeeBand { up_to_age, fee })
+  camp
+}
+
+// A room whose seasons have these sharing rates, with no supplement or minimum.
+pub fn plain_room(name: Str, guests: Guests, rates: [(Text, Amount)]) -> Room {
+  Room {
+    name,
+    max_guests: guests,
+    max_adults: guests,
+    included_guests: none,
+    rates: Map.of(
+      rates,
+      ((season, sharing)) => (season, Rate { sharing, single_supplement: 0, minimum: 0 }),
+    ),
+  }
+}
+
+// One tent at 400 each for all of March, with no park fees, on a channel with one age band.
+pub fn plain_camp(guests: Guests, longest: Nights) -> Tariff {
+  Tariff {
+    ..banded_camp([17], percents: [], fees: []),
+    seasons: [Season { name: "Low", dates: [march(1, 31)] }],
+    park_fees: [ParkFees { dates: [march(1, 31)], adult: 0 }],
+    rooms: [plain_room("Tent", guests, [("Low", 400)])],
+    check_up_to_nights: longest,
+  }
+}
+
+// The same tariff, on a channel whose room prices include one guest.
+pub fn without_bands(take camp: Tariff) -> Tariff {
+  camp.channel = Channel { ..camp.channel, age_bands: none, child_up_to_age: 11 }
+  for edit room in camp.rooms { room.included_guests = 1 }
   camp
 }
