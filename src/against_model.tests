@@ -166,8 +166,12 @@ pub fn expect_agreement(tariff: Tariff, examples: Size, unrounded_csv: Str, csv:
   sheet = model.read_sheet(tariff, csv)
   unrounded = model.read_sheet(tariff, unrounded_csv)
   expect_one_price_a_night(tariff, sheet)
+
+  // Only the fit leaves out stray nights. The lodge's bills still go by the dates as they're
+  // written.
+  trimmed = model.without_stray_nights(tariff)
   for room in tariff.rooms {
-    for plan in 0..tariff.channel.plans.size { expect_fitted(tariff, unrounded, room, plan) }
+    for plan in 0..tariff.channel.plans.size { expect_fitted(trimmed, unrounded, room, plan) }
   }
 
   if tariff.channel.round_to is some(step) { expect_rounded(tariff, step, unrounded, sheet) }

@@ -4,7 +4,7 @@ import server/scenarios { CommandResult, check_all_or_nothing, read_file, run_co
 import ./against_model { expect_agreement }
 import ./model
 import ./money { Money }
-import ./random_tariffs { draw_banded_tariff, draw_step, draw_tariff }
+import ./random_tariffs { draw_banded_tariff, draw_step, draw_tariff, with_crowded_offers }
 import ./samples {
   banded_camp, banded_mara, dates, four_for_three, low_season, mara, mara_json, march, plain_camp,
   tent, without_bands,
@@ -89,6 +89,11 @@ test "any tariff with a step agrees with the slow model" (seed: u64) with scenar
 
 test "any tariff with age bands and a step agrees with the slow model" (seed: u64) with scenarios {
   expect_model_agrees(with_step(draw_banded_tariff(seed), draw_step(seed)), "--examples 99", 99)
+}
+
+test "any tariff with crowded offers agrees with the slow model" (seed: u64) with scenarios {
+  lodge = each(draw_tariff(seed), draw_banded_tariff(seed))
+  expect_model_agrees(with_crowded_offers(lodge, seed), "--examples 99", 99)
 }
 
 test "a bad tariff leaves the old rates alone" with scenarios {

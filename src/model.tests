@@ -46,6 +46,25 @@ pub fn every_stay(tariff: Tariff, days: [Day]) -> List<Stay> {
   stays
 }
 
+// The same tariff, with each offer's dates cut down to the nights that help a checked stay earn it.
+pub fn without_stray_nights(take tariff: Tariff) -> Tariff {
+  days = open_days(tariff, tariff.rooms[0])
+  stays = every_stay(tariff, days)
+    .filter(stay => tariff.channel.plans.any(plan => plan.min_stay <= stay.nights()))
+  for edit offer in tariff.offers {
+    var kept = Set<Date>()
+    for stay in stays {
+      within =
+        days[stay.from..stay.to].map(day => day.date).filter(date => has_date(offer.dates, date))
+      if within.size >= offer.stay { kept.extend(within) }
+    }
+
+    offer.dates = kept.map(date => Dates { from: date, to: date })
+  }
+
+  tariff
+}
+
 // A party is its guests' ages, oldest first. An adult is 18.
 pub fn every_party(room: Room) -> List<List<Int>> {
   var parties: List<List<Int>> = [[18]], at = 0

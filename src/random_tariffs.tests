@@ -165,6 +165,27 @@ pub fn draw_banded_tariff(seed: u64) -> Tariff {
   tariff
 }
 
+// Gives the tariff two to four offers of one free night, which often save a stay the same. Their
+// ranges are short, and many are too short to earn them.
+pub fn with_crowded_offers(take tariff: Tariff, seed: u64) -> Tariff {
+  var rng = random.new(seed +% 2)
+  span = seasons_span(tariff)
+  longest = tariff.check_up_to_nights
+  tariff.offers = List.filled_by(2 + rng.below(3), at => {
+    stay = 2 + rng.below(min(longest - 1, 3))
+    dates = List.filled_by(1 + rng.below(4), _ => span.draw_dates(edit rng, 2 * stay))
+    Offer { name: "Offer {at + 1}", stay, pay: stay - 1, dates, repeats: rng.below(3) == 0 }
+  })
+
+  tariff
+}
+
+fn seasons_span(tariff: Tariff) -> Span {
+  ends =
+    tariff.seasons.flat_map(season => season.dates).flat_map(one => [one.from, one.to]).sorted()
+  Span { first: ends[0], days: time.days_between(ends[0], ends[ends.size - 1]) + 1 }
+}
+
 // The small steps often meet a half or a floor exactly, and the large ones are above most prices.
 pub fn draw_step(seed: u64) -> Step {
   var rng = random.new(seed +% 1)
@@ -174,12 +195,9 @@ pub fn draw_step(seed: u64) -> Step {
 
 // Turns each of the tariff's days into as many as it takes for its seasons to span about `days`.
 pub fn stretched(take tariff: Tariff, days: Int) -> Tariff {
-  dates = tariff.seasons
-    .flat_map(season => season.dates)
-    .flat_map(one => one.from.through(one.to))
-    .sorted()
-  origin = dates[0].day_number()
-  scale = days / (dates[dates.size - 1].day_number() - origin + 1)
+  span = seasons_span(tariff)
+  origin = span.first.day_number()
+  scale = days / span.days
 
   for edit season in tariff.seasons { stretch(edit season.dates, origin, scale) }
   for edit fees in tariff.park_fees { stretch(edit fees.dates, origin, scale) }

@@ -331,8 +331,9 @@ pub spec fn is_room_price_needed(
   }
 }
 
-// The room costs what the lodge asks of the included adults. It's only less within an offer's
-// dates, and only more if it has to be. Each extra charge has a floor, which covers a park fee.
+// The room costs what the lodge asks of the included adults. It's only less on a night that helps
+// to earn an offer, and only more if it has to be. Each extra charge has a floor, which covers a
+// park fee.
 pub spec fn is_flat_no_dearer(
   tariff: Tariff,
   room: Room,
@@ -346,7 +347,7 @@ pub spec fn is_flat_no_dearer(
   child_floor = highest_fee(fees.adult, fees.children, 0, older)
   adults = lodge_night(tariff, room, Party { adults: counting.included_guests }, day)
 
-  (prices.room.units >= adults.full_price() or adults.offers.has(true))
+  (prices.room.units >= adults.full_price() or helps_earn_any(tariff, day))
     and (prices.room.units <= adults.full_price()
       or is_room_price_needed(tariff, room, counting, prices, day))
     and (prices.extra_adult.units == adult_floor
@@ -369,7 +370,8 @@ pub spec fn has_dear_teenager(adult: Amount, fees: [FeeBand], bands: [AgeBand]) 
   }
 }
 
-// Outside the offers, adults pay what the lodge asks, unless a dear teenager could be one of them.
+// On a night that helps to earn no offer, adults pay what the lodge asks, unless a dear teenager
+// could be one of them.
 pub spec fn adults_pay_as_asked(
   tariff: Tariff,
   room: Room,
@@ -381,13 +383,14 @@ pub spec fn adults_pay_as_asked(
   every adults in 1..room.max_adults + 1 {
     asked = lodge_night(tariff, room, Party { adults }, day)
     banded_night(prices, bands, Party { adults }) == asked.full_price()
-      or asked.offers.has(true)
+      or helps_earn_any(tariff, day)
       or adults > 1 and has_dear_teenager(fees.adult, fees.children, bands)
   }
 }
 
 // The price is what the lodge asks of that many adults, of whom any beyond `max_adults` are 17.
-// It's only less within an offer's dates, and only more if it just covers some party's costs.
+// It's only less on a night that helps to earn an offer, and only more if it just covers some
+// party's costs.
 pub spec fn is_fair_for_adults(
   tariff: Tariff,
   room: Room,
@@ -400,7 +403,7 @@ pub spec fn is_fair_for_adults(
   children = List.filled(counted - adults, ChildAge(17))
   asked = lodge_night(tariff, room, Party { adults, children }, day)
 
-  (cents >= asked.full_price() or asked.offers.has(true))
+  (cents >= asked.full_price() or helps_earn_any(tariff, day))
     and (cents <= asked.full_price() or any party: Party {
       night = lodge_night(tariff, room, party, day)
       books_as_adults(room, bands, party, counted) and cents == night.park_fees + night.minimum
@@ -623,6 +626,25 @@ pub spec fn is_earned(tariff: Tariff, offer: Offer) -> Bool {
   any arrival: Int {
     any nights: Int { earns(tariff, offer, arrival, nights) }
   }
+}
+
+pub spec fn is_in_earning_stay(tariff: Tariff, offer: Offer, day: Int) -> Bool {
+  opaque
+  any arrival: Int {
+    any nights: Int {
+      earns(tariff, offer, arrival, nights) and arrival <= day < arrival + nights
+    }
+  }
+}
+
+// The night counts toward the offer in some checked stay that earns it.
+pub spec fn helps_earn(tariff: Tariff, offer: Offer, day: Int) -> Bool {
+  includes(offer.dates, day) and is_in_earning_stay(tariff, offer, day)
+}
+
+pub spec fn helps_earn_any(tariff: Tariff, day: Int) -> Bool {
+  opaque
+  any offer in tariff.offers { helps_earn(tariff, offer, day) }
 }
 
 // Every date of every season is after the closure, or else every one is before it.

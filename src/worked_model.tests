@@ -129,9 +129,10 @@ fn channel_items(tariff: Tariff, days: [Day], rows: [SheetRow], party: [Int]) ->
 }
 
 // Returns the nights of a stay such as "3 nights from 2027-07-01 or 2 other dates". The other dates
-// are those whose nights have the same conditions, and none of them is earlier.
+// are those whose nights have the same conditions, apart from offers that they can't help to earn,
+// and none of them is earlier.
 fn read_stay(tariff: Tariff, room: Room, text: Str) -> List<Day> {
-  days = model.open_days(tariff, room)
+  days = model.open_days(model.without_stray_nights(tariff), room)
   (nights, some(rest)) = text.cut_text(" from ") else panic("a stay has an arrival")
   (arrival, others) = rest.cut_text(" or ")
   stays = model.every_stay(tariff, days)
@@ -142,7 +143,7 @@ fn read_stay(tariff: Tariff, room: Room, text: Str) -> List<Day> {
   alike = stays.filter(one => one.map(day => day.conditions) == stay.map(day => day.conditions))
   expect alike[0] == stay
   expect alike.size == 1 + (others.map(count => leading_number(count)) else 0)
-  stay
+  model.open_days(tariff, room).filter(day => stay.any(night => night.date == day.date))
 }
 
 // Expects a worked example of a stay on which the channel asks `gap` cents more than the lodge.

@@ -16,7 +16,7 @@ spec fn suits_adults(
     and stated.is_fair_for_adults(checks.tariff, checks.room, bands, counted, price.units, day)
     and (counted > checks.room.max_adults
       or price.units == asked.full_price()
-      or asked.offers.has(true)
+      or stated.helps_earn_any(checks.tariff, day)
       or counted > 1 and stated.has_dear_teenager(terms.adult_fee, terms.child_fees, bands))
 }
 

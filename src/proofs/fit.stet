@@ -14,8 +14,9 @@ spec fn are_spread(checks: Checks, costs: [NightCost], counts: [Map<Money, Int>]
 
 // The same, in the tariff's own terms.
 spec fn is_typical(checks: Checks, party: Party, night: Night, price: Money) -> Bool {
-  asked = stated.lodge_night(checks.tariff, checks.room, party, night.date.day_number())
-  price.units == asked.full_price() or price.units < asked.full_price() and asked.offers.has(true)
+  day = night.date.day_number()
+  full = stated.lodge_night(checks.tariff, checks.room, party, day).full_price()
+  price.units == full or price.units < full and stated.helps_earn_any(checks.tariff, day)
 }
 
 proof fn spread_is_typical(

@@ -199,7 +199,7 @@ pub proof fn adults_pay_as_asked_rounded(
 
   require tariff.channel.age_bands == bands and tariff.channel.round_to == step
   require stated.is_fairly_priced(tariff, room, written, day)
-  require adults <= room.max_adults and not asked.offers.has(true)
+  require adults <= room.max_adults and not stated.helps_earn_any(tariff, day)
   require stated.fees_on(tariff, day) is some(fees)
     and (adults == 1 or not stated.has_dear_teenager(fees.adult, fees.children, bands))
 

@@ -1,0 +1,36 @@
+// Compares the prices of tariffs that differ only in their offers.
+import ./model
+import ./random_tariffs { draw_banded_tariff, draw_step, draw_tariff, with_crowded_offers }
+import ./rate_sheet
+import ./tariff { Tariff }
+import ./translation { Translation }
+
+fn each_crowded_tariff(seed: u64) -> Tariff {
+  var tariff = with_crowded_offers(each(draw_tariff(seed), draw_banded_tariff(seed)), seed)
+  if seed % 4 == 3 { tariff.channel.round_to = draw_step(seed) }
+  tariff
+}
+
+fn csv_for(tariff: Tariff) -> Text {
+  rate_sheet.text(tariff, tariff.rooms.map(room => Translation.of(tariff, room)))
+}
+
+test "a night that helps no stay earn an offer is priced as with no offers" (seed: u64) {
+  tariff = each_crowded_tariff(seed)
+  helping = model.without_stray_nights(tariff).offers.flat_map(offer => offer.dates)
+  days =
+    model.open_days(tariff, tariff.rooms[0]).filter(day => not model.has_date(helping, day.date))
+  sheet = model.read_sheet(tariff, csv_for(tariff))
+  plain = model.read_sheet(tariff, csv_for(Tariff { ..tariff, offers: [] }))
+  for room in tariff.rooms {
+    for plan in tariff.channel.plans {
+      expect model.daily_rows(sheet, room, plan, days).map(row => row.prices)
+        == model.daily_rows(plain, room, plan, days).map(row => row.prices)
+    }
+  }
+}
+
+test "leaving an offer's stray nights out of its dates changes no price" (seed: u64) {
+  tariff = each_crowded_tariff(seed)
+  expect csv_for(model.without_stray_nights(tariff)) == csv_for(tariff)
+}
