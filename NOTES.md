@@ -14,7 +14,7 @@ None.
    the report warns of that room and season, and otherwise it doesn't.
 8. An offer that no checked stay earns is always named in a warning.
 9. A warning never changes a price, a verdict or the exit code.
-10. With `age_bands`, outside every offer's dates, a night for adults alone costs just what the lodge
+10. With `age_bands`, a night that helps to earn no offer costs adults alone just what the lodge
     asks for that night, unless a teenager's higher park fee forces it up. With `round_to`, it costs
     that price, rounded by rule 13.
 11. With `age_bands`, on a night when the lodge and the park take every age in a band free, its
@@ -23,6 +23,8 @@ None.
     from what it would be without. So 0.00 stays 0.00.
 13. That multiple is the nearest, with halves going up, unless it's below the minimum and park fees
     that the price has to cover. Then it's the next one up. The owner has settled this.
+14. A night that's in no checked stay that earns an offer is priced as if left out of that offer's
+    dates. So one that helps to earn none has the prices that it would have with no offers.
 
 ## Other rules
 - "Exact" covers the stays that a plan answers for: those from its minimum to just below the next
@@ -58,6 +60,8 @@ None.
   before all the seasons or begins after them. A closure in a gap between seasons gets no warning.
 - A checked stay earns an offer if it has the offer's `stay` nights within the offer's dates, in a
   row or not, and whether or not the offer saves it anything.
+- Rule 14 goes by all the checked stays, whatever their plan. So a night that only a long stay can
+  use for an offer may be discounted on a shorter plan too.
 - Warnings come before the summary, whatever `--examples` is: minimums by room and season, then
   offers, then closures, each in the tariff's order.
 - Names are compared just as they're written, so "Tent" and "tent" are two rooms.

@@ -1,8 +1,9 @@
 // Works out which nights the lodge is open, and what a room costs on each.
 import time { Date }
+import ./earning
 import ./money { Amount }
 import ./stated
-import ./tariff { BadTariff, ChildAge, FeeBand, Rate, Room, Tariff, is_among }
+import ./tariff { BadTariff, ChildAge, Dates, FeeBand, Rate, Room, Tariff, is_among }
 
 // All that decides a room's price on one night. Nights with equal terms are fitted together, even
 // if they're in different seasons, so they get equal prices and can be joined.
@@ -10,7 +11,7 @@ pub data Terms {
   rate: Rate,
   adult_fee: Amount,
   child_fees: List<FeeBand>,
-  offers: List<Size>,  // positions in the tariff's offers
+  offers: List<Size>,  // the positions of the offers that the night helps a checked stay to earn
 }
 
 // A child who is older than every band pays the adult's fee.
@@ -69,8 +70,10 @@ pub fn Calendar.of(tariff: Tariff, room: Room) -> Calendar {
     if stated.is_open(tariff, day) { first.day_number() <= day <= last.day_number() }
   }
 
+  dates = first.through(last)
+  earning_dates = earning.dates_by_offer(tariff, dates)
   var nights = List<Night>(), positions = Map<Terms, Size>()
-  for days, date in first.through(last) {
+  for days, date in dates {
     invariant every night in nights { night.date.day_number() < first.day_number() + days }
     invariant are_in_order(nights)
     invariant every day: Int {
@@ -85,7 +88,8 @@ pub fn Calendar.of(tariff: Tariff, room: Room) -> Calendar {
 
     if is_among(date, tariff.closed) { continue }
     next = positions.size
-    nights.push(Night { date, terms: positions.get_or_insert(terms_on(tariff, room, date), next) })
+    terms = terms_on(tariff, room, earning_dates, date)
+    nights.push(Night { date, terms: positions.get_or_insert(terms, next) })
   }
 
   if nights.is_empty() { fail BadTariff { message: "every date is closed" } }
@@ -93,7 +97,7 @@ pub fn Calendar.of(tariff: Tariff, room: Room) -> Calendar {
   Calendar { nights, terms: positions.keys() }
 }
 
-fn terms_on(tariff: Tariff, room: Room, date: Date) -> Terms {
+fn terms_on(tariff: Tariff, room: Room, earning_dates: [List<Dates>], date: Date) -> Terms {
   claim succeeds == stated.is_unambiguous(tariff, date.day_number())
   claim if succeeds { result.apply_on(tariff, room, date.day_number()) }
 
@@ -113,6 +117,7 @@ fn terms_on(tariff: Tariff, room: Room, date: Date) -> Terms {
 
   fees = park_fees.first() else fail BadTariff { message: "{date} has no park fees" }
 
+  // A night that can't help to earn an offer mustn't share the discount of those that can.
   var offers = List<Size>()
   for at, offer in tariff.offers {
     invariant every position in offers { position < at }
@@ -120,7 +125,7 @@ fn terms_on(tariff: Tariff, room: Room, date: Date) -> Terms {
       offers.has(done) == stated.includes(tariff.offers[done].dates, date.day_number())
     }
 
-    if is_among(date, offer.dates) { offers.push(at) }
+    if is_among(date, offer.dates) and is_among(date, earning_dates[at]) { offers.push(at) }
   }
 
   Terms { rate, adult_fee: fees.adult, child_fees: fees.children, offers }
