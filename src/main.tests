@@ -749,3 +749,42 @@ test "a lone night is discounted only if a stay that earns the offer reaches it"
     """
   expect_four_nights(lodge, report, [(1, 15, 320), (16, 16, 400), (17, 17, 320), (18, 31, 400)])
 }
+
+test "of offers that save the same, a stay gets the one that covers more of it" with scenarios {
+  offers: List<Offer> = [
+    Offer { name: "Stay 3, pay 2", stay: 3, pay: 2, dates: [march(1, 7)] },
+    four_for_three([march(1, 31)]),
+  ]
+
+  lodge = offer_camp(each(offers, offers.reversed()), longest: 7)
+  report = """
+    Mara Camp, in USD with park fees included
+    Checked stays of up to 7 nights, from every open date:
+      Tent: 1 party on each of 196 stays
+
+    Room  Plan         Result       Quotes  Matching  Mean gap  Most under  Most over
+    Tent  Standard     approximate      90        85     22.23           -     400.00
+    Tent  Four nights  approximate     106         3     75.23      133.34     320.00
+    """
+  expect_four_nights(lodge, report, [(1, 7, 320), (8, 31, 333.33)])
+}
+
+test "of offers that also cover as many nights, a stay gets the earlier" with scenarios {
+  offers: List<Offer> = [
+    Offer { name: "Later", stay: 3, pay: 2, dates: [march(3, 5)] },
+    Offer { name: "Earlier", stay: 3, pay: 2, dates: [march(2, 4)] },
+  ]
+
+  var lodge = offer_camp(each(offers, offers.reversed()), longest: 4)
+  lodge.seasons[0].dates = [march(1, 5)]
+  report = """
+    Mara Camp, in USD with park fees included
+    Checked stays of up to 4 nights, from every open date:
+      Tent: 1 party on each of 14 stays
+
+    Room  Plan         Result       Quotes  Matching  Mean gap  Most under  Most over
+    Tent  Standard     approximate      12        10     66.67           -     400.00
+    Tent  Four nights  approximate       2         0      0.01           -       0.01
+    """
+  expect_four_nights(lodge, report, [(1, 1, 400), (2, 4, 266.67), (5, 5, 400)])
+}
