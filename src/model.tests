@@ -164,13 +164,19 @@ pub fn lodge_night(tariff: Tariff, conditions: Conditions, party: [Int]) -> Nigh
 // `offer` and `free_nights` mean nothing if there's no saving.
 pub data Bill { offer: Size, free_nights: Int, saving: Int, top_up: Int, floor: Int, total: Int }
 
+// Of offers that save the same, the one for which this is greatest wins.
+fn cover(nights: [Night], offer: Size) -> (Int, List<Bool>) {
+  (nights.count(night => night.offers[offer]), nights.map(night => night.offers[offer]))
+}
+
 pub fn lodge_bill(tariff: Tariff, nights: [Night]) -> Bill {
   var best = 0, free_nights = 0, saving = 0
   for at, offer in tariff.offers {
     earning = nights.filter(night => night.offers[at]).map(night => night.charge).sorted()
     times = min(earning.size / offer.stay, if offer.repeats { nights.size } else { 1 })
     free = earning[..times * (offer.stay - offer.pay)]
-    if free.sum() > saving {
+    if free.sum() > saving
+        or saving > 0 and free.sum() == saving and cover(nights, at) > cover(nights, best) {
       best = at
       free_nights = free.size
       saving = free.sum()

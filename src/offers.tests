@@ -1,4 +1,5 @@
 // Compares the prices of tariffs that differ only in their offers.
+import random
 import ./model
 import ./random_tariffs { draw_banded_tariff, draw_step, draw_tariff, with_crowded_offers }
 import ./rate_sheet
@@ -33,4 +34,14 @@ test "a night that helps no stay earn an offer is priced as with no offers" (see
 test "leaving an offer's stray nights out of its dates changes no price" (seed: u64) {
   tariff = each_crowded_tariff(seed)
   expect csv_for(model.without_stray_nights(tariff)) == csv_for(tariff)
+}
+
+test "no price depends on the order of the offers" (seed: u64) {
+  tariff = each_crowded_tariff(seed)
+  var shuffled = tariff.offers, rng = random.new(seed)
+  rng.shuffle(edit shuffled)
+
+  sheet = csv_for(tariff)
+  expect csv_for(Tariff { ..tariff, offers: tariff.offers.reversed() }) == sheet
+  expect csv_for(Tariff { ..tariff, offers: shuffled }) == sheet
 }
