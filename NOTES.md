@@ -25,6 +25,7 @@ None.
     that the price has to cover. Then it's the next one up. The owner has settled this.
 14. A night that's in no checked stay that earns an offer is priced as if left out of that offer's
     dates. So one that helps to earn none has the prices that it would have with no offers.
+15. No price depends on the order of the offers.
 
 ## Other rules
 - "Exact" covers the stays that a plan answers for: those from its minimum to just below the next
@@ -43,7 +44,7 @@ None.
 - The tariff names the plans and their minimum stays. Only prices are fitted.
 - A child's rate is rounded to the cent for each night, with halves going up.
 - Only nights within an offer's dates count toward it, and the cheapest of those are free.
-- Offers don't combine. A stay gets the one that saves the most.
+- Offers are compared by what they save before the minimum, even if it then makes their totals equal.
 - A party has at least one adult, and takes one room.
 - The channel charges a child above its age limit, or its last band, as an adult. Rule 10's
   "teenager" is any such child. `max_adults` counts only those who are 18 or over.

@@ -65,7 +65,7 @@ pub fn Quote.total(self) -> Money {
   @rates - (@free_nights?.saving else 0) + @top_up + @park_fees
 }
 
-// Offers don't combine: the stay gets the one that saves the most, or the first of those that tie.
+// Offers don't combine: the stay gets the one that saves the most.
 pub fn quote(offers: [Offer], nights: [NightCost]) -> Quote {
   // Whatever the offer, every night's park fees are paid, and the lodge is left with its minimum.
   claim result.park_fees == nights.sum(night => night.park_fees)
@@ -88,7 +88,12 @@ pub fn quote(offers: [Offer], nights: [NightCost]) -> Quote {
     )
     proof same_rates_within(nights, offers.size, at)
     free = free_nights(offer, at, nights) else continue
-    if free.saving > (best?.saving else 0) { best = free }
+    if free.saving > (best?.saving else 0)
+        or best is some(rival)
+          and free.saving == rival.saving
+          and wins_tie(nights, at, rival.offer) {
+      best = free
+    }
   }
 
   rates = nights.sum(night => night.rate)
@@ -98,6 +103,18 @@ pub fn quote(offers: [Offer], nights: [NightCost]) -> Quote {
   prove park_fees.units == stay.sum(night => night.park_fees)
   prove nights.sum(night => night.minimum).units == stay.sum(night => night.minimum)
   Quote { rates, free_nights: best, top_up: max(shortfall, 0), park_fees }
+}
+
+// The winner's saving is spread over its nights, so a tie has to go by those and not by the offers'
+// order. It goes to the one that covers more, and then the first night where they differ.
+fn wins_tie(nights: [NightCost], offer: Size, rival: Size) -> Bool {
+  var lead = 0, first_lead = 0
+  for night in nights {
+    lead += Int(night.offers.has(offer)) - Int(night.offers.has(rival))
+    if first_lead == 0 { first_lead = lead }
+  }
+
+  lead > 0 or lead == 0 and first_lead > 0
 }
 
 // Only nights within the offer's dates count toward it, and the cheapest of those are the free

@@ -58,6 +58,21 @@ test "a stay gets its best offer alone, repeated only if the offer allows it" {
   expect quote(offers, stay).free_nights == FreeNights { offer: 0, count: 3, saving: 300 }
 }
 
+test "a tie goes to more nights, then to the earlier night, then to the first listed" {
+  twins = List.filled(2, Offer { name: "2 for 1", stay: 2, pay: 1, dates: [] })
+  cases: List<(List<List<Size>>, Size)> = [
+    ([[0], [0, 1], [1], [1]], 1),
+    ([[1], [0, 1], [0], [0]], 0),
+    ([[0, 1], [1], [0]], 1),
+    ([[0, 1], [0], [1]], 0),
+    ([[0, 1], [], [0, 1]], 0),
+  ]
+
+  for (covering, winner) in cases {
+    expect quote(twins, covering.map(valid => night(100, valid))).free_nights?.offer == winner
+  }
+}
+
 test "an offer can't take a stay below the minimum" {
   quoted = quote(offers, List.filled(4, night(100, [0], minimum: 80)))
   expect quoted.top_up == 20
