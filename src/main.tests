@@ -6,8 +6,8 @@ import ./model
 import ./money { Money }
 import ./random_tariffs { draw_banded_tariff, draw_step, draw_tariff, with_crowded_offers }
 import ./samples {
-  banded_camp, banded_mara, dates, four_for_three, low_season, mara, mara_json, march, plain_camp,
-  tent, without_bands,
+  banded_camp, banded_mara, bands_ending, dates, four_for_three, low_season, mara, mara_json, march,
+  plain_camp, plain_room, tent, without_bands,
 }
 import ./tariff { ChildBand, FeeBand, Nights, Offer, Plan, Rate, Room, Season, Step, Tariff }
 
@@ -787,4 +787,55 @@ test "of offers that also cover as many nights, a stay gets the earlier" with sc
     Tent  Four nights  approximate       2         0      0.01           -       0.01
     """
   expect_four_nights(lodge, report, [(1, 1, 400), (2, 4, 266.67), (5, 5, 400)])
+}
+
+fn warnings_in(report: Str) -> Str { report.split_text("\n\n")[1] }
+
+// The rows are those that the command wrote before it had these warnings, which it has to give
+// without age bands too.
+fn expect_warned(lodge: Tariff, report: Str, rows: [Str]) {
+  if each(true, false) { return expect_run(lodge, 0, report, rows) }
+
+  with_tool(() => {
+    (_, printed) = csv_and_report(without_bands(lodge))
+    expect warnings_in(printed) == warnings_in(report)
+  })
+}
+
+test "an open season at 0.00 is warned of, and so is a child's rate of up to 1%" with scenarios {
+  var lodge = Tariff {
+    ..plain_camp(2, longest: 2),
+    seasons: [
+      Season { name: "Low", dates: [march(1, 6)] },
+      Season { name: "High", dates: [march(7, 9)] },
+      Season { name: "Rains", dates: [march(10, 12)] },
+    ],
+    closed: [march(10, 12)],
+    rooms: [plain_room("Tent", 2, [("Low", 400), ("High", 0), ("Rains", 0)])],
+    child_bands: [
+      ChildBand { up_to_age: 2, percent: 0 },
+      ChildBand { up_to_age: 5, percent: 0.5 },
+      ChildBand { up_to_age: 8, percent: 1 },
+      ChildBand { up_to_age: 11, percent: 1.01 },
+    ],
+  }
+
+  lodge.channel.age_bands = bands_ending([2, 5, 8, 11])
+  report = """
+    Mara Camp, in USD with park fees included
+    Checked stays of up to 2 nights, from every open date:
+      Tent: 7 parties on each of 17 stays
+
+    Warnings
+      Tent, High: the sharing rate is 0.00
+      Children up to 5: only 0.50% of the sharing rate
+      Children up to 8: only 1.00% of the sharing rate
+
+    Room  Plan      Result  Quotes  Matching  Mean gap  Most under  Most over
+    Tent  Standard  exact      119       119      0.00           -          -
+    """
+  expect_warned(lodge, report, [
+    "Tent,Standard,1,2027-03-01,2027-03-06,USD,400.00,800.00,0.00,2.00,4.00,4.04",
+    "Tent,Standard,1,2027-03-07,2027-03-09,USD,0.00,0.00,0.00,0.00,0.00,0.00",
+  ])
 }
