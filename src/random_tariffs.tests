@@ -180,6 +180,14 @@ pub fn with_crowded_offers(take tariff: Tariff, seed: u64) -> Tariff {
   tariff
 }
 
+// Adds slips on both sides of the warnings' limits. Any tariff's rates are often 0 already.
+pub fn with_slips(take tariff: Tariff, seed: u64) -> Tariff {
+  var rng = random.new(seed +% 3)
+  small: List<Percent> = [0, 0.01, 0.5, 1, 1.01]
+  for edit band in tariff.child_bands { band.percent = small[rng.below(small.size)] }
+  tariff
+}
+
 fn seasons_span(tariff: Tariff) -> Span {
   ends =
     tariff.seasons.flat_map(season => season.dates).flat_map(one => [one.from, one.to]).sorted()

@@ -1,5 +1,7 @@
+import ./random_tariffs { draw_banded_tariff, draw_tariff, with_slips }
 import ./samples { dates, four_for_three, low_season, mara, march, tent }
 import ./tariff { ChildBand, Offer, Plan, Rate, Room }
+import ./warnings_model { warning_lines }
 
 fn lines(tariff: Tariff) -> List<Text> {
   rooms = tariff.rooms.map(room => Translation.of(tariff, room))
@@ -59,4 +61,9 @@ test "a closure is judged by the seasons' dates, whether or not they're open" {
   closed: List<Dates> = [march(1, 2), march(1, 1), march(6, 6), dates("2027-02-28", "2027-02-28")]
   expect lines(Tariff { ..low_season(), closed })
     == ["Closed from 2027-02-28 to 2027-02-28: outside the seasons"]
+}
+
+test "any tariff with slips gets just the slow model's warnings" (seed: u64) {
+  tariff = with_slips(each(draw_tariff(seed), draw_banded_tariff(seed)), seed)
+  expect lines(tariff) == warning_lines(tariff)
 }

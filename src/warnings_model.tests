@@ -37,6 +37,27 @@ fn offer_lines(tariff: Tariff, offer: Offer) -> List<Text> {
   lines
 }
 
+fn rate_lines(tariff: Tariff) -> List<Text> {
+  var lines = List<Text>()
+  for room in tariff.rooms {
+    free = model.open_days(tariff, room).filter(day => day.conditions.rate.sharing == 0)
+    for season in tariff.seasons {
+      if free.any(day => model.has_date(season.dates, day.date)) {
+        lines.push("{room.name}, {season.name}: the sharing rate is 0.00")
+      }
+    }
+  }
+
+  for band in tariff.child_bands {
+    if band.percent.units is 1..=100 {
+      percent = shown(band.percent.units)
+      lines.push("Children up to {band.up_to_age}: only {percent}% of the sharing rate")
+    }
+  }
+
+  lines
+}
+
 pub fn warning_lines(tariff: Tariff) -> List<Text> {
   var lines = List<Text>()
   for room in tariff.rooms {
@@ -55,5 +76,5 @@ pub fn warning_lines(tariff: Tariff) -> List<Text> {
     }
   }
 
-  lines
+  lines + rate_lines(tariff)
 }
