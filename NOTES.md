@@ -13,7 +13,8 @@ None.
 7. If the minimum is above what some party would pay for an open night before offers and park fees,
    the report warns of that room and season, and otherwise it doesn't.
 8. An offer that no checked stay earns is always named in a warning.
-9. A warning never changes a price, a verdict or the exit code.
+9. Each warning is given just when README.md's table says, and never changes a price, a verdict or
+   the exit code.
 10. With `age_bands`, a night that helps to earn no offer costs adults alone just what the lodge
     asks for that night, unless a teenager's higher park fee forces it up. With `round_to`, it costs
     that price, rounded by rule 13.
@@ -63,8 +64,7 @@ None.
   row or not, and whether or not the offer saves it anything.
 - Rule 14 goes by all the checked stays, whatever their plan. So a night that only a long stay can
   use for an offer may be discounted on a shorter plan too.
-- Warnings come before the summary, whatever `--examples` is: minimums by room and season, then
-  offers, then closures, each in the tariff's order.
+- A child band's small `percent` is warned of even if no room has a place for a child.
 - Names are compared just as they're written, so "Tent" and "tent" are two rooms.
 - The mean gap is rounded up, so that only an exact plan shows 0.00.
 - A tariff with an unknown field is refused, and so is an `--out` that names the tariff.

@@ -660,3 +660,13 @@ pub spec fn is_outside_seasons(tariff: Tariff, closure: Dates) -> Bool {
 pub spec fn is_in_a_season(tariff: Tariff, day: Int) -> Bool {
   any season in tariff.seasons { includes(season.dates, day) }
 }
+
+// The season has an open date, and the room's sharing rate for it is 0.
+pub spec fn has_zero_sharing(tariff: Tariff, room: Room, season: Season) -> Bool {
+  opaque
+  room.rates.get(season.name)?.sharing.units == 0
+    and any day: Int { is_open(tariff, day) and includes(season.dates, day) }
+}
+
+// It's above 0, and at most 1%.
+pub spec fn has_small_percent(band: ChildBand) -> Bool { 0 < band.percent.units <= 100 }

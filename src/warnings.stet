@@ -8,7 +8,7 @@ import ./money { Money, shown }
 import ./parties { Party }
 import ./stated
 import ./stays { has_terms, lists }
-import ./tariff { Dates, Name, Offer, Rate, Room, Season, Tariff, is_among }
+import ./tariff { ChildAge, Dates, Name, Offer, Percent, Rate, Room, Season, Tariff, is_among }
 import ./translation { Translation, are_rooms_of, rates_are_alike }
 
 pub type Warning =
@@ -16,6 +16,8 @@ pub type Warning =
   | no_open_date(offer: Name, range: Dates)
   | unearned(offer: Name)
   | stray_closure(Dates)
+  | zero_sharing(room: Name, season: Name)
+  | small_percent(up_to_age: ChildAge, percent: Percent)
 
 pub fn Warning.line(self) -> Text {
   match self {
@@ -24,6 +26,8 @@ pub fn Warning.line(self) -> Text {
     :no_open_date(offer, range) => "{offer}: no open date from {range.from} to {range.to}"
     :unearned(offer) => "{offer}: no checked stay earns it"
     :stray_closure(range) => "Closed from {range.from} to {range.to}: outside the seasons"
+    :zero_sharing(room, season) => "{room}, {season}: the sharing rate is 0.00"
+    :small_percent(age, percent) => "Children up to {age}: only {percent}% of the sharing rate"
   }
 }
 
@@ -39,6 +43,14 @@ pub spec fn Warning.is_due(self, tariff: Tariff) -> Bool {
       offer.name == name and not stated.is_earned(tariff, offer)
     }
     :stray_closure(range) => tariff.closed.has(range) and stated.is_outside_seasons(tariff, range)
+    :zero_sharing(room_name, season_name) => any room in tariff.rooms {
+      room.name == room_name and any season in tariff.seasons {
+        season.name == season_name and stated.has_zero_sharing(tariff, room, season)
+      }
+    }
+    :small_percent(age, percent) => any band in tariff.child_bands {
+      band.up_to_age == age and band.percent == percent and stated.has_small_percent(band)
+    }
   }
 }
 
@@ -69,6 +81,21 @@ pub spec fn mentions_room(warnings: [Warning], tariff: Tariff, room: Room) -> Bo
   }
 }
 
+// The room is named with each open season whose sharing rate is 0.
+pub spec fn mentions_sharing(warnings: [Warning], tariff: Tariff, room: Room) -> Bool {
+  every season in tariff.seasons {
+    if stated.has_zero_sharing(tariff, room, season) {
+      warnings.has(:zero_sharing(room.name, season.name))
+    }
+  }
+}
+
+pub spec fn mentions_percents(warnings: [Warning], tariff: Tariff) -> Bool {
+  every band in tariff.child_bands {
+    if stated.has_small_percent(band) { warnings.has(:small_percent(band.up_to_age, band.percent)) }
+  }
+}
+
 // Returns the warnings in the order that they're printed.
 pub fn all_for(tariff: Tariff, rooms: [Translation]) -> List<Warning> {
   proved require are_rooms_of(tariff, rooms)
@@ -83,6 +110,9 @@ pub fn all_for(tariff: Tariff, rooms: [Translation]) -> List<Warning> {
   claim every closure in tariff.closed {
     if stated.is_outside_seasons(tariff, closure) { result.has(:stray_closure(closure)) }
   }
+
+  claim every room in tariff.rooms { mentions_sharing(result, tariff, room) }
+  claim mentions_percents(result, tariff)
 
   var found = List<Warning>()
   for at, room in rooms {
@@ -100,7 +130,7 @@ pub fn all_for(tariff: Tariff, rooms: [Translation]) -> List<Warning> {
     found += about_offer(rooms[0].checks, at)
   }
 
-  found + about_closures(tariff)
+  found + about_closures(tariff) + about_rates(tariff, rooms)
 }
 
 fn about_room(checks: Checks) -> List<Warning> {
@@ -194,4 +224,31 @@ fn is_outside(tariff: Tariff, closure: Dates) -> Bool {
 
   tariff.seasons.all(season => season.dates.all(range => closure.to < range.from))
     or tariff.seasons.all(season => season.dates.all(range => range.to < closure.from))
+}
+
+fn about_rates(tariff: Tariff, rooms: [Translation]) -> List<Warning> {
+  proved require are_rooms_of(tariff, rooms)
+  claim every warning in result { warning.is_due(tariff) }
+  claim every room in tariff.rooms { mentions_sharing(result, tariff, room) }
+  claim mentions_percents(result, tariff)
+
+  percents = tariff.child_bands
+    .filter(band => 0 < band.percent <= 1)
+    .map(band => Warning.small_percent(band.up_to_age, band.percent))
+  rooms.flat_map(room => about_sharing(room.checks)) + percents
+}
+
+fn about_sharing(checks: Checks) -> List<Warning> {
+  claim mentions_sharing(result, checks.tariff, checks.room)
+
+  checks.tariff.seasons
+    .filter(season => has_zero_sharing(checks, season))
+    .map(season => Warning.zero_sharing(checks.room.name, season.name))
+}
+
+fn has_zero_sharing(checks: Checks, season: Season) -> Bool {
+  claim result == stated.has_zero_sharing(checks.tariff, checks.room, season)
+
+  checks.room.rates.get(season.name)?.sharing == 0
+    and season.dates.any(range => has_open_date(checks, range))
 }

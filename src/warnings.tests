@@ -49,7 +49,8 @@ test "an offer is earned even if it saves nothing, or another beats it" {
   expect lines(Tariff { ..low_season(), offers: [better, offer] }) == []
 
   free = tent([("Low", Rate { sharing: 0, single_supplement: 0, minimum: 0 })])
-  expect lines(Tariff { ..low_season(), rooms: [free], offers: [offer] }) == []
+  expect lines(Tariff { ..low_season(), rooms: [free], offers: [offer] })
+    == ["Tent, Low: the sharing rate is 0.00"]
 }
 
 test "offers that share a name are judged apart" {
@@ -61,6 +62,14 @@ test "a closure is judged by the seasons' dates, whether or not they're open" {
   closed: List<Dates> = [march(1, 2), march(1, 1), march(6, 6), dates("2027-02-28", "2027-02-28")]
   expect lines(Tariff { ..low_season(), closed })
     == ["Closed from 2027-02-28 to 2027-02-28: outside the seasons"]
+}
+
+test "a sharing rate of 0.00 is warned of even if the room isn't free, but 0.01 isn't" {
+  rate = Rate { sharing: 0, single_supplement: 80, minimum: 0 }
+  expect lines(Tariff { ..low_season(), rooms: [tent([("Low", rate)])] })
+    == ["Tent, Low: the sharing rate is 0.00"]
+  expect lines(Tariff { ..low_season(), rooms: [tent([("Low", Rate { ..rate, sharing: 0.01 })])] })
+    == []
 }
 
 test "any tariff with slips gets just the slow model's warnings" (seed: u64) {
