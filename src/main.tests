@@ -839,3 +839,27 @@ test "an open season at 0.00 is warned of, and so is a child's rate of up to 1%"
     "Tent,Standard,1,2027-03-07,2027-03-09,USD,0.00,0.00,0.00,0.00,0.00,0.00",
   ])
 }
+
+test "a room price that's rounded to 0.00 is warned of, but a charge isn't" with scenarios {
+  var lodge = with_step(plain_camp(2, longest: 2), 1000)
+  lodge.seasons[0].dates = [march(1, 6)]
+  lodge.rooms = ["Tent", "Cottage"].map(name => plain_room(name, 2, [("Low", 380)]))
+  lodge.rooms[1].rates["Low"] = Rate { sharing: 380, single_supplement: 0, minimum: 100 }
+  report = """
+    Mara Camp, in USD with park fees included
+    Checked stays of up to 2 nights, from every open date:
+      Tent: 3 parties on each of 11 stays
+      Cottage: 3 parties on each of 11 stays
+
+    Warnings
+      Tent, Standard: rounding takes a room price to 0.00
+
+    Room     Plan      Result       Quotes  Matching  Mean gap  Most under  Most over
+    Tent     Standard  approximate      33         0    669.10    1,520.00     480.00
+    Cottage  Standard  approximate      33         0    533.34           -   1,240.00
+    """
+  expect_warned(lodge, report, [
+    "Tent,Standard,1,2027-03-01,2027-03-06,USD,0.00,1000.00,0.00",
+    "Cottage,Standard,1,2027-03-01,2027-03-06,USD,1000.00,1000.00,0.00",
+  ])
+}
