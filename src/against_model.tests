@@ -180,7 +180,7 @@ pub fn expect_agreement(tariff: Tariff, examples: Size, unrounded_csv: Str, csv:
   sections = report.split_text("\n\n")
   expect_scope(tariff, by_room, sections[0])
 
-  warnings = warning_lines(tariff).map(line => "  {line}")
+  warnings = warning_lines(tariff, unrounded, sheet).map(line => "  {line}")
   if not warnings.is_empty() { expect sections[1] == "Warnings\n" + warnings.join("\n") }
 
   rest = sections[if warnings.is_empty() { 1 } else { 2 }..]

@@ -2,18 +2,13 @@
 import random
 import ./model
 import ./random_tariffs { draw_banded_tariff, draw_step, draw_tariff, with_crowded_offers }
-import ./rate_sheet
+import ./samples { csv_for }
 import ./tariff { Tariff }
-import ./translation { Translation }
 
 fn each_crowded_tariff(seed: u64) -> Tariff {
   var tariff = with_crowded_offers(each(draw_tariff(seed), draw_banded_tariff(seed)), seed)
   if seed % 4 == 3 { tariff.channel.round_to = draw_step(seed) }
   tariff
-}
-
-fn csv_for(tariff: Tariff) -> Text {
-  rate_sheet.text(tariff, tariff.rooms.map(room => Translation.of(tariff, room)))
 }
 
 test "a night that helps no stay earn an offer is priced as with no offers" (seed: u64) {

@@ -185,6 +185,21 @@ pub fn with_slips(take tariff: Tariff, seed: u64) -> Tariff {
   var rng = random.new(seed +% 3)
   small: List<Percent> = [0, 0.01, 0.5, 1, 1.01]
   for edit band in tariff.child_bands { band.percent = small[rng.below(small.size)] }
+  if rng.below(4) > 0 {
+    tariff.channel.round_to = Money.units([100, 24_000, 24_001, 100_000][rng.below(4)])
+  }
+
+  // A price can be rounded to 0.00 only if it has no park fee or minimum to cover.
+  for edit fees in tariff.park_fees {
+    if rng.below(4) > 0 { fees = ParkFees { dates: fees.dates, adult: 0 } }
+  }
+
+  for edit room in tariff.rooms {
+    for _, edit rate in room.rates {
+      if rng.below(4) > 0 { rate.minimum = 0 }
+    }
+  }
+
   tariff
 }
 

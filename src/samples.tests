@@ -3,10 +3,12 @@ import time { Date }
 import ./channel { Prices }
 import ./flat { FlatPrices }
 import ./money { Amount }
+import ./rate_sheet
 import ./tariff {
   AgeBand, AgeBands, Channel, ChildBand, Dates, FeeBand, Guests, Nights, Offer, ParkFees, Percent,
   Plan, Rate, Room, Season, Tariff,
 }
+import ./translation { Translation }
 
 const mara_bytes: [u8] = embed "../examples/mara.json"
 
@@ -108,4 +110,8 @@ pub fn without_bands(take camp: Tariff) -> Tariff {
   camp.channel = Channel { ..camp.channel, age_bands: none, child_up_to_age: 11 }
   for edit room in camp.rooms { room.included_guests = 1 }
   camp
+}
+
+pub fn csv_for(camp: Tariff) -> Text {
+  rate_sheet.text(camp, camp.rooms.map(room => Translation.of(camp, room)))
 }

@@ -1,6 +1,7 @@
+import ./model
 import ./random_tariffs { draw_banded_tariff, draw_tariff, with_slips }
-import ./samples { dates, four_for_three, low_season, mara, march, tent }
-import ./tariff { ChildBand, Offer, Plan, Rate, Room }
+import ./samples { csv_for, dates, four_for_three, low_season, mara, march, tent }
+import ./tariff { Channel, ChildBand, Offer, Plan, Rate, Room }
 import ./warnings_model { warning_lines }
 
 fn lines(tariff: Tariff) -> List<Text> {
@@ -74,5 +75,8 @@ test "a sharing rate of 0.00 is warned of even if the room isn't free, but 0.01 
 
 test "any tariff with slips gets just the slow model's warnings" (seed: u64) {
   tariff = with_slips(each(draw_tariff(seed), draw_banded_tariff(seed)), seed)
-  expect lines(tariff) == warning_lines(tariff)
+  without_step = Tariff { ..tariff, channel: Channel { ..tariff.channel, round_to: none } }
+  unrounded = model.read_sheet(tariff, csv_for(without_step))
+  sheet = model.read_sheet(tariff, csv_for(tariff))
+  expect lines(tariff) == warning_lines(tariff, unrounded, sheet)
 }

@@ -1,5 +1,5 @@
 // A slow model of the report's warnings. It tries every age, date and stay.
-import ./model
+import ./model { SheetRow }
 import ./money { Money }
 import ./tariff { Offer, Room, Season, Tariff }
 
@@ -58,7 +58,28 @@ fn rate_lines(tariff: Tariff) -> List<Text> {
   lines
 }
 
-pub fn warning_lines(tariff: Tariff) -> List<Text> {
+fn rounding_lines(tariff: Tariff, unrounded: [SheetRow], sheet: [SheetRow]) -> List<Text> {
+  var lines = List<Text>()
+  for room in tariff.rooms {
+    days = model.open_days(tariff, room)
+    for plan in tariff.channel.plans {
+      before = model.daily_rows(unrounded, room, plan, days)
+      for at, row in model.daily_rows(sheet, room, plan, days) {
+        for column, cents in row.prices {
+          is_room_price = column == "room_price" or column.starts_with("adults_")
+          if is_room_price and cents == 0 and before[at].cents(column) > 0 {
+            lines.push_unique("{room.name}, {plan.name}: rounding takes a room price to 0.00")
+          }
+        }
+      }
+    }
+  }
+
+  lines
+}
+
+// `sheet` has the rows that were written, and `unrounded` those of a run without any `round_to`.
+pub fn warning_lines(tariff: Tariff, unrounded: [SheetRow], sheet: [SheetRow]) -> List<Text> {
   var lines = List<Text>()
   for room in tariff.rooms {
     lines += tariff.seasons.filter_map(season => minimum_line(tariff, room, season))
@@ -76,5 +97,5 @@ pub fn warning_lines(tariff: Tariff) -> List<Text> {
     }
   }
 
-  lines + rate_lines(tariff)
+  lines + rate_lines(tariff) + rounding_lines(tariff, unrounded, sheet)
 }
