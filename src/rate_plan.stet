@@ -9,7 +9,8 @@ import ./rows { Row, join }
 import ./stated
 import ./tariff { Plan }
 
-pub data RatePlan { plan: Plan, rows: List<Row> }
+// `unrounded` has the rows that would be written without `round_to`.
+pub data RatePlan { plan: Plan, rows: List<Row>, unrounded: List<Row> }
 
 // This is what lets one arrival stand for all the others whose nights have the same terms.
 pub spec fn RatePlan.goes_by_terms(self, nights: [Night]) -> Bool {
@@ -31,8 +32,10 @@ pub fn RatePlan.fitted(checks: Checks, plan: Size) -> RatePlan {
   claim stated.never_overprices(checks.tariff, checks.room, result.rows)
   claim result.goes_by_terms(checks.calendar.nights)
 
-  prices = prices_to_write(checks, plan)
+  fitted = fit.prices_for(checks, plan)
+  prices = prices_to_write(checks, fitted)
   rows = join(checks.calendar.nights, prices)
+  unrounded = if prices == fitted { rows } else { join(checks.calendar.nights, fitted) }
   prove every row in rows {
     every day: Int {
       if stated.is_in_row(row, day) { meet_the_rules(row.prices, checks, day) }
@@ -50,7 +53,7 @@ pub fn RatePlan.fitted(checks: Checks, plan: Size) -> RatePlan {
     prove has_day(checks.calendar.nights, night.date.day_number())
   }
 
-  RatePlan { plan: checks.tariff.channel.plans[plan], rows }
+  RatePlan { plan: checks.tariff.channel.plans[plan], rows, unrounded }
 }
 
 spec fn meet_the_rules(prices: Prices, checks: Checks, day: Int) -> Bool {
@@ -67,12 +70,13 @@ spec fn can_be_written(prices: Prices, checks: Checks, terms: Int) -> Bool {
   }
 }
 
-// Returns prices for each of the calendar's terms.
-fn prices_to_write(checks: Checks, plan: Size) -> List<Prices> {
+// Both lists have prices for each of the calendar's terms.
+fn prices_to_write(checks: Checks, fitted: [Prices]) -> List<Prices> {
+  proved require fitted.size == checks.calendar.terms.size
+  proved require every at, prices in fitted { fit.are_within_bounds(prices, checks, at) }
   claim result.size == checks.calendar.terms.size
   claim every at, prices in result { can_be_written(prices, checks, at) }
 
-  fitted = fit.prices_for(checks, plan)
   step = checks.tariff.channel.round_to else return fitted
   List.filled_by(fitted.size, at => {
     terms = checks.calendar.terms[at]

@@ -2,10 +2,12 @@
 part proofs/warnings
 
 import ./calendar { Terms, has_day }
+import ./channel { Prices }
 import ./checks { Checks }
 import ./lodge { NightCost }
 import ./money { Money, shown }
 import ./parties { Party }
+import ./rate_plan { RatePlan }
 import ./stated
 import ./stays { has_terms, lists }
 import ./tariff { ChildAge, Dates, Name, Offer, Percent, Rate, Room, Season, Tariff, is_among }
@@ -18,6 +20,7 @@ pub type Warning =
   | stray_closure(Dates)
   | zero_sharing(room: Name, season: Name)
   | small_percent(up_to_age: ChildAge, percent: Percent)
+  | rounded_to_zero(room: Name, plan: Name)
 
 pub fn Warning.line(self) -> Text {
   match self {
@@ -28,6 +31,7 @@ pub fn Warning.line(self) -> Text {
     :stray_closure(range) => "Closed from {range.from} to {range.to}: outside the seasons"
     :zero_sharing(room, season) => "{room}, {season}: the sharing rate is 0.00"
     :small_percent(age, percent) => "Children up to {age}: only {percent}% of the sharing rate"
+    :rounded_to_zero(room, plan) => "{room}, {plan}: rounding takes a room price to 0.00"
   }
 }
 
@@ -51,6 +55,7 @@ pub spec fn Warning.is_due(self, tariff: Tariff) -> Bool {
     :small_percent(age, percent) => any band in tariff.child_bands {
       band.up_to_age == age and band.percent == percent and stated.has_small_percent(band)
     }
+    :rounded_to_zero(..) => false  // The tariff alone doesn't show this.
   }
 }
 
@@ -130,7 +135,7 @@ pub fn all_for(tariff: Tariff, rooms: [Translation]) -> List<Warning> {
     found += about_offer(rooms[0].checks, at)
   }
 
-  found + about_closures(tariff) + about_rates(tariff, rooms)
+  found + about_closures(tariff) + about_rates(tariff, rooms) + about_rounding(rooms)
 }
 
 fn about_room(checks: Checks) -> List<Warning> {
@@ -251,4 +256,38 @@ fn has_zero_sharing(checks: Checks, season: Season) -> Bool {
 
   checks.room.rates.get(season.name)?.sharing == 0
     and season.dates.any(range => has_open_date(checks, range))
+}
+
+fn about_rounding(rooms: [Translation]) -> List<Warning> {
+  rooms.flat_map(room => {
+    room.plans
+      .filter(rate_plan => is_rounded_to_zero(rate_plan))
+      .map(rate_plan => Warning.rounded_to_zero(room.checks.room.name, rate_plan.plan.name))
+  })
+}
+
+fn is_rounded_to_zero(rate_plan: RatePlan) -> Bool {
+  rate_plan.rows.any(
+    row => has_free_room(row.prices) and rate_plan.unrounded.any(before => {
+      max(before.from, row.from) <= min(before.to, row.to)
+        and loses_room_price(before.prices, row.prices)
+    })
+  )
+}
+
+fn has_free_room(prices: Prices) -> Bool {
+  match prices {
+    :flat(amounts) => amounts.room == 0
+    :banded(amounts) => amounts.adults.has(0)
+  }
+}
+
+fn loses_room_price(unrounded: Prices, written: Prices) -> Bool {
+  match (unrounded, written) {
+    (:flat(before), :flat(after)) => before.room > 0 and after.room == 0
+    (:banded(before), :banded(after)) => any at, price in before.adults {
+      price > 0 and after.adults[at] == 0
+    }
+    else => panic("rounding keeps a room's scheme")
+  }
 }

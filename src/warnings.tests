@@ -1,6 +1,9 @@
 import ./model
 import ./random_tariffs { draw_banded_tariff, draw_tariff, with_slips }
-import ./samples { csv_for, dates, four_for_three, low_season, mara, march, tent }
+import ./samples {
+  csv_for, dates, four_for_three, low_season, mara, march, plain_camp, plain_room, tent,
+  without_bands,
+}
 import ./tariff { Channel, ChildBand, Offer, Plan, Rate, Room }
 import ./warnings_model { warning_lines }
 
@@ -71,6 +74,44 @@ test "a sharing rate of 0.00 is warned of even if the room isn't free, but 0.01 
     == ["Tent, Low: the sharing rate is 0.00"]
   expect lines(Tariff { ..low_season(), rooms: [tent([("Low", Rate { ..rate, sharing: 0.01 })])] })
     == []
+}
+
+test "rounding is warned of once, and just for the plans on which it loses a price" {
+  var tariff = Tariff {
+    ..plain_camp(2, longest: 4),
+    offers: [four_for_three([march(1, 9), march(20, 29)])],
+  }
+
+  tariff.channel.plans.push(Plan { name: "Four nights", min_stay: 4 })
+  tariff.channel.round_to = 800
+  expect lines(each(tariff, without_bands(tariff)))
+    == ["Tent, Four nights: rounding takes a room price to 0.00"]
+}
+
+test "a price that was 0.00 already doesn't count, or hide another in its row" {
+  var tariff = plain_camp(1, longest: 2)
+  tariff.seasons = [
+    Season { name: "Low", dates: [march(1, 6)] },
+    Season { name: "High", dates: [march(7, 9)] },
+  ]
+  tariff.channel.round_to = 1000
+  tariff.rooms = [
+    plain_room("Tent", 1, [("Low", 0), ("High", 500)]),
+    plain_room("Hut", 1, [("Low", 0), ("High", 499.99)]),
+  ]
+  expect lines(each(tariff, without_bands(tariff))) == [
+    "Tent, Low: the sharing rate is 0.00",
+    "Hut, Low: the sharing rate is 0.00",
+    "Hut, Standard: rounding takes a room price to 0.00",
+  ]
+}
+
+test "the price for two adults is a room price, but an extra adult's charge isn't" {
+  var tariff = plain_camp(2, longest: 2)
+  tariff.rooms[0].rates["Low"] = Rate { sharing: 200, single_supplement: 300, minimum: 0 }
+  tariff.channel.round_to = 1000
+  expect lines(tariff) == ["Tent, Standard: rounding takes a room price to 0.00"]
+  expect lines(without_bands(tariff)) == []
 }
 
 test "any tariff with slips gets just the slow model's warnings" (seed: u64) {
