@@ -863,3 +863,71 @@ test "a room price that's rounded to 0.00 is warned of, but a charge isn't" with
     "Cottage,Standard,1,2027-03-01,2027-03-06,USD,1000.00,1000.00,0.00",
   ])
 }
+
+test "a closure of over 365 nights that reaches a season is warned of" with scenarios {
+  lodge = Tariff {
+    ..plain_camp(2, longest: 2),
+    closed: [
+      dates("2026-03-20", "2027-03-22"),
+      dates("2026-03-03", "2027-03-02"),
+      dates("2026-03-02", "2027-03-02"),
+    ],
+  }
+
+  report = """
+    Mara Camp, in USD with park fees included
+    Checked stays of up to 2 nights, from every open date:
+      Tent: 3 parties on each of 17 stays
+
+    Warnings
+      Closed from 2026-03-20 to 2027-03-22: over 365 nights
+      Closed from 2026-03-02 to 2027-03-02: over 365 nights
+
+    Room  Plan      Result  Quotes  Matching  Mean gap  Most under  Most over
+    Tent  Standard  exact       51        51      0.00           -          -
+    """
+  expect_warned(lodge, report, ["Tent,Standard,1,2027-03-23,2027-03-31,USD,400.00,800.00,400.00"])
+}
+
+test "rates, rounding and long closures are warned of last, in that order" with scenarios {
+  var lodge = Tariff {
+    ..with_step(plain_camp(2, longest: 2), 1000),
+    seasons: [
+      Season { name: "Low", dates: [march(1, 6)] },
+      Season { name: "High", dates: [march(7, 9)] },
+    ],
+    closed: [dates("2027-03-09", "2028-03-10"), dates("2025-01-01", "2026-06-30")],
+    rooms: [
+      plain_room("Tent", 2, [("Low", 380)]),
+      plain_room("Guide room", 1, [("Low", 0), ("High", 0)]),
+    ],
+    child_bands: [ChildBand { up_to_age: 11, percent: 0.25 }],
+  }
+
+  lodge.rooms[0].rates["High"] = Rate { sharing: 600, single_supplement: 0, minimum: 700 }
+  lodge.channel.age_bands = bands_ending([11])
+  report = """
+    Mara Camp, in USD with park fees included
+    Checked stays of up to 2 nights, from every open date:
+      Tent: 4 parties on each of 15 stays
+      Guide room: 1 party on each of 15 stays
+
+    Warnings
+      Tent, High: the minimum of 700.00 is above the lowest rate, 600.00
+      Closed from 2025-01-01 to 2026-06-30: outside the seasons
+      Guide room, Low: the sharing rate is 0.00
+      Guide room, High: the sharing rate is 0.00
+      Children up to 11: only 0.25% of the sharing rate
+      Tent, Standard: rounding takes a room price to 0.00
+      Closed from 2027-03-09 to 2028-03-10: over 365 nights
+
+    Room        Plan      Result       Quotes  Matching  Mean gap  Most under  Most over
+    Tent        Standard  approximate      60         0    399.55      761.90     600.00
+    Guide room  Standard  exact            15        15      0.00           -          -
+    """
+  expect_warned(lodge, report, [
+    "Tent,Standard,1,2027-03-01,2027-03-06,USD,0.00,1000.00,0.00",
+    "Tent,Standard,1,2027-03-07,2027-03-08,USD,1000.00,1000.00,0.00",
+    "Guide room,Standard,1,2027-03-01,2027-03-08,USD,0.00,,0.00",
+  ])
+}
