@@ -200,7 +200,22 @@ pub fn with_slips(take tariff: Tariff, seed: u64) -> Tariff {
     }
   }
 
+  for _ in 0..rng.below(4) {
+    closure = seasons_span(tariff).draw_long_closure(edit rng) else continue
+    tariff.closed.push(closure)
+    if not opens(tariff) { _ = tariff.closed.pop() }
+  }
+
   tariff
+}
+
+// It's about a year long, and just reaches one end of the span or just misses it. There's none if
+// it would pass the first or last of all dates.
+fn Span.draw_long_closure(self, edit rng: Rng) -> Dates? {
+  nights = 364 + rng.below(4)
+  inside = rng.below(3)
+  from = if rng.below(2) == 0 { inside - nights } else { @days - inside }
+  Dates { from: try @first.plus_days(from), to: try @first.plus_days(from + nights - 1) }
 }
 
 fn seasons_span(tariff: Tariff) -> Span {

@@ -97,5 +97,13 @@ pub fn warning_lines(tariff: Tariff, unrounded: [SheetRow], sheet: [SheetRow]) -
     }
   }
 
-  lines + rate_lines(tariff) + rounding_lines(tariff, unrounded, sheet)
+  lines += rate_lines(tariff) + rounding_lines(tariff, unrounded, sheet)
+  for range in tariff.closed {
+    if range.from.through(range.to).size > 365
+        and dates.any(date => model.has_date([range], date)) {
+      lines.push("Closed from {range.from} to {range.to}: over 365 nights")
+    }
+  }
+
+  lines
 }
