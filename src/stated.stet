@@ -670,3 +670,10 @@ pub spec fn has_zero_sharing(tariff: Tariff, room: Room, season: Season) -> Bool
 
 // It's above 0, and at most 1%.
 pub spec fn has_small_percent(band: ChildBand) -> Bool { 0 < band.percent.units <= 100 }
+
+// It's over 365 nights long, and includes a date of some season.
+pub spec fn is_long_closure(tariff: Tariff, closure: Dates) -> Bool {
+  opaque
+  includes([closure], closure.from.day_number() + 365)
+    and any day: Int { includes([closure], day) and is_in_a_season(tariff, day) }
+}

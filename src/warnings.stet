@@ -1,6 +1,7 @@
 // Finds what may be a slip in the tariff, though it could also be meant.
 part proofs/warnings
 
+import time
 import ./calendar { Terms, has_day }
 import ./channel { Prices }
 import ./checks { Checks }
@@ -13,6 +14,9 @@ import ./stays { has_terms, lists }
 import ./tariff { ChildAge, Dates, Name, Offer, Percent, Rate, Room, Season, Tariff, is_among }
 import ./translation { Translation, are_rooms_of, rates_are_alike }
 
+// A longer closure may have the wrong year at one end.
+const longest_closure = 365
+
 pub type Warning =
   | high_minimum(room: Name, season: Name, minimum: Money, lowest_rate: Money)
   | no_open_date(offer: Name, range: Dates)
@@ -21,6 +25,7 @@ pub type Warning =
   | zero_sharing(room: Name, season: Name)
   | small_percent(up_to_age: ChildAge, percent: Percent)
   | rounded_to_zero(room: Name, plan: Name)
+  | long_closure(Dates)
 
 pub fn Warning.line(self) -> Text {
   match self {
@@ -32,6 +37,7 @@ pub fn Warning.line(self) -> Text {
     :zero_sharing(room, season) => "{room}, {season}: the sharing rate is 0.00"
     :small_percent(age, percent) => "Children up to {age}: only {percent}% of the sharing rate"
     :rounded_to_zero(room, plan) => "{room}, {plan}: rounding takes a room price to 0.00"
+    :long_closure(range) => "Closed from {range.from} to {range.to}: over {longest_closure} nights"
   }
 }
 
@@ -56,6 +62,7 @@ pub spec fn Warning.is_due(self, tariff: Tariff) -> Bool {
       band.up_to_age == age and band.percent == percent and stated.has_small_percent(band)
     }
     :rounded_to_zero(..) => false  // The tariff alone doesn't show this.
+    :long_closure(range) => tariff.closed.has(range) and stated.is_long_closure(tariff, range)
   }
 }
 
@@ -118,6 +125,9 @@ pub fn all_for(tariff: Tariff, rooms: [Translation]) -> List<Warning> {
 
   claim every room in tariff.rooms { mentions_sharing(result, tariff, room) }
   claim mentions_percents(result, tariff)
+  claim every closure in tariff.closed {
+    if stated.is_long_closure(tariff, closure) { result.has(:long_closure(closure)) }
+  }
 
   var found = List<Warning>()
   for at, room in rooms {
@@ -135,7 +145,11 @@ pub fn all_for(tariff: Tariff, rooms: [Translation]) -> List<Warning> {
     found += about_offer(rooms[0].checks, at)
   }
 
-  found + about_closures(tariff) + about_rates(tariff, rooms) + about_rounding(rooms)
+  found
+    + about_closures(tariff)
+    + about_rates(tariff, rooms)
+    + about_rounding(rooms)
+    + about_long_closures(tariff)
 }
 
 fn about_room(checks: Checks) -> List<Warning> {
@@ -290,4 +304,34 @@ fn loses_room_price(unrounded: Prices, written: Prices) -> Bool {
     }
     else => panic("rounding keeps a room's scheme")
   }
+}
+
+fn about_long_closures(tariff: Tariff) -> List<Warning> {
+  claim every warning in result { warning.is_due(tariff) }
+  claim every closure in tariff.closed {
+    if stated.is_long_closure(tariff, closure) { result.has(:long_closure(closure)) }
+  }
+
+  tariff.closed
+    .filter(range => is_long_closure(tariff, range))
+    .map(range => Warning.long_closure(range))
+}
+
+fn is_long_closure(tariff: Tariff, closure: Dates) -> Bool {
+  claim result == stated.is_long_closure(tariff, closure)
+
+  prove every season in tariff.seasons {
+    every range in season.dates {
+      day = max(range.from.day_number(), closure.from.day_number())
+      if day <= min(range.to.day_number(), closure.to.day_number()) {
+        stated.includes([closure], day) and stated.is_in_a_season(tariff, day)
+      }
+    }
+  }
+
+  nights = time.days_between(closure.from, closure.to) + 1
+  nights > longest_closure
+    and tariff.seasons.any(
+      season => season.dates.any(range => range.from <= closure.to and closure.from <= range.to)
+    )
 }

@@ -114,6 +114,16 @@ test "the price for two adults is a room price, but an extra adult's charge isn'
   expect lines(without_bands(tariff)) == []
 }
 
+test "a long closure between two seasons is warned of only if it reaches one" {
+  var tariff = Tariff { ..low_season(), closed: [dates("2027-03-07", "2029-02-28")] }
+  tariff.seasons[0].dates.push(dates("2029-03-01", "2029-03-06"))
+  tariff.park_fees[0].dates = tariff.seasons[0].dates
+  expect lines(tariff) == []
+
+  tariff.closed = [dates("2027-03-07", "2029-03-01")]
+  expect lines(tariff) == ["Closed from 2027-03-07 to 2029-03-01: over 365 nights"]
+}
+
 test "any tariff with slips gets just the slow model's warnings" (seed: u64) {
   tariff = with_slips(each(draw_tariff(seed), draw_banded_tariff(seed)), seed)
   without_step = Tariff { ..tariff, channel: Channel { ..tariff.channel, round_to: none } }
