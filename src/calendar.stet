@@ -21,14 +21,16 @@ pub fn Terms.child_fee(self, age: ChildAge) -> Amount {
   @child_fees.first_where(band => age <= band.up_to_age)?.fee else @adult_fee
 }
 
-// These are the tariff's own rate, park fees and offers for the date.
+// These are the tariff's own rate and park fees for the date, and the offers that it helps to earn.
 pub spec fn Terms.apply_on(self, tariff: Tariff, room: Room, day: Int) -> Bool {
   stated.is_unambiguous(tariff, day)
     and stated.rate_on(tariff, room, day) == @rate
     and stated.fees_on(tariff, day) is some(fees)
     and fees.adult == @adult_fee
     and fees.children == @child_fees
-    and every at, offer in tariff.offers { @offers.has(at) == stated.includes(offer.dates, day) }
+    and every at, offer in tariff.offers {
+      @offers.has(at) == stated.helps_earn(tariff, offer, day)
+    }
 }
 
 // `terms` is a position in the calendar's terms.
@@ -98,6 +100,7 @@ pub fn Calendar.of(tariff: Tariff, room: Room) -> Calendar {
 }
 
 fn terms_on(tariff: Tariff, room: Room, earning_dates: [List<Dates>], date: Date) -> Terms {
+  proved require earning.are_earning_dates(tariff, earning_dates)
   claim succeeds == stated.is_unambiguous(tariff, date.day_number())
   claim if succeeds { result.apply_on(tariff, room, date.day_number()) }
 
@@ -122,7 +125,7 @@ fn terms_on(tariff: Tariff, room: Room, earning_dates: [List<Dates>], date: Date
   for at, offer in tariff.offers {
     invariant every position in offers { position < at }
     invariant every done in 0..at {
-      offers.has(done) == stated.includes(tariff.offers[done].dates, date.day_number())
+      offers.has(done) == stated.helps_earn(tariff, tariff.offers[done], date.day_number())
     }
 
     if is_among(date, offer.dates) and is_among(date, earning_dates[at]) { offers.push(at) }

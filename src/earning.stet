@@ -1,21 +1,42 @@
-// Finds the dates on which a checked stay can be earning each offer.
+// Finds the dates of the checked stays that earn each offer.
+part proofs/earning
+
 import time { Date }
 import ./stated
 import ./tariff { Dates, Offer, Tariff, is_among }
 
-// For each offer, returns the dates that are in some checked stay that earns it. `dates` has every
-// date from the first season's start to the last one's end.
+// For each offer, the ranges have just the dates that are in some checked stay that earns it.
+pub spec fn are_earning_dates(tariff: Tariff, by_offer: [List<Dates>]) -> Bool {
+  by_offer.size == tariff.offers.size
+    and every at, offer in tariff.offers { are_dates_for(tariff, offer, by_offer[at]) }
+}
+
+// `dates` has every date from the first season's start to the last one's end.
 pub fn dates_by_offer(tariff: Tariff, dates: [Date]) -> List<List<Dates>> {
+  proved require span_open_dates(tariff, dates)
+  claim are_earning_dates(tariff, result)
+
   lengths = longest_stays(tariff, dates)
   tariff.offers.map(offer => dates_for(tariff, offer, dates, lengths))
 }
 
 // Returns the nights in the longest checked stay from each date, or 0 if there's none.
 fn longest_stays(tariff: Tariff, dates: [Date]) -> List<u8> {
-  var lengths = List.filled(dates.size, u8(0)), nights: Size = 0
+  proved require span_open_dates(tariff, dates)
+  claim are_longest(tariff, dates, result)
+
+  var lengths = List.filled(dates.size, u8(0)), nights = 0
   for at, date in reverse dates {
+    invariant lengths.size == dates.size and is_open_for(tariff, first_day(dates) + at, nights)
+    invariant every done in at..dates.size {
+      is_longest(tariff, first_day(dates) + done, lengths[done])
+    }
+
     nights = if is_open(tariff, date) { min(nights + 1, tariff.check_up_to_nights) } else { 0 }
-    if tariff.channel.plans.any(plan => plan.min_stay <= nights) { lengths[at] = u8(nights) }
+    can_be_sold = tariff.channel.plans.any(plan => plan.min_stay <= nights)
+    lengths[at] = if can_be_sold { u8(nights) } else { 0 }
+    prove is_open_for(tariff, first_day(dates) + at, nights)
+    prove is_longest(tariff, first_day(dates) + at, lengths[at])
   }
 
   lengths
@@ -29,31 +50,68 @@ fn is_open(tariff: Tariff, date: Date) -> Bool {
 
 // A stay that earns an offer still earns it if it goes on, so only each date's longest is tried.
 fn dates_for(tariff: Tariff, offer: Offer, dates: [Date], lengths: [u8]) -> List<Dates> {
+  proved require span_open_dates(tariff, dates) and are_longest(tariff, dates, lengths)
+  claim are_dates_for(tariff, offer, result)
+
+  spec first = first_day(dates)
   (from, to) = span_of(offer, dates)
   var covered = List.filled(dates.size, false)
-  for at in from..to { covered[at] = is_among(dates[at], offer.dates) }
-
-  var ranges = List<Dates>(), earned_until = 0
-  for arrival in max(from - tariff.check_up_to_nights, 0)..to {
-    end = arrival + lengths[arrival]
-    if covered[arrival..end].count(is_covered => is_covered) < offer.stay { continue }
-
-    if arrival < earned_until {
-      ranges[ranges.size - 1].to = dates[end - 1]
-    } else {
-      ranges.push(Dates { from: dates[arrival], to: dates[end - 1] })
+  for at in from..to {
+    invariant covered.size == dates.size and every other, is_covered in covered {
+      is_covered == (other < at and stated.includes(offer.dates, first + other))
     }
 
-    earned_until = end
+    covered[at] = is_among(dates[at], offer.dates)
   }
 
+  prove mark_dates_of(offer, first, covered)
+  proof earning_stays_are_near(tariff, offer, dates, from, to)
+
+  var ranges = List<Dates>()
+  for arrival in max(from - tariff.check_up_to_nights, 0)..to {
+    invariant have_stays_before(tariff, offer, ranges, first + arrival)
+    invariant every range in ranges { range.from.day_number() <= first + arrival }
+
+    end = arrival + lengths[arrival]
+    proof longest_stands_for_all(tariff, offer, dates, covered, arrival, lengths[arrival])
+    spec before = ranges
+    if covered[arrival..end].count(is_covered => is_covered) >= offer.stay {
+      add_range(edit ranges, Dates { from: dates[arrival], to: dates[end - 1] })
+    }
+
+    proof one_more_arrival(tariff, offer, before, ranges, first + arrival, lengths[arrival])
+  }
+
+  prove have_stays_before(tariff, offer, ranges, first + to)
   ranges
 }
 
 // The offer covers none of the dates outside `from..to`. A season with a far-off end has millions
 // of those, which would be slow to search for each offer.
 fn span_of(offer: Offer, dates: [Date]) -> (Size, Size) {
+  proved require are_consecutive(dates)
+  claim result.1 <= dates.size and every at in 0..dates.size {
+    if stated.includes(offer.dates, first_day(dates) + at) { result.0 <= at < result.1 }
+  }
+
   from = dates.partition_point(date => offer.dates.all(range => date < range.from))
   to = dates.partition_point(date => offer.dates.any(range => date <= range.to))
   (from, to)
+}
+
+// Joins it to the last range if they overlap, which keeps the list short.
+fn add_range(edit ranges: List<Dates>, added: Dates) {
+  proved require every range in ranges { range.from.day_number() <= added.from.day_number() }
+  claim every range in ranges { range.from.day_number() <= added.from.day_number() }
+  claim every day: Int {
+    stated.includes(ranges, day)
+      == (stated.includes(old ranges, day)
+        or added.from.day_number() <= day <= added.to.day_number())
+  }
+
+  if ranges.last() is some(last) and added.from <= last.to {
+    ranges[ranges.size - 1].to = max(last.to, added.to)
+  } else {
+    ranges.push(added)
+  }
 }

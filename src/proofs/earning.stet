@@ -1,0 +1,175 @@
+part of earning
+
+pub spec fn are_dates_for(tariff: Tariff, offer: Offer, ranges: [Dates]) -> Bool {
+  opaque
+  every day: Int {
+    stated.includes(ranges, day) == stated.is_in_earning_stay(tariff, offer, day)
+  }
+}
+
+pub spec fn first_day(dates: [Date]) -> Int { dates.first()?.day_number() else 0 }
+
+pub spec fn are_consecutive(dates: [Date]) -> Bool {
+  every at, date in dates { date.day_number() == first_day(dates) + at }
+}
+
+pub spec fn span_open_dates(tariff: Tariff, dates: [Date]) -> Bool {
+  are_consecutive(dates) and every day: Int {
+    if stated.is_open(tariff, day) { first_day(dates) <= day < first_day(dates) + dates.size }
+  }
+}
+
+// The lodge is open for these nights, and then it closes or the longest checked stay ends.
+spec fn is_open_for(tariff: Tariff, arrival: Int, nights: Int) -> Bool {
+  0 <= nights <= tariff.check_up_to_nights
+    and (nights == tariff.check_up_to_nights or not stated.is_open(tariff, arrival + nights))
+    and every day in arrival..arrival + nights { stated.is_open(tariff, day) }
+}
+
+spec fn is_checked(tariff: Tariff, arrival: Int, nights: Int) -> Bool {
+  nights <= tariff.check_up_to_nights
+    and tariff.channel.plans.any(plan => plan.min_stay <= nights)
+    and every day in arrival..arrival + nights { stated.is_open(tariff, day) }
+}
+
+spec fn is_longest(tariff: Tariff, arrival: Int, length: Int) -> Bool {
+  opaque
+  (length == 0 or is_checked(tariff, arrival, length)) and every nights: Int {
+    if is_checked(tariff, arrival, nights) { nights <= length }
+  }
+}
+
+spec fn are_longest(tariff: Tariff, dates: [Date], lengths: [u8]) -> Bool {
+  lengths.size == dates.size
+    and every at, length in lengths { is_longest(tariff, first_day(dates) + at, length) }
+}
+
+spec fn mark_dates_of(offer: Offer, first: Int, covered: [Bool]) -> Bool {
+  opaque
+  every at, is_covered in covered { is_covered == stated.includes(offer.dates, first + at) }
+}
+
+// The ranges have nothing but dates of stays that earn the offer, and all of those that begin
+// before the day `next`.
+spec fn have_stays_before(tariff: Tariff, offer: Offer, ranges: [Dates], next: Int) -> Bool {
+  opaque
+  every day: Int {
+    if stated.includes(ranges, day) { stated.is_in_earning_stay(tariff, offer, day) }
+  }
+    and every arrival: Int {
+      every nights: Int {
+        if arrival < next and stated.earns(tariff, offer, arrival, nights) {
+          every day in arrival..arrival + nights { stated.includes(ranges, day) }
+        }
+      }
+    }
+}
+
+spec fn nights_within(offer: Offer, from: Int, to: Int) -> Int {
+  range_list(from, to).count(day => stated.includes(offer.dates, day))
+}
+
+proof fn marks_give_the_count(offer: Offer, first: Int, covered: [Bool], from: Int, to: Int) {
+  require mark_dates_of(offer, first, covered) and 0 <= from <= to <= covered.size
+  claim covered[from..to].count(is_covered => is_covered)
+    == nights_within(offer, first + from, first + to)
+  decreases to - from
+
+  if from < to {
+    marks_give_the_count(offer, first, covered, from, to - 1)
+    prove covered[from..to] == covered[from..to - 1] + [covered[to - 1]]
+    prove covered[to - 1] == stated.includes(offer.dates, first + to - 1)
+  }
+}
+
+proof fn longer_has_no_fewer(offer: Offer, from: Int, to: Int, later: Int) {
+  require from <= to <= later
+  claim nights_within(offer, from, to) <= nights_within(offer, from, later)
+  decreases later - to
+
+  if to < later { longer_has_no_fewer(offer, from, to, later - 1) }
+}
+
+// If any stay from the day `arrival` earns the offer, so does the one of this length, which has all
+// its nights.
+spec fn stands_for_all(tariff: Tariff, offer: Offer, arrival: Int, length: Int) -> Bool {
+  opaque
+  every nights: Int {
+    if stated.earns(tariff, offer, arrival, nights) {
+      nights <= length and stated.earns(tariff, offer, arrival, length)
+    }
+  }
+}
+
+proof fn longest_stands_for_all(
+  tariff: Tariff,
+  offer: Offer,
+  dates: [Date],
+  covered: [Bool],
+  at: Size,
+  length: u8,
+) {
+  spec arrival = first_day(dates) + at
+
+  require span_open_dates(tariff, dates) and at < dates.size and covered.size == dates.size
+  require mark_dates_of(offer, first_day(dates), covered) and is_longest(tariff, arrival, length)
+
+  claim at + length <= dates.size
+    and stated.earns(tariff, offer, arrival, length)
+      == (covered[at..at + length].count(is_covered => is_covered) >= offer.stay)
+  claim stands_for_all(tariff, offer, arrival, length)
+
+  prove length == 0 or stated.is_open(tariff, arrival + length - 1)
+  marks_give_the_count(offer, first_day(dates), covered, at, at + length)
+  prove every nights: Int {
+    if stated.earns(tariff, offer, arrival, nights) {
+      nights <= length and stated.earns(tariff, offer, arrival, length)
+    }
+  } by {
+    prove is_checked(tariff, arrival, nights)
+    longer_has_no_fewer(offer, arrival, arrival + nights, arrival + length)
+  }
+}
+
+proof fn one_more_arrival(
+  tariff: Tariff,
+  offer: Offer,
+  before: [Dates],
+  after: [Dates],
+  arrival: time.DayNumber,
+  length: u8,
+) {
+  require have_stays_before(tariff, offer, before, arrival)
+    and stands_for_all(tariff, offer, arrival, length)
+  require every day: Int {
+    stated.includes(after, day)
+      == (stated.includes(before, day)
+        or stated.earns(tariff, offer, arrival, length) and arrival <= day < arrival + length)
+  }
+
+  claim have_stays_before(tariff, offer, after, arrival + 1)
+}
+
+proof fn earning_stays_are_near(tariff: Tariff, offer: Offer, dates: [Date], from: Int, to: Int) {
+  spec first = first_day(dates)
+
+  require span_open_dates(tariff, dates)
+  require every at in 0..dates.size {
+    if stated.includes(offer.dates, first + at) { from <= at < to }
+  }
+
+  claim every arrival: Int {
+    every nights: Int {
+      if stated.earns(tariff, offer, arrival, nights) {
+        first + max(from - tariff.check_up_to_nights, 0) <= arrival < first + to
+      }
+    }
+  } by {
+    prove stated.is_open(tariff, arrival)
+    days = range_list(arrival, arrival + nights)
+    if days.first_where(one => stated.includes(offer.dates, one)) is some(day) {
+      prove stated.is_open(tariff, day)
+      prove stated.includes(offer.dates, first + (day - first))
+    }
+  }
+}
