@@ -1,11 +1,13 @@
 // The bounded set of parties and stays that one room is fitted to and checked with.
+part proofs/checks
+
 import ./calendar { Calendar }
 import ./channel { Scheme }
 import ./lodge { NightCost }
 import ./parties { Party, WeightedParty, are_all_for }
-import ./stated { Booking }
+import ./stated { Booking, LodgeNight }
 import ./stays { Stays, are_all_in }
-import ./tariff { Room, Tariff }
+import ./tariff { Offer, Room, Tariff }
 
 pub type Checks {
   pub readonly tariff: read Tariff,
@@ -49,11 +51,24 @@ pub spec fn Checks.booking(self, party: Int, stays: Int) -> Booking? {
   Booking { party: weighted.party, arrival, nights: group.terms.size }
 }
 
+// The stay is checked, and long enough for some plan.
+pub spec fn Checks.is_sold(self, booking: Booking) -> Bool {
+  stated.is_checked(@tariff, @room, booking)
+    and @tariff.channel.plans.any(plan => plan.min_stay <= booking.nights)
+}
+
+// The party's night at the lodge, with only the offers that it helps to earn.
+pub spec fn Checks.night_for(self, party: Party, day: Int) -> LodgeNight {
+  LodgeNight {
+    ..stated.lodge_night(@tariff, @room, party, day),
+    offers: @tariff.offers.map(offer => stated.helps_earn(@tariff, offer, day)),
+  }
+}
+
 pub spec fn Checks.are_costs_for(self, party: Party, costs: [NightCost]) -> Bool {
   costs.size == @calendar.terms.size and every night in @calendar.nights {
     costs.get(night.terms) is some(cost)
-      and cost.as_stated(@tariff.offers.size)
-        == stated.lodge_night(@tariff, @room, party, night.date.day_number())
+      and cost.as_stated(@tariff.offers.size) == @night_for(party, night.date.day_number())
   }
 }
 
@@ -64,8 +79,7 @@ pub fn Checks.costs_for(self, party: Party) -> List<NightCost> {
 
   costs = @calendar.terms.map(terms => NightCost.of(@tariff.child_bands, terms, party))
   prove every night in @calendar.nights {
-    costs[night.terms].as_stated(@tariff.offers.size)
-      == stated.lodge_night(@tariff, @room, party, night.date.day_number())
+    costs[night.terms].as_stated(@tariff.offers.size) == @night_for(party, night.date.day_number())
   } by {
     prove @calendar.terms[night.terms].apply_on(@tariff, @room, night.date.day_number())
   }

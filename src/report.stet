@@ -1,7 +1,6 @@
 // Tells the lodge how closely the channel follows its tariff.
 import unicode
 import ./money { Money, shown }
-import ./stated
 import ./tally { Comparison }
 import ./tariff { Nights, Tariff }
 import ./translation { Translation, are_rooms_of, is_rightly_judged }
@@ -10,7 +9,6 @@ import ./working
 
 pub fn text(tariff: Tariff, rooms: [Translation], examples: Size) -> Text {
   proved require are_rooms_of(tariff, rooms)
-  proved require stated.are_shortest_first(tariff.channel.plans)
 
   var sections: List<Text> = [scope(tariff, rooms)]
   found = warnings.all_for(tariff, rooms)

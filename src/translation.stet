@@ -3,7 +3,7 @@ part proofs/translation, proofs/standing_in
 
 import ./calendar { has_day }
 import ./channel { Headcount, Prices }
-import ./checks { Checks }
+import ./checks { Checks, totals_are_kept }
 import ./lodge { NightCost }
 import ./money { Amount, Money }
 import ./parties { Party, ends_band, is_mix_of, oldest_alike }
@@ -98,6 +98,7 @@ pub fn Translation.of(tariff: Tariff, room: Room) -> Translation {
 // The channel's quotes come from the joined rows, so that what's measured is what gets written.
 fn compare(checks: Checks, plans: [RatePlan]) -> List<Tally> {
   proved require stated.are_shortest_first(plans.map(rate_plan => rate_plan.plan))
+  proved require are_plans_of(checks, plans)
   claim are_sound(checks, plans, result)
   claim every stays in 0..checks.stays.size {
     every party in 0..checks.parties.size { have_seen(checks, plans, result, party, stays) }

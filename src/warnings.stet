@@ -10,7 +10,6 @@ import ./money { Money, shown }
 import ./parties { Party }
 import ./rate_plan { RatePlan }
 import ./stated
-import ./stays { has_terms, lists }
 import ./tariff { ChildAge, Dates, Name, Offer, Percent, Rate, Room, Season, Tariff, is_among }
 import ./translation { Translation, are_rooms_of, rates_are_alike }
 
@@ -111,7 +110,6 @@ pub spec fn mentions_percents(warnings: [Warning], tariff: Tariff) -> Bool {
 // Returns the warnings in the order that they're printed.
 pub fn all_for(tariff: Tariff, rooms: [Translation]) -> List<Warning> {
   proved require are_rooms_of(tariff, rooms)
-  proved require stated.are_shortest_first(tariff.channel.plans)
 
   // There's no false alarm.
   claim every warning in result { warning.is_due(tariff) }
@@ -188,7 +186,6 @@ fn lowest_rate(checks: Checks, terms: Terms) -> Money {
 // `at` is a position in the tariff's offers.
 fn about_offer(checks: Checks, at: Size) -> List<Warning> {
   proved require at < checks.tariff.offers.size
-  proved require stated.are_shortest_first(checks.tariff.channel.plans)
   claim every warning in result { warning.is_due(checks.tariff) }
   claim mentions_offer(result, checks.tariff, checks.tariff.offers[at])
 
@@ -206,17 +203,12 @@ fn has_open_date(checks: Checks, range: Dates) -> Bool {
   checks.calendar.nights.any(night => range.from <= night.date <= range.to)
 }
 
-// The nights within the offer's dates needn't be in a row.
 fn is_earned(checks: Checks, at: Size) -> Bool {
   proved require at < checks.tariff.offers.size
-  proved require stated.are_shortest_first(checks.tariff.channel.plans)
   claim result == stated.is_earned(checks.tariff, checks.tariff.offers[at])
 
-  proof listed_earn_alike(checks, at)
-  checks.stays.any(group => {
-    within = group.terms.count(terms => checks.calendar.terms[terms].offers.has(at))
-    checks.can_sell(group) and within >= checks.tariff.offers[at].stay
-  })
+  proof earned_if_a_night_helps(checks.tariff, checks.tariff.offers[at])
+  checks.calendar.nights.any(night => checks.calendar.terms[night.terms].offers.has(at))
 }
 
 fn about_closures(tariff: Tariff) -> List<Warning> {

@@ -28,8 +28,7 @@ proof fn spread_is_typical(
 ) {
   spec count = checks.tariff.offers.size
 
-  require cost.as_stated(count)
-    == stated.lodge_night(checks.tariff, checks.room, party, night.date.day_number())
+  require cost.as_stated(count) == checks.night_for(party, night.date.day_number())
   require is_spread(cost, price, count)
 
   claim is_typical(checks, party, night, price)

@@ -150,25 +150,25 @@ spec fn stands_for(checks: Checks, listed: Booking, booking: Booking) -> Bool {
 
 proof fn like_days_cost_alike(checks: Checks, party: Party, day: Int, other: Int) {
   require are_alike(checks, day, other)
+  claim checks.night_for(party, day) == checks.night_for(party, other)
 
-  spec tariff = checks.tariff
-  claim stated.lodge_night(tariff, checks.room, party, day)
-    == stated.lodge_night(tariff, checks.room, party, other)
-
-  prove tariff.offers.map(offer => stated.includes(offer.dates, day))
-    == tariff.offers.map(offer => stated.includes(offer.dates, other))
+  tariff = checks.tariff
+  prove tariff.offers.map(offer => stated.helps_earn(tariff, offer, day))
+    == tariff.offers.map(offer => stated.helps_earn(tariff, offer, other))
 }
 
 proof fn lodge_quotes_are_alike(checks: Checks, listed: Booking, booking: Booking) {
-  require stands_for(checks, listed, booking)
+  require stands_for(checks, listed, booking) and checks.is_sold(listed) and checks.is_sold(booking)
 
   spec tariff = checks.tariff
   spec room = checks.room
   claim stated.lodge_quote(tariff, room, listed) == stated.lodge_quote(tariff, room, booking)
 
+  totals_are_kept(checks, listed)
+  totals_are_kept(checks, booking)
   prove every at in 0..booking.nights {
-    stated.lodge_night(tariff, room, listed.party, listed.arrival + at)
-      == stated.lodge_night(tariff, room, booking.party, booking.arrival + at)
+    checks.night_for(listed.party, listed.arrival + at)
+      == checks.night_for(booking.party, booking.arrival + at)
   } by {
     like_days_cost_alike(checks, listed.party, listed.arrival + at, booking.arrival + at)
     lodge_nights_are_alike(tariff, room, listed.party, booking.party, booking.arrival + at)
@@ -223,7 +223,7 @@ proof fn one_stands_for(checks: Checks, booking: Booking) {
 }
 
 proof fn listed_stand_for_all(checks: Checks, plans: [RatePlan], tallies: [Tally]) {
-  require tallies.size == plans.size
+  require tallies.size == plans.size and are_plans_of(checks, plans)
   require every rate_plan in plans { rate_plan.goes_by_terms(checks.calendar.nights) }
   require every stays in 0..checks.stays.size {
     every party in 0..checks.parties.size { have_seen(checks, plans, tallies, party, stays) }
@@ -259,14 +259,16 @@ proof fn stands_in(
   listed: Booking,
   booking: Booking,
 ) {
-  require tallies.size == plans.size
+  require tallies.size == plans.size and are_plans_of(checks, plans)
   require every rate_plan in plans { rate_plan.goes_by_terms(checks.calendar.nights) }
   require stated.is_checked(checks.tariff, checks.room, listed)
+    and stated.is_checked(checks.tariff, checks.room, booking)
     and stands_for(checks, listed, booking)
   require allow_for(checks, plans, tallies, listed)
   claim allow_for(checks, plans, tallies, booking)
 
-  lodge_quotes_are_alike(checks, listed, booking)
+  judged_are_sold(checks, plans, booking)
+  if checks.is_sold(booking) { lodge_quotes_are_alike(checks, listed, booking) }
   prove every plan in 0..plans.size {
     stated.channel_quote(checks.tariff, checks.room, plans[plan].rows, listed)
       == stated.channel_quote(checks.tariff, checks.room, plans[plan].rows, booking)

@@ -1,5 +1,9 @@
 part of translation
 
+spec fn are_plans_of(checks: Checks, plans: [RatePlan]) -> Bool {
+  every rate_plan in plans { checks.tariff.channel.plans.has(rate_plan.plan) }
+}
+
 spec fn spans(tally: Tally, cents: Int) -> Bool {
   tally.quotes > 0 and tally.lowest() <= cents <= tally.highest()
 }
@@ -100,25 +104,38 @@ proof fn listed_are_checked(checks: Checks, party: Int, stays: Int) {
   }
 }
 
+proof fn judged_are_sold(checks: Checks, plans: [RatePlan], booking: Booking) {
+  require are_plans_of(checks, plans)
+  claim every plan in 0..plans.size {
+    if stated.is_judged(checks.tariff, checks.room, plans, plan, booking) {
+      checks.is_sold(booking)
+    }
+  }
+}
+
 proof fn lodge_asks_as_stated(checks: Checks, costs: [NightCost], party: Int, stays: Int) {
   require 0 <= party < checks.parties.size and 0 <= stays < checks.stays.size
   require checks.are_costs_for(checks.parties[party].party, costs)
   claim checks.booking(party, stays) is some(booking)
     and every terms in checks.stays[stays].terms { terms < costs.size }
-    and stated.lodge_quote(checks.tariff, checks.room, booking) == stated.lodge_total(
-      checks.tariff.offers,
-      checks.stays[stays].terms
-        .map(terms => costs[terms])
-        .map(night => night.as_stated(checks.tariff.offers.size)),
-    )
+    and (not checks.is_sold(booking)
+      or stated.lodge_quote(checks.tariff, checks.room, booking) == stated.lodge_total(
+        checks.tariff.offers,
+        checks.stays[stays].terms
+          .map(terms => costs[terms])
+          .map(night => night.as_stated(checks.tariff.offers.size)),
+      ))
 
   group = checks.stays[stays]
   guests = checks.parties[party].party
   first = group.arrivals.first.day_number()
   prove every at, terms in group.terms {
     terms < costs.size
-      and costs[terms].as_stated(checks.tariff.offers.size)
-        == stated.lodge_night(checks.tariff, checks.room, guests, first + at)
+      and costs[terms].as_stated(checks.tariff.offers.size) == checks.night_for(guests, first + at)
+  }
+
+  if checks.booking(party, stays) is some(booking) and checks.is_sold(booking) {
+    totals_are_kept(checks, booking)
   }
 }
 
@@ -161,11 +178,12 @@ proof fn quotes_are_those_judged(
 
   spec totals = nightly.map(prices => cents_for(prices, headcount))
 
-  require are_undercutting(totals, 0, quotes)
+  require are_undercutting(totals, 0, quotes) and are_plans_of(checks, plans)
 
   claim checks.booking(party, stays) is some(booking)
     and every quote in quotes {
       stated.is_judged(checks.tariff, checks.room, plans, quote.0, booking)
+        and checks.is_sold(booking)
         and quote.1.units
           == stated.channel_quote(checks.tariff, checks.room, plans[quote.0].rows, booking)
     }
@@ -177,6 +195,7 @@ proof fn quotes_are_those_judged(
 
   listed_are_checked(checks, party, stays)
   if checks.booking(party, stays) is some(booking) {
+    judged_are_sold(checks, plans, booking)
     prove every plan in 0..totals.size {
       totals[plan] == stated.channel_quote(checks.tariff, checks.room, plans[plan].rows, booking)
     } by {

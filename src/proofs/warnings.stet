@@ -27,59 +27,23 @@ proof fn listed_have_the_lowest(checks: Checks, rate: Rate, cents: Int) {
   }
 }
 
-spec fn nights_within(checks: Checks, at: Size, stay: [Size]) -> Int {
-  stay.count(terms => checks.calendar.terms.get(terms) is some(one) and one.offers.has(at))
-}
-
-spec fn have_enough(checks: Checks, at: Size, stay: [Size]) -> Bool {
-  checks.tariff.offers.get(at) is some(offer)
-    and checks.tariff.channel.plans.any(plan => plan.min_stay <= stay.size)
-    and nights_within(checks, at, stay) >= offer.stay
-}
-
-proof fn terms_give_the_offer(checks: Checks, at: Size, arrival: Int, stay: [Size]) {
-  require at < checks.tariff.offers.size and has_terms(checks.calendar.nights, arrival, stay)
-
-  spec dates = checks.tariff.offers[at].dates
-  claim nights_within(checks, at, stay)
-    == range_list(arrival, arrival + stay.size).count(day => stated.includes(dates, day))
-  claim every day in arrival..arrival + stay.size { stated.is_open(checks.tariff, day) }
-  claim every terms in stay { terms < checks.calendar.terms.size }
-
-  if stay.size > 0 {
-    last = arrival + stay.size - 1
-    terms_give_the_offer(checks, at, arrival, stay[..stay.size - 1])
-    prove has_day(checks.calendar.nights, last)
-  }
-}
-
-proof fn listed_earn_alike(checks: Checks, at: Size) {
-  require at < checks.tariff.offers.size
-
-  spec tariff = checks.tariff
-  spec offer = tariff.offers[at]
-  claim stated.is_earned(tariff, offer)
-    == any group in checks.stays { have_enough(checks, at, group.terms) }
-
-  prove every group in checks.stays {
-    if have_enough(checks, at, group.terms) {
-      stated.earns(tariff, offer, group.arrivals.first.day_number(), group.terms.size)
-    }
-  } by {
-    terms_give_the_offer(checks, at, group.arrivals.first.day_number(), group.terms)
+proof fn earned_if_a_night_helps(tariff: Tariff, offer: Offer) {
+  claim stated.is_earned(tariff, offer) == any day: Int {
+    stated.is_open(tariff, day) and stated.helps_earn(tariff, offer, day)
   }
 
   prove every arrival: Int {
     every nights: Int {
       if stated.earns(tariff, offer, arrival, nights) {
-        any group in checks.stays { have_enough(checks, at, group.terms) }
+        any day: Int {
+          stated.is_open(tariff, day) and stated.helps_earn(tariff, offer, day)
+        }
       }
     }
   } by {
-    prove lists(checks.calendar.nights, checks.stays, arrival, nights)
-    found = checks.stays.first_where(
-      one => one.terms.size == nights and has_terms(checks.calendar.nights, arrival, one.terms)
-    )
-    if found is some(one) { terms_give_the_offer(checks, at, arrival, one.terms) }
+    days = range_list(arrival, arrival + nights)
+    if days.first_where(one => stated.includes(offer.dates, one)) is some(first) {
+      prove stated.is_open(tariff, first) and stated.helps_earn(tariff, offer, first)
+    }
   }
 }
