@@ -30,6 +30,7 @@ pub fn RatePlan.fitted(checks: Checks, plan: Size) -> RatePlan {
   claim stated.prices_each_date_once(checks.tariff, result.rows)
   claim stated.never_undersells(checks.tariff, checks.room, result.rows)
   claim stated.never_overprices(checks.tariff, checks.room, result.rows)
+  claim stated.keeps_unrounded_prices(checks.tariff, checks.room, result)
   claim result.goes_by_terms(checks.calendar.nights)
 
   fitted = fit.prices_for(checks, plan)
@@ -53,6 +54,22 @@ pub fn RatePlan.fitted(checks: Checks, plan: Size) -> RatePlan {
     prove has_day(checks.calendar.nights, night.date.day_number())
   }
 
+  prove every before in unrounded {
+    every row in rows {
+      every day: Int {
+        if stated.is_in_row(before, day) and stated.is_in_row(row, day) {
+          stated.are_written_for(checks.tariff, checks.room, before.prices, row.prices, day)
+        }
+      }
+    }
+  } by {
+    prove has_day(checks.calendar.nights, day)
+    if checks.calendar.nights.first_where(one => one.date.day_number() == day) is some(night) {
+      prove before.prices == fitted[night.terms] and row.prices == prices[night.terms]
+      prove come_from(row.prices, before.prices, checks, night.terms)
+    }
+  }
+
   RatePlan { plan: checks.tariff.channel.plans[plan], rows, unrounded }
 }
 
@@ -70,12 +87,22 @@ spec fn can_be_written(prices: Prices, checks: Checks, terms: Int) -> Bool {
   }
 }
 
+spec fn come_from(prices: Prices, fitted: Prices, checks: Checks, terms: Int) -> Bool {
+  opaque
+  every night in checks.calendar.nights {
+    if night.terms == terms {
+      stated.are_written_for(checks.tariff, checks.room, fitted, prices, night.date.day_number())
+    }
+  }
+}
+
 // Both lists have prices for each of the calendar's terms.
 fn prices_to_write(checks: Checks, fitted: [Prices]) -> List<Prices> {
   proved require fitted.size == checks.calendar.terms.size
   proved require every at, prices in fitted { fit.are_within_bounds(prices, checks, at) }
   claim result.size == checks.calendar.terms.size
   claim every at, prices in result { can_be_written(prices, checks, at) }
+  claim every at, prices in result { come_from(prices, fitted[at], checks, at) }
 
   step = checks.tariff.channel.round_to else return fitted
   List.filled_by(fitted.size, at => {
@@ -83,7 +110,16 @@ fn prices_to_write(checks: Checks, fitted: [Prices]) -> List<Prices> {
     lowest = lowest_prices(checks, terms)
     prices = rounded(fitted[at], lowest, step)
     prove every night in checks.calendar.nights {
-      if night.terms == at { meet_the_rules(prices, checks, night.date.day_number()) }
+      if night.terms == at {
+        meet_the_rules(prices, checks, night.date.day_number())
+          and stated.are_written_for(
+            checks.tariff,
+            checks.room,
+            fitted[at],
+            prices,
+            night.date.day_number(),
+          )
+      }
     } by {
       day = night.date.day_number()
       rounding.rounding_keeps_the_rules(checks, terms, fitted[at], lowest, step, prices, day)

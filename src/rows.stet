@@ -11,6 +11,15 @@ pub fn Row.covers(self, date: Date) -> Bool {
   @from.day_number() <= date.day_number() <= @to.day_number()
 }
 
+pub fn Row.overlaps(self, other: Row) -> Bool {
+  claim result == stated.share_a_date(self, other)
+
+  start = max(@from, other.from)
+  prove is_in_row(self, start.day_number()) == @covers(start)
+  prove is_in_row(other, start.day_number()) == other.covers(start)
+  @covers(start) and other.covers(start)
+}
+
 // `prices` has an entry for each of the calendar's terms.
 pub fn join(nights: [Night], prices: [Prices]) -> List<Row> {
   require every at in 1..nights.size {

@@ -587,6 +587,38 @@ pub spec fn never_overprices(tariff: Tariff, room: Room, rows: [Row]) -> Bool {
   }
 }
 
+// `fitted` are between their floor and their ceiling, and `written` are the same but for rounding.
+pub spec fn are_written_for(
+  tariff: Tariff,
+  room: Room,
+  fitted: Prices,
+  written: Prices,
+  day: Int,
+) -> Bool {
+  opaque
+  are_each_enough(tariff, room, fitted, day)
+    and is_no_dearer_than_needed(tariff, room, fitted, day)
+    and if tariff.channel.round_to is some(step) {
+      are_rounded(tariff, room, step, fitted, written, day)
+    } else {
+      written == fitted
+    }
+}
+
+// Each open date has one unrounded row, whose prices are those that its written ones came from.
+pub spec fn keeps_unrounded_prices(tariff: Tariff, room: Room, rate_plan: RatePlan) -> Bool {
+  opaque
+  prices_each_date_once(tariff, rate_plan.unrounded) and every before in rate_plan.unrounded {
+    every row in rate_plan.rows {
+      every day: Int {
+        if is_in_row(before, day) and is_in_row(row, day) {
+          are_written_for(tariff, room, before.prices, row.prices, day)
+        }
+      }
+    }
+  }
+}
+
 // On some open night of the season, a party would pay less than the minimum, before offers and
 // park fees.
 pub spec fn has_high_minimum(tariff: Tariff, room: Room, season: Season) -> Bool {
@@ -670,6 +702,30 @@ pub spec fn has_zero_sharing(tariff: Tariff, room: Room, season: Season) -> Bool
 
 // It's above 0, and at most 1%.
 pub spec fn has_small_percent(band: ChildBand) -> Bool { 0 < band.percent.units <= 100 }
+
+pub spec fn loses_room_price(unrounded: Prices, written: Prices) -> Bool {
+  opaque
+  any column: Column {
+    column is :room | :adults(_)
+      and cents_in(written, column) == 0
+      and (cents_in(unrounded, column) else 0) > 0
+  }
+}
+
+// On some date a room price is 0.00, though it was more before it was rounded.
+pub spec fn is_rounded_to_zero(rate_plan: RatePlan) -> Bool {
+  opaque
+  any row in rate_plan.rows {
+    any before in rate_plan.unrounded {
+      share_a_date(before, row) and loses_room_price(before.prices, row.prices)
+    }
+  }
+}
+
+pub spec fn share_a_date(one: Row, other: Row) -> Bool {
+  opaque
+  any day: Int { is_in_row(one, day) and is_in_row(other, day) }
+}
 
 // It's over 365 nights long, and includes a date of some season.
 pub spec fn is_long_closure(tariff: Tariff, closure: Dates) -> Bool {

@@ -30,6 +30,10 @@ pub type Translation {
     stated.never_overprices(@checks.tariff, @checks.room, rate_plan.rows)
   }
 
+  claim every rate_plan in @plans {
+    stated.keeps_unrounded_prices(@checks.tariff, @checks.room, rate_plan)
+  }
+
   claim @tallies.size == @plans.size
   claim every plan, tally in @tallies { is_rightly_judged(@checks, @plans, plan, tally.verdict()) }
   claim every plan, tally in @tallies { has_largest_gaps(@checks, @plans, plan, tally) }

@@ -42,6 +42,7 @@ pub fn Warning.line(self) -> Text {
 
 // The tariff calls for this warning, with just these names, amounts and dates.
 pub spec fn Warning.is_due(self, tariff: Tariff) -> Bool {
+  opaque
   match self {
     :high_minimum(..) => any room in tariff.rooms {
       any season in tariff.seasons { @is_true_of(tariff, room, season) }
@@ -60,8 +61,16 @@ pub spec fn Warning.is_due(self, tariff: Tariff) -> Bool {
     :small_percent(age, percent) => any band in tariff.child_bands {
       band.up_to_age == age and band.percent == percent and stated.has_small_percent(band)
     }
-    :rounded_to_zero(..) => false  // The tariff alone doesn't show this.
+    :rounded_to_zero(..) => false  // The next function judges this, since it needs the prices.
     :long_closure(range) => tariff.closed.has(range) and stated.is_long_closure(tariff, range)
+  }
+}
+
+pub spec fn Warning.is_due_to_rounding(self, room: Translation) -> Bool {
+  opaque
+  any rate_plan in room.plans {
+    self == :rounded_to_zero(room.checks.room.name, rate_plan.plan.name)
+      and stated.is_rounded_to_zero(rate_plan)
   }
 }
 
@@ -107,12 +116,22 @@ pub spec fn mentions_percents(warnings: [Warning], tariff: Tariff) -> Bool {
   }
 }
 
+pub spec fn mentions_rounding(warnings: [Warning], room: Translation) -> Bool {
+  every rate_plan in room.plans {
+    if stated.is_rounded_to_zero(rate_plan) {
+      warnings.has(:rounded_to_zero(room.checks.room.name, rate_plan.plan.name))
+    }
+  }
+}
+
 // Returns the warnings in the order that they're printed.
 pub fn all_for(tariff: Tariff, rooms: [Translation]) -> List<Warning> {
   proved require are_rooms_of(tariff, rooms)
 
   // There's no false alarm.
-  claim every warning in result { warning.is_due(tariff) }
+  claim every warning in result {
+    warning.is_due(tariff) or any room in rooms { warning.is_due_to_rounding(room) }
+  }
 
   // No slip of these kinds goes unmentioned.
   claim every room in tariff.rooms { mentions_room(result, tariff, room) }
@@ -123,6 +142,7 @@ pub fn all_for(tariff: Tariff, rooms: [Translation]) -> List<Warning> {
 
   claim every room in tariff.rooms { mentions_sharing(result, tariff, room) }
   claim mentions_percents(result, tariff)
+  claim every room in rooms { mentions_rounding(result, room) }
   claim every closure in tariff.closed {
     if stated.is_long_closure(tariff, closure) { result.has(:long_closure(closure)) }
   }
@@ -143,10 +163,12 @@ pub fn all_for(tariff: Tariff, rooms: [Translation]) -> List<Warning> {
     found += about_offer(rooms[0].checks, at)
   }
 
+  rounded = rooms.flat_map(room => about_rounding(room))
+  prove every room in rooms { mentions_rounding(rounded, room) }
   found
     + about_closures(tariff)
     + about_rates(tariff, rooms)
-    + about_rounding(rooms)
+    + rounded
     + about_long_closures(tariff)
 }
 
@@ -264,24 +286,29 @@ fn has_zero_sharing(checks: Checks, season: Season) -> Bool {
     and season.dates.any(range => has_open_date(checks, range))
 }
 
-fn about_rounding(rooms: [Translation]) -> List<Warning> {
-  rooms.flat_map(room => {
-    room.plans
-      .filter(rate_plan => is_rounded_to_zero(rate_plan))
-      .map(rate_plan => Warning.rounded_to_zero(room.checks.room.name, rate_plan.plan.name))
-  })
+fn about_rounding(room: Translation) -> List<Warning> {
+  claim every warning in result { warning.is_due_to_rounding(room) }
+  claim mentions_rounding(result, room)
+
+  room.plans
+    .filter(rate_plan => is_rounded_to_zero(rate_plan))
+    .map(rate_plan => Warning.rounded_to_zero(room.checks.room.name, rate_plan.plan.name))
 }
 
+// Few rows have a room price of 0.00, so testing that first saves comparing every pair of rows.
 fn is_rounded_to_zero(rate_plan: RatePlan) -> Bool {
+  claim result == stated.is_rounded_to_zero(rate_plan)
+
   rate_plan.rows.any(
     row => has_free_room(row.prices) and rate_plan.unrounded.any(before => {
-      max(before.from, row.from) <= min(before.to, row.to)
-        and loses_room_price(before.prices, row.prices)
+      before.overlaps(row) and loses_room_price(before.prices, row.prices)
     })
   )
 }
 
 fn has_free_room(prices: Prices) -> Bool {
+  claim result or every unrounded: Prices { not stated.loses_room_price(unrounded, prices) }
+
   match prices {
     :flat(amounts) => amounts.room == 0
     :banded(amounts) => amounts.adults.has(0)
@@ -289,6 +316,10 @@ fn has_free_room(prices: Prices) -> Bool {
 }
 
 fn loses_room_price(unrounded: Prices, written: Prices) -> Bool {
+  claim result == stated.loses_room_price(unrounded, written)
+
+  proof room_prices_are_columns(unrounded)
+  proof room_prices_are_columns(written)
   match (unrounded, written) {
     (:flat(before), :flat(after)) => before.room > 0 and after.room == 0
     (:banded(before), :banded(after)) => any at, price in before.adults {

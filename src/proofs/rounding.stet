@@ -102,6 +102,7 @@ pub proof fn rounding_keeps_the_rules(
   claim stated.covers_costs(tariff, room, written, day)
   claim stated.are_each_enough(tariff, room, written, day)
   claim stated.is_fairly_priced(tariff, room, written, day)
+  claim stated.are_written_for(tariff, room, fitted, written, day)
 
   prove stated.are_each_enough(tariff, room, written, day)
   prove stated.are_rounded(tariff, room, step, fitted, written, day)

@@ -47,3 +47,12 @@ proof fn earned_if_a_night_helps(tariff: Tariff, offer: Offer) {
     }
   }
 }
+
+proof fn room_prices_are_columns(prices: Prices) {
+  claim match prices {
+    :flat(amounts) => stated.cents_in(prices, :room) == amounts.room.units
+    :banded(amounts) => every at, price in amounts.adults {
+      stated.cents_in(prices, :adults(at + 1)) == price.units
+    }
+  }
+}
