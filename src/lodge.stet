@@ -1,4 +1,6 @@
 // Prices a stay as the lodge would.
+part proofs/lodge
+
 import ./calendar { Terms }
 import ./money { Money }
 import ./parties { Party }
@@ -75,11 +77,15 @@ pub fn quote(offers: [Offer], nights: [NightCost]) -> Quote {
 
   spec stay = nights.map(night => night.as_stated(offers.size))
   claim result.total().units == stated.lodge_total(offers, stay)
+  claim if result.free_nights is some(free) {
+    stated.is_best_of(offers, offers.size, stay, free.offer, free.saving.units)
+  }
 
   var best: FreeNights? = none
   for at, offer in offers {
     invariant if best is some(free) { free.saving > 0 and free.offer < offers.size }
     invariant (best?.saving else 0).units == stated.best_saving(offers[..at], stay)
+    invariant is_best_so_far(offers, at, stay, best)
 
     prove offers[..at + 1][..at] == offers[..at]
     prove stated.best_saving(offers[..at + 1], stay) == max(
@@ -88,12 +94,9 @@ pub fn quote(offers: [Offer], nights: [NightCost]) -> Quote {
     )
     proof same_rates_within(nights, offers.size, at)
     free = free_nights(offer, at, nights) else continue
-    if free.saving > (best?.saving else 0)
-        or best is some(rival)
-          and free.saving == rival.saving
-          and wins_tie(nights, at, rival.offer) {
-      best = free
-    }
+    proof if best is some(rival) { ties_go_as_stated(nights, offers.size, at, rival.offer) }
+    proof better_is_best(offers, at, stay, best, free)
+    if is_better(nights, free, best) { best = free }
   }
 
   rates = nights.sum(night => night.rate)
@@ -105,11 +108,23 @@ pub fn quote(offers: [Offer], nights: [NightCost]) -> Quote {
   Quote { rates, free_nights: best, top_up: max(shortfall, 0), park_fees }
 }
 
+fn is_better(nights: [NightCost], free: FreeNights, best: FreeNights?) -> Bool {
+  rival = best else return free.saving > 0
+  if free.saving == rival.saving { return wins_tie(nights, free.offer, rival.offer) }
+  free.saving > rival.saving
+}
+
 // The winner's saving is spread over its nights, so a tie has to go by those and not by the offers'
 // order. It goes to the one that covers more, and then the first night where they differ.
 fn wins_tie(nights: [NightCost], offer: Size, rival: Size) -> Bool {
+  claim result == is_ahead(nights, offer, rival)
+
   var lead = 0, first_lead = 0
-  for night in nights {
+  for at, night in nights {
+    invariant lead == lead_of(nights[..at], offer, rival)
+    invariant first_lead == first_lead_of(nights[..at], offer, rival)
+      and (first_lead != 0 or lead == 0)
+
     lead += Int(night.offers.has(offer)) - Int(night.offers.has(rival))
     if first_lead == 0 { first_lead = lead }
   }

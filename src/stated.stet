@@ -103,6 +103,39 @@ pub spec fn best_saving(offers: [Offer], nights: [LodgeNight]) -> Int {
   max(best_saving(offers[..at], nights), saving(offer, rates_within(nights, at)))
 }
 
+pub spec fn LodgeNight.is_within(self, offer: Int) -> Bool { @offers.get(offer) == true }
+
+// The offer covers more of the nights than its rival, or as many and the first where they differ.
+pub spec fn wins_tie(nights: [LodgeNight], offer: Int, rival: Int) -> Bool {
+  opaque
+  lead =
+    nights.count(night => night.is_within(offer)) - nights.count(night => night.is_within(rival))
+  first = nights.first_where(night => night.is_within(offer) != night.is_within(rival))
+  lead > 0 or lead == 0 and first is some(night) and night.is_within(offer)
+}
+
+// The offer at `chosen` saves the stay this much. Each of the first `count` saves less, or loses
+// the tie, or else doesn't win it and isn't listed earlier.
+pub spec fn is_best_of(
+  offers: [Offer],
+  count: Int,
+  nights: [LodgeNight],
+  chosen: Int,
+  cents: Int,
+) -> Bool {
+  every at, offer in offers {
+    saved = saving(offer, rates_within(nights, at))
+    if at == chosen {
+      saved == cents
+    } else {
+      at >= count
+        or saved < cents
+        or saved == cents
+          and (wins_tie(nights, chosen, at) or chosen < at and not wins_tie(nights, at, chosen))
+    }
+  }
+}
+
 pub spec fn lodge_total(offers: [Offer], nights: [LodgeNight]) -> Int {
   rates = nights.sum(night => night.rate) - best_saving(offers, nights)
   max(rates, nights.sum(night => night.minimum)) + nights.sum(night => night.park_fees)
