@@ -45,7 +45,7 @@ None.
 - The tariff names the plans and their minimum stays. Only prices are fitted.
 - A child's rate is rounded to the cent for each night, with halves going up.
 - Only nights within an offer's dates count toward it, and the cheapest of those are free.
-- Offers are compared by what they save before the minimum, even if it then makes their totals equal.
+- Offers are compared by what they save before the minimum, even if it makes their totals equal.
 - A party has at least one adult, and takes one room.
 - The channel charges a child above its age limit, or its last band, as an adult. Rule 10's
   "teenager" is any such child. `max_adults` counts only those who are 18 or over.
@@ -60,8 +60,7 @@ None.
 - An offer or a closure whose dates miss every season is accepted, and changes no price.
 - The report warns of each range of an offer that holds no open date, and of each closure that ends
   before all the seasons or begins after them. A closure in a gap between seasons gets no warning.
-- A checked stay earns an offer if it has the offer's `stay` nights within the offer's dates, in a
-  row or not, and whether or not the offer saves it anything.
+- A checked stay can earn an offer that saves it nothing, or that another offer beats.
 - Rule 14 goes by all the checked stays, whatever their plan. So a night that only a long stay can
   use for an offer may be discounted on a shorter plan too.
 - A child band's small `percent` is warned of even if no room has a place for a child.

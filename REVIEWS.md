@@ -18,7 +18,8 @@
   58 s, for a room of 12 adults with 50 weekly seasons and no age bands.
 
 ### For the owner to decide
-Each of these follows the rules in README.md or NOTES.md, but could cost the lodge or a guest money.
+Each of these followed the rules in README.md or NOTES.md, but could cost the lodge or a guest
+money. The owner has since settled item 3, and items 4 and 5 now get warnings.
 
 1. **Three real adults can get a price that was set for two and a teenager.** If the last age band
    ends below 17, the channel can't tell those parties apart. Take a last band of 11, `max_adults` 2,
@@ -65,7 +66,7 @@ can be "exact" while the longer is "approximate".
   75,582 parties (108 s), all checked to 30 nights. None took over 42 MB.
 
 ### For the owner to decide
-None of these breaks a written rule. The five from the first review are still open too.
+None of these broke a written rule. Items 1 to 3 have since been fixed.
 
 1. **Nights on which nobody can earn an offer can still be discounted.** Take March 2027 at 400.00 a
    night, "stay 4, pay 3" for the 1st to 15th and the 25th to 26th, plans from 1 and 4 nights, and
