@@ -35,8 +35,6 @@ fn longest_stays(tariff: Tariff, dates: [Date]) -> List<u8> {
     nights = if is_open(tariff, date) { min(nights + 1, tariff.check_up_to_nights) } else { 0 }
     can_be_sold = tariff.channel.plans.any(plan => plan.min_stay <= nights)
     lengths[at] = if can_be_sold { u8(nights) } else { 0 }
-    prove is_open_for(tariff, first_day(dates) + at, nights)
-    prove is_longest(tariff, first_day(dates) + at, lengths[at])
   }
 
   lengths
@@ -64,7 +62,6 @@ fn dates_for(tariff: Tariff, offer: Offer, dates: [Date], lengths: [u8]) -> List
     covered[at] = is_among(dates[at], offer.dates)
   }
 
-  prove mark_dates_of(offer, first, covered)
   proof earning_stays_are_near(tariff, offer, dates, from, to)
 
   var ranges = List<Dates>()

@@ -16,7 +16,6 @@ pub fn Row.overlaps(self, other: Row) -> Bool {
 
   start = max(@from, other.from)
   prove is_in_row(self, start.day_number()) == @covers(start)
-  prove is_in_row(other, start.day_number()) == other.covers(start)
   @covers(start) and other.covers(start)
 }
 

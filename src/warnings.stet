@@ -319,7 +319,6 @@ fn loses_room_price(unrounded: Prices, written: Prices) -> Bool {
   claim result == stated.loses_room_price(unrounded, written)
 
   proof room_prices_are_columns(unrounded)
-  proof room_prices_are_columns(written)
   match (unrounded, written) {
     (:flat(before), :flat(after)) => before.room > 0 and after.room == 0
     (:banded(before), :banded(after)) => any at, price in before.adults {

@@ -20,7 +20,6 @@ pub proof fn totals_are_kept(checks: Checks, booking: Booking) {
   ours = checks.stay_for(booking)
   theirs = checks.stated_stay(booking)
   savings_are_kept(checks, booking, offers.size)
-  prove offers[..offers.size] == offers
   amounts_are_kept(ours, theirs)
 }
 
@@ -54,24 +53,8 @@ proof fn savings_are_kept(checks: Checks, booking: Booking, count: Size) {
     rates_are_kept(checks, booking, at)
     if stated.earns(checks.tariff, offer, booking.arrival, booking.nights) {
       prove stated.is_open(checks.tariff, booking.arrival)
-      prove every day in booking.arrival..booking.arrival + booking.nights {
-        stated.is_in_earning_stay(checks.tariff, offer, day)
-      }
-    } else {
-      prove stated.rates_within(theirs, at).size < offer.stay
-      too_few_save_nothing(offer, stated.rates_within(ours, at))
-      too_few_save_nothing(offer, stated.rates_within(theirs, at))
     }
-
-    prove offers[..count][..at] == offers[..at]
-    prove stated.saving(offer, stated.rates_within(ours, at))
-      == stated.saving(offer, stated.rates_within(theirs, at))
   }
-}
-
-proof fn too_few_save_nothing(offer: Offer, rates: [Int]) {
-  require rates.size < offer.stay
-  claim stated.saving(offer, rates) == 0
 }
 
 proof fn rates_are_kept(checks: Checks, booking: Booking, at: Size) {

@@ -65,31 +65,6 @@ spec fn have_stays_before(tariff: Tariff, offer: Offer, ranges: [Dates], next: I
     }
 }
 
-spec fn nights_within(offer: Offer, from: Int, to: Int) -> Int {
-  range_list(from, to).count(day => stated.includes(offer.dates, day))
-}
-
-proof fn marks_give_the_count(offer: Offer, first: Int, covered: [Bool], from: Int, to: Int) {
-  require mark_dates_of(offer, first, covered) and 0 <= from <= to <= covered.size
-  claim covered[from..to].count(is_covered => is_covered)
-    == nights_within(offer, first + from, first + to)
-  decreases to - from
-
-  if from < to {
-    marks_give_the_count(offer, first, covered, from, to - 1)
-    prove covered[from..to] == covered[from..to - 1] + [covered[to - 1]]
-    prove covered[to - 1] == stated.includes(offer.dates, first + to - 1)
-  }
-}
-
-proof fn longer_has_no_fewer(offer: Offer, from: Int, to: Int, later: Int) {
-  require from <= to <= later
-  claim nights_within(offer, from, to) <= nights_within(offer, from, later)
-  decreases later - to
-
-  if to < later { longer_has_no_fewer(offer, from, to, later - 1) }
-}
-
 // If any stay from the day `arrival` earns the offer, so does the one of this length, which has all
 // its nights.
 spec fn stands_for_all(tariff: Tariff, offer: Offer, arrival: Int, length: Int) -> Bool {
@@ -118,17 +93,6 @@ proof fn longest_stands_for_all(
     and stated.earns(tariff, offer, arrival, length)
       == (covered[at..at + length].count(is_covered => is_covered) >= offer.stay)
   claim stands_for_all(tariff, offer, arrival, length)
-
-  prove length == 0 or stated.is_open(tariff, arrival + length - 1)
-  marks_give_the_count(offer, first_day(dates), covered, at, at + length)
-  prove every nights: Int {
-    if stated.earns(tariff, offer, arrival, nights) {
-      nights <= length and stated.earns(tariff, offer, arrival, length)
-    }
-  } by {
-    prove is_checked(tariff, arrival, nights)
-    longer_has_no_fewer(offer, arrival, arrival + nights, arrival + length)
-  }
 }
 
 proof fn one_more_arrival(
@@ -163,13 +127,6 @@ proof fn earning_stays_are_near(tariff: Tariff, offer: Offer, dates: [Date], fro
       if stated.earns(tariff, offer, arrival, nights) {
         first + max(from - tariff.check_up_to_nights, 0) <= arrival < first + to
       }
-    }
-  } by {
-    prove stated.is_open(tariff, arrival)
-    days = range_list(arrival, arrival + nights)
-    if days.first_where(one => stated.includes(offer.dates, one)) is some(day) {
-      prove stated.is_open(tariff, day)
-      prove stated.includes(offer.dates, first + (day - first))
     }
   }
 }

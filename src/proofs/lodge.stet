@@ -27,11 +27,6 @@ proof fn ties_go_as_stated(nights: [NightCost], offer_count: Size, offer: Size, 
     stay[at].is_within(offer) == night.offers.has(offer)
       and stay[at].is_within(rival) == night.offers.has(rival)
   }
-
-  prove stay.count(night => night.is_within(offer))
-    == nights.count(night => night.offers.has(offer))
-  prove stay.count(night => night.is_within(rival))
-    == nights.count(night => night.offers.has(rival))
 }
 
 spec fn is_best_so_far(offers: [Offer], count: Int, stay: [LodgeNight], best: FreeNights?) -> Bool {
@@ -67,15 +62,6 @@ proof fn better_is_best(
             or not stated.wins_tie(stay, other, beaten.offer)) {
         stated.wins_tie(stay, at, other)
       }
-    } by {
-      ties_are_ranked(stay, at, beaten.offer, other)
     }
-  }
-}
-
-proof fn ties_are_ranked(stay: [LodgeNight], offer: Size, rival: Size, other: Size) {
-  claim not (stated.wins_tie(stay, rival, other) and stated.wins_tie(stay, other, rival))
-  claim if stated.wins_tie(stay, offer, rival) and not stated.wins_tie(stay, other, rival) {
-    stated.wins_tie(stay, offer, other)
   }
 }

@@ -195,7 +195,6 @@ proof fn quotes_are_those_judged(
 
   listed_are_checked(checks, party, stays)
   if checks.booking(party, stays) is some(booking) {
-    judged_are_sold(checks, plans, booking)
     prove every plan in 0..totals.size {
       totals[plan] == stated.channel_quote(checks.tariff, checks.room, plans[plan].rows, booking)
     } by {

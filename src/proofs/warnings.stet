@@ -31,21 +31,6 @@ proof fn earned_if_a_night_helps(tariff: Tariff, offer: Offer) {
   claim stated.is_earned(tariff, offer) == any day: Int {
     stated.is_open(tariff, day) and stated.helps_earn(tariff, offer, day)
   }
-
-  prove every arrival: Int {
-    every nights: Int {
-      if stated.earns(tariff, offer, arrival, nights) {
-        any day: Int {
-          stated.is_open(tariff, day) and stated.helps_earn(tariff, offer, day)
-        }
-      }
-    }
-  } by {
-    days = range_list(arrival, arrival + nights)
-    if days.first_where(one => stated.includes(offer.dates, one)) is some(first) {
-      prove stated.is_open(tariff, first) and stated.helps_earn(tariff, offer, first)
-    }
-  }
 }
 
 proof fn room_prices_are_columns(prices: Prices) {
