@@ -53,8 +53,8 @@ pub fn pays_supplement(bands: [ChildBand], party: Party) -> Bool {
   party.adults == 1 and party.children.all(age => child_percent(bands, age) < 100)
 }
 
-// `offer` is a position in the tariff's offers.
-pub data FreeNights { offer: Size, count: Size, saving: Money }
+// `offer` is a position in the tariff's offers, and its dates have `covered` of the stay's nights.
+pub data FreeNights { offer: Size, covered: Size, count: Size, saving: Money }
 
 pub data Quote {
   rates: Money,
@@ -86,6 +86,7 @@ pub fn quote(offers: [Offer], nights: [NightCost]) -> Quote {
     invariant if best is some(free) { free.saving > 0 and free.offer < offers.size }
     invariant (best?.saving else 0).units == stated.best_saving(offers[..at], stay)
     invariant is_best_so_far(offers, at, stay, best)
+    invariant if best is some(free) { has_count(nights, free) }
 
     prove offers[..at + 1][..at] == offers[..at]
     prove stated.best_saving(offers[..at + 1], stay) == max(
@@ -110,26 +111,24 @@ pub fn quote(offers: [Offer], nights: [NightCost]) -> Quote {
 
 fn is_better(nights: [NightCost], free: FreeNights, best: FreeNights?) -> Bool {
   rival = best else return free.saving > 0
-  if free.saving == rival.saving { return wins_tie(nights, free.offer, rival.offer) }
+  if free.saving == rival.saving { return wins_tie(nights, free, rival) }
   free.saving > rival.saving
 }
 
 // The winner's saving is spread over its nights, so a tie has to go by those and not by the offers'
 // order. It goes to the one that covers more, and then the first night where they differ.
-fn wins_tie(nights: [NightCost], offer: Size, rival: Size) -> Bool {
-  claim result == is_ahead(nights, offer, rival)
-
-  var lead = 0, first_lead = 0
-  for at, night in nights {
-    invariant lead == lead_of(nights[..at], offer, rival)
-    invariant first_lead == first_lead_of(nights[..at], offer, rival)
-      and (first_lead != 0 or lead == 0)
-
-    lead += Int(night.offers.has(offer)) - Int(night.offers.has(rival))
-    if first_lead == 0 { first_lead = lead }
+fn wins_tie(nights: [NightCost], free: FreeNights, rival: FreeNights) -> Bool {
+  claim if has_count(nights, free) and has_count(nights, rival) {
+    result == is_ahead(nights, free.offer, rival.offer)
   }
 
-  lead > 0 or lead == 0 and first_lead > 0
+  if free.covered != rival.covered { return free.covered > rival.covered }
+
+  // In most ties both cover the whole stay, and searching it for a difference would be slow.
+  if free.covered == nights.size { return false }
+
+  first = nights.first_where(night => night.offers.has(free.offer) != night.offers.has(rival.offer))
+  first is some(night) and night.offers.has(free.offer)
 }
 
 // Only nights within the offer's dates count toward it, and the cheapest of those are the free
@@ -137,6 +136,7 @@ fn wins_tie(nights: [NightCost], offer: Size, rival: Size) -> Bool {
 fn free_nights(offer: Offer, position: Size, nights: [NightCost]) -> FreeNights? {
   spec within = nights.filter(night => night.offers.has(position)).map(night => night.rate.units)
   claim (result?.saving else 0).units == stated.saving(offer, within)
+  claim if result is some(free) { free.offer == position and has_count(nights, free) }
 
   var rates = nights.filter_map(night => if night.offers.has(position) { night.rate } else { none })
   if rates.size < offer.stay { return none }
@@ -149,7 +149,7 @@ fn free_nights(offer: Offer, position: Size, nights: [NightCost]) -> FreeNights?
   spec cents = rates.map(rate => rate.units)
   proof permutation_sorted(cents, stated.in_order(within), (a, b) => a < b)
   prove rates[..count].sum().units == cents[..count].sum()
-  FreeNights { offer: position, count, saving: rates[..count].sum() }
+  FreeNights { offer: position, covered: rates.size, count, saving: rates[..count].sum() }
 }
 
 proof fn same_rates_within(nights: [NightCost], offer_count: Int, offer: Size) {

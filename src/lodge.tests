@@ -47,15 +47,19 @@ test "a free night still pays its park fees" {
 
 test "the free night is the cheapest of those within the offer's dates" {
   stay = [night(50, []), night(200, [0]), night(100, [0]), night(200, [0]), night(200, [0])]
-  expect quote(offers, stay).free_nights == FreeNights { offer: 0, count: 1, saving: 100 }
+  expect quote(offers, stay).free_nights
+    == FreeNights { offer: 0, covered: 4, count: 1, saving: 100 }
   expect quote(offers, stay[..4]).free_nights is none
 }
 
 test "a stay gets its best offer alone, repeated only if the offer allows it" {
   stay = List.filled(14, night(100, [0, 1]))
-  expect quote(offers, stay[..7]).free_nights == FreeNights { offer: 1, count: 2, saving: 200 }
-  expect quote(offers, stay[..8]).free_nights == FreeNights { offer: 0, count: 2, saving: 200 }
-  expect quote(offers, stay).free_nights == FreeNights { offer: 0, count: 3, saving: 300 }
+  expect quote(offers, stay[..7]).free_nights
+    == FreeNights { offer: 1, covered: 7, count: 2, saving: 200 }
+  expect quote(offers, stay[..8]).free_nights
+    == FreeNights { offer: 0, covered: 8, count: 2, saving: 200 }
+  expect quote(offers, stay).free_nights
+    == FreeNights { offer: 0, covered: 14, count: 3, saving: 300 }
 }
 
 test "a tie goes to more nights, then to the earlier night, then to the first listed" {

@@ -1,19 +1,18 @@
 part of lodge
 
-spec fn lead_of(nights: [NightCost], offer: Size, rival: Size) -> Int {
-  nights.count(night => night.offers.has(offer)) - nights.count(night => night.offers.has(rival))
+spec fn covered_by(nights: [NightCost], offer: Size) -> Int {
+  nights.count(night => night.offers.has(offer))
 }
 
-spec fn first_lead_of(nights: [NightCost], offer: Size, rival: Size) -> Int {
-  first =
-    nights.first_where(night => night.offers.has(offer) != night.offers.has(rival)) else return 0
-  if first.offers.has(offer) { 1 } else { -1 }
+spec fn has_count(nights: [NightCost], free: FreeNights) -> Bool {
+  free.covered == covered_by(nights, free.offer)
 }
 
 spec fn is_ahead(nights: [NightCost], offer: Size, rival: Size) -> Bool {
   opaque
-  lead = lead_of(nights, offer, rival)
-  lead > 0 or lead == 0 and first_lead_of(nights, offer, rival) > 0
+  lead = covered_by(nights, offer) - covered_by(nights, rival)
+  first = nights.first_where(night => night.offers.has(offer) != night.offers.has(rival))
+  lead > 0 or lead == 0 and first is some(night) and night.offers.has(offer)
 }
 
 proof fn ties_go_as_stated(nights: [NightCost], offer_count: Size, offer: Size, rival: Size) {
