@@ -37,11 +37,33 @@ test "the rate plans are written as CSV" with scenarios {
   })
 }
 
-fn csv_and_report(lodge: Tariff, options: Str = "") -> (Text, Text) {
-  write_file("lodge.json", json.encode(lodge))
-  ran = run_command("lodge.json --out rates.csv {options}")
-  expect ran.exit_code == 0 and ran.stderr == ""
-  (read_file("rates.csv") else panic("there are no rates"), ran.stdout)
+// What a run wrote to its file, and what it printed.
+data Output { csv: Text = "", stdout: Text = "" }
+
+fn Output.header(self) -> Str { @csv.lines()[0] }
+
+fn Output.rows(self) -> List<Str> { copy @csv.lines()[1..] }
+
+// The last newline is left out, as it is in a string of several lines.
+fn Output.report(self) -> Str {
+  @stdout.strip_suffix("\n") else panic("the report is cut short")
+}
+
+fn Output.warnings(self) -> Str { @stdout.split_text("\n\n")[1] }
+
+// Runs the command on the tariff, and expects it to succeed.
+fn output_for(lodge: Tariff, options: Str = "") -> Output {
+  var output = Output {}
+  with_tool(() => {
+    write_file("lodge.json", json.encode(lodge))
+    ran = run_command("lodge.json --out rates.csv {options}")
+    expect ran.exit_code == 0 and ran.stderr == ""
+
+    csv = read_file("rates.csv") else panic("there are no rates")
+    output = Output { csv, stdout: ran.stdout }
+  })
+
+  output
 }
 
 fn with_step(take lodge: Tariff, step: Step?) -> Tariff {
@@ -50,16 +72,14 @@ fn with_step(take lodge: Tariff, step: Step?) -> Tariff {
 }
 
 fn expect_model_agrees(lodge: Tariff, options: Str, examples: Size) {
-  with_tool(() => {
-    (sheet, report) = csv_and_report(lodge, options)
-    unrounded = if lodge.channel.round_to is none {
-      sheet
-    } else {
-      csv_and_report(with_step(lodge, none)).0
-    }
+  output = output_for(lodge, options)
+  unrounded = if lodge.channel.round_to is none {
+    output
+  } else {
+    output_for(with_step(lodge, none))
+  }
 
-    expect_agreement(lodge, examples, unrounded, sheet, report)
-  })
+  expect_agreement(lodge, examples, unrounded.csv, output.csv, output.stdout)
 }
 
 test "the example agrees with the slow model, whatever --examples asks for" with scenarios {
@@ -134,21 +154,10 @@ test "whatever fails, the file has the old rates or all of the new ones" with sc
   })
 }
 
-// Without age bands, the rows are those that the command wrote before it had any warnings.
-fn expect_run(lodge: Tariff, examples: Size, report: Str, rows: [Str]) {
-  with_tool(() => {
-    write_file("lodge.json", json.encode(lodge))
-    expect run_command("lodge.json --out rates.csv -n {examples}")
-      == CommandResult { exit_code: 0, stdout: "{report}\n" }
-
-    sheet = read_file("rates.csv") else panic("there are no rates")
-    expect sheet.lines()[1..] == rows
-  })
-}
-
 test "a minimum of 2,500 for 250 is warned of, and the plan is still exact" with scenarios {
   lodge = low_season(minimum: 2500)
-  report = """
+  output = output_for(lodge, "-n 0")
+  expect output.report() == """
     Mara Camp, in USD with park fees included
     Checked stays of up to 4 nights, from every open date:
       Tent: 4 parties on each of 18 stays
@@ -159,9 +168,7 @@ test "a minimum of 2,500 for 250 is warned of, and the plan is still exact" with
     Room  Plan      Result  Quotes  Matching  Mean gap  Most under  Most over
     Tent  Standard  exact       72        72      0.00           -          -
     """
-  expect_run(lodge, 0, report, [
-    "Tent,Standard,1,2027-03-01,2027-03-06,1,USD,2600.00,100.00,100.00",
-  ])
+  expect output.rows() == ["Tent,Standard,1,2027-03-01,2027-03-06,1,USD,2600.00,100.00,100.00"]
 }
 
 test "an equal minimum, a closed season and a closed gap get no warning" with scenarios {
@@ -182,7 +189,8 @@ test "an equal minimum, a closed season and a closed gap get no warning" with sc
     ],
   }
 
-  report = """
+  output = output_for(lodge, "-n 0")
+  expect output.report() == """
     Mara Camp, in USD with park fees included
     Checked stays of up to 4 nights, from every open date:
       Tent: 4 parties on each of 20 stays
@@ -190,10 +198,10 @@ test "an equal minimum, a closed season and a closed gap get no warning" with sc
     Room  Plan      Result  Quotes  Matching  Mean gap  Most under  Most over
     Tent  Standard  exact       80        80      0.00           -          -
     """
-  expect_run(lodge, 0, report, [
+  expect output.rows() == [
     "Tent,Standard,1,2027-03-01,2027-03-04,1,USD,480.00,320.00,320.00",
     "Tent,Standard,1,2027-03-09,2027-03-12,1,USD,600.00,400.00,400.00",
-  ])
+  ]
 }
 
 test "minimums are warned of by room and season, against the parties that fit" with scenarios {
@@ -212,7 +220,8 @@ test "minimums are warned of by room and season, against the parties that fit" w
     ],
   }
 
-  report = """
+  output = output_for(lodge, "-n 0")
+  expect output.report() == """
     Mara Camp, in USD with park fees included
     Checked stays of up to 4 nights, from every open date:
       Tent: 4 parties on each of 18 stays
@@ -227,19 +236,20 @@ test "minimums are warned of by room and season, against the parties that fit" w
     Tent  Standard  approximate      72        30     33.34           -     150.00
     Hide  Standard  approximate      18        12     16.67           -      90.00
     """
-  expect_run(lodge, 0, report, [
+  expect output.rows() == [
     "Tent,Standard,1,2027-03-01,2027-03-03,1,USD,350.00,100.00,100.00",
     "Tent,Standard,1,2027-03-04,2027-03-06,1,USD,600.01,399.99,399.99",
     "Hide,Standard,1,2027-03-01,2027-03-03,1,USD,350.00,100.00,100.00",
     "Hide,Standard,1,2027-03-04,2027-03-06,1,USD,700.00,100.00,100.00",
-  ])
+  ]
 }
 
 test "an offer's range in last year is warned of, though another earns it" with scenarios {
   var lodge = low_season()
   lodge.offers = [four_for_three([march(1, 6), dates("2026-03-20", "2026-03-31")])]
   lodge.channel.plans.push(Plan { name: "Four nights", min_stay: 4 })
-  report = """
+  output = output_for(lodge, "-n 0")
+  expect output.report() == """
     Mara Camp, in USD with park fees included
     Checked stays of up to 4 nights, from every open date:
       Tent: 4 parties on each of 18 stays
@@ -251,10 +261,10 @@ test "an offer's range in last year is warned of, though another earns it" with 
     Tent  Standard     exact       60        60      0.00           -          -
     Tent  Four nights  exact       12        12      0.00           -          -
     """
-  expect_run(lodge, 0, report, [
+  expect output.rows() == [
     "Tent,Standard,1,2027-03-01,2027-03-06,1,USD,480.00,320.00,320.00",
     "Tent,Four nights,4,2027-03-01,2027-03-06,1,USD,385.00,265.00,265.00",
-  ])
+  ]
 }
 
 test "an offer that's cut by a closure, has no dates or is all closed is unearned" with scenarios {
@@ -269,7 +279,8 @@ test "an offer that's cut by a closure, has no dates or is all closed is unearne
     ],
   }
 
-  report = """
+  output = output_for(lodge, "-n 0")
+  expect output.report() == """
     Mara Camp, in USD with park fees included
     Checked stays of up to 4 nights, from every open date:
       Tent: 4 parties on each of 12 stays
@@ -283,10 +294,10 @@ test "an offer that's cut by a closure, has no dates or is all closed is unearne
     Room  Plan      Result  Quotes  Matching  Mean gap  Most under  Most over
     Tent  Standard  exact       48        48      0.00           -          -
     """
-  expect_run(lodge, 0, report, [
+  expect output.rows() == [
     "Tent,Standard,1,2027-03-01,2027-03-03,1,USD,480.00,320.00,320.00",
     "Tent,Standard,1,2027-03-05,2027-03-07,1,USD,480.00,320.00,320.00",
-  ])
+  ]
 }
 
 test "a closure outside the seasons is warned of, but not one that overlaps them" with scenarios {
@@ -295,7 +306,8 @@ test "a closure outside the seasons is warned of, but not one that overlaps them
     closed: [dates("2026-03-03", "2026-03-04"), march(6, 9), march(7, 9)],
   }
 
-  report = """
+  output = output_for(lodge, "-n 0")
+  expect output.report() == """
     Mara Camp, in USD with park fees included
     Checked stays of up to 4 nights, from every open date:
       Tent: 4 parties on each of 14 stays
@@ -307,7 +319,7 @@ test "a closure outside the seasons is warned of, but not one that overlaps them
     Room  Plan      Result  Quotes  Matching  Mean gap  Most under  Most over
     Tent  Standard  exact       56        56      0.00           -          -
     """
-  expect_run(lodge, 0, report, ["Tent,Standard,1,2027-03-01,2027-03-05,1,USD,480.00,320.00,320.00"])
+  expect output.rows() == ["Tent,Standard,1,2027-03-01,2027-03-05,1,USD,480.00,320.00,320.00"]
 }
 
 test "minimums come before offers and closures, however few examples are asked for" with scenarios {
@@ -318,7 +330,8 @@ test "minimums come before offers and closures, however few examples are asked f
     closed: [dates("2028-03-03", "2028-03-04")],
   }
 
-  report = """
+  output = output_for(lodge, "-n 1")
+  expect output.report() == """
     Mara Camp, in USD with park fees included
     Checked stays of up to 4 nights, from every open date:
       Tent: 5 parties on each of 18 stays
@@ -345,7 +358,7 @@ test "minimums come before offers and closures, however few examples are asked f
                             1 extra child     4 × 100.00    400.00
                             total                         2,400.00
     """
-  expect_run(lodge, 1, report, ["Tent,Standard,1,2027-03-01,2027-03-06,1,USD,500.00,300.00,100.00"])
+  expect output.rows() == ["Tent,Standard,1,2027-03-01,2027-03-06,1,USD,500.00,300.00,100.00"]
 }
 
 fn tent_and_cottage() -> Tariff {
@@ -356,19 +369,10 @@ fn tent_and_cottage() -> Tariff {
   lodge
 }
 
-fn expect_columns(lodge: Tariff, columns: Str) {
-  with_tool(() => {
-    write_file("lodge.json", json.encode(lodge))
-    expect run_command("lodge.json --out rates.csv").exit_code == 0
-
-    sheet = read_file("rates.csv") else panic("there are no rates")
-    expect sheet.lines()[0] == "room,plan,min_stay,from,to,currency,{columns}"
-  })
-}
-
 test "bands that follow the lodge's are exact, and unused cells are empty" with scenarios {
   lodge = tent_and_cottage()
-  report = """
+  output = output_for(lodge, "-n 3")
+  expect output.report() == """
     Mara Camp, in USD with park fees included
     Checked stays of up to 4 nights, from every open date:
       Tent: 5 parties on each of 18 stays
@@ -378,17 +382,19 @@ test "bands that follow the lodge's are exact, and unused cells are empty" with 
     Tent     Standard  exact       90        90      0.00           -          -
     Cottage  Standard  exact      252       252      0.00           -          -
     """
-  expect_columns(lodge, "adults_1,adults_2,adults_3,child_0_2,child_3_11")
-  expect_run(lodge, 3, report, [
+  expect output.header()
+    == "room,plan,min_stay,from,to,currency,adults_1,adults_2,adults_3,child_0_2,child_3_11"
+  expect output.rows() == [
     "Tent,Standard,1,2027-03-01,2027-03-06,USD,480.00,800.00,,0.00,190.00",
     "Cottage,Standard,1,2027-03-01,2027-03-06,USD,600.00,1000.00,1500.00,0.00,240.00",
-  ])
+  ]
 }
 
 test "a band that's half free gets the higher of its two middle charges" with scenarios {
   var lodge = banded_camp([5, 17], percents: [(2, 0), (17, 50)], fees: [(2, 0), (17, 40)])
   lodge.rooms = [Room { ..lodge.rooms[0], max_guests: 3, max_adults: 1 }]
-  report = """
+  output = output_for(lodge, "-n 3")
+  expect output.report() == """
     Mara Camp, in USD with park fees included
     Checked stays of up to 4 nights, from every open date:
       Tent: 10 parties on each of 18 stays
@@ -411,14 +417,15 @@ test "a band that's half free gets the higher of its two middle charges" with sc
                             2 children aged 0 to 5  4 × 380.00  1,520.00
                             total                               3,440.00
     """
-  expect_run(lodge, 3, report, ["Tent,Standard,1,2027-03-01,2027-03-06,USD,480.00,190.00,190.00"])
+  expect output.rows() == ["Tent,Standard,1,2027-03-01,2027-03-06,USD,480.00,190.00,190.00"]
 }
 
 test "an adult beyond max_adults is priced as a child of 17" with scenarios {
   var lodge =
     banded_camp([2, 11], percents: [(2, 0), (11, 50), (15, 60)], fees: [(2, 0), (11, 40), (17, 80)])
   lodge.rooms[0].max_guests = 3
-  report = """
+  output = output_for(lodge, "-n 1")
+  expect output.report() == """
     Mara Camp, in USD with park fees included
     Checked stays of up to 4 nights, from every open date:
       Tent: 20 parties on each of 18 stays
@@ -440,15 +447,15 @@ test "an adult beyond max_adults is priced as a child of 17" with scenarios {
        Channel  2027-03-01  room for 3 adults  4 × 1,180.00  4,720.00
                             total                            4,720.00
     """
-  expect_run(lodge, 1, report, [
-    "Tent,Standard,1,2027-03-01,2027-03-06,USD,480.00,800.00,1180.00,0.00,190.00",
-  ])
+  expect output.rows()
+    == ["Tent,Standard,1,2027-03-01,2027-03-06,USD,480.00,800.00,1180.00,0.00,190.00"]
 }
 
 test "a charge covers its band's highest fee, and allows for a raised room price" with scenarios {
   var lodge = banded_camp([8, 9], percents: [(8, 0), (9, 50)], fees: [(6, 0), (9, 40)])
   lodge.rooms[0].rates["Low"] = Rate { sharing: 300, single_supplement: 80, minimum: 450 }
-  report = """
+  output = output_for(lodge, "-n 3")
+  expect output.report() == """
     Mara Camp, in USD with park fees included
     Checked stays of up to 4 nights, from every open date:
       Tent: 6 parties on each of 18 stays
@@ -474,10 +481,9 @@ test "a charge covers its band's highest fee, and allows for a raised room price
                             1 child aged 0 to 8     4 × 40.00    160.00
                             total                              2,360.00
     """
-  expect_columns(lodge, "adults_1,adults_2,child_0_8,child_9_9")
-  expect_run(lodge, 3, report, [
-    "Tent,Standard,1,2027-03-01,2027-03-06,USD,550.00,800.00,40.00,120.00",
-  ])
+  expect output.header()
+    == "room,plan,min_stay,from,to,currency,adults_1,adults_2,child_0_8,child_9_9"
+  expect output.rows() == ["Tent,Standard,1,2027-03-01,2027-03-06,USD,550.00,800.00,40.00,120.00"]
 }
 
 test "free nights are spread over the adults' prices and the bands' charges" with scenarios {
@@ -488,7 +494,8 @@ test "free nights are spread over the adults' prices and the bands' charges" wit
   lodge.rooms[0].rates["High"] = Rate { sharing: 400, single_supplement: 100, minimum: 200 }
   lodge.offers = [four_for_three([march(1, 6)])]
   lodge.channel.plans.push(Plan { name: "Four nights", min_stay: 4 })
-  report = """
+  output = output_for(lodge, "-n 3")
+  expect output.report() == """
     Mara Camp, in USD with park fees included
     Checked stays of up to 4 nights, from every open date:
       Tent: 9 parties on each of 33 stays
@@ -515,20 +522,21 @@ test "free nights are spread over the adults' prices and the bands' charges" wit
                             1 child aged 3 to 17    1 × 240.00    240.00
                             total                               3,647.50
     """
-  expect_run(lodge, 3, report, [
+  expect output.rows() == [
     "Tent,Standard,1,2027-03-01,2027-03-06,USD,480.00,800.00,0.00,190.00",
     "Tent,Standard,1,2027-03-07,2027-03-09,USD,600.00,1000.00,0.00,240.00",
     "Tent,Standard,1,2027-03-11,2027-03-12,USD,600.00,1000.00,0.00,240.00",
     "Tent,Four nights,4,2027-03-01,2027-03-06,USD,385.00,650.00,0.00,152.50",
     "Tent,Four nights,4,2027-03-07,2027-03-09,USD,600.00,1000.00,0.00,240.00",
     "Tent,Four nights,4,2027-03-11,2027-03-12,USD,600.00,1000.00,0.00,240.00",
-  ])
+  ]
 }
 
 test "a teenager's higher park fee raises the price for two, but not for one" with scenarios {
   var lodge = banded_camp([11], percents: [(11, 50)], fees: [(11, 40), (15, 130)])
   lodge.rooms[0].rates["Low"] = Rate { sharing: 300, single_supplement: 300, minimum: 590 }
-  report = """
+  output = output_for(lodge, "-n 0")
+  expect output.report() == """
     Mara Camp, in USD with park fees included
     Checked stays of up to 4 nights, from every open date:
       Tent: 5 parties on each of 18 stays
@@ -536,10 +544,10 @@ test "a teenager's higher park fee raises the price for two, but not for one" wi
     Room  Plan      Result       Quotes  Matching  Mean gap  Most under  Most over
     Tent  Standard  approximate      90        36     22.23       40.00      80.00
     """
-  expect_run(lodge, 0, report, ["Tent,Standard,1,2027-03-01,2027-03-06,USD,700.00,820.00,190.00"])
+  expect output.rows() == ["Tent,Standard,1,2027-03-01,2027-03-06,USD,700.00,820.00,190.00"]
 }
 
-test "either old field is refused beside age bands" with scenarios {
+test "child_up_to_age and included_guests are refused beside age bands" with scenarios {
   (before, field, path) = each(
     (`"plans"`, `"child_up_to_age":11`, "channel.child_up_to_age"),
     (`"max_guests":3`, `"included_guests":2`, "rooms[1].included_guests"),
@@ -569,7 +577,8 @@ test "an offer's prices are rounded, and a plan that was round stays exact" with
   lodge.offers = [Offer { name: "Stay 3, pay 2", stay: 3, pay: 2, dates: [march(1, 6)] }]
   lodge.channel.plans.push(Plan { name: "Three nights", min_stay: 3 })
   lodge.check_up_to_nights = 3
-  report = """
+  output = output_for(lodge, "-n 0")
+  expect output.report() == """
     Mara Camp, in USD with park fees included
     Checked stays of up to 3 nights, from every open date:
       Tent: 5 parties on each of 15 stays
@@ -578,15 +587,16 @@ test "an offer's prices are rounded, and a plan that was round stays exact" with
     Tent  Standard      exact            55        55      0.00           -          -
     Tent  Three nights  approximate      20         8      3.00           -       5.00
     """
-  expect_run(lodge, 0, report, [
+  expect output.rows() == [
     "Tent,Standard,1,2027-03-01,2027-03-06,USD,490.00,820.00,0.00,195.00",
     "Tent,Three nights,3,2027-03-01,2027-03-06,USD,360.00,615.00,0.00,145.00",
-  ])
+  ]
 }
 
 test "the channel's bill has the rounded prices, and the lodge's doesn't" with scenarios {
   lodge = rounded_flat_camp(5, Rate { sharing: 305, single_supplement: 82.49, minimum: 200 })
-  report = """
+  output = output_for(lodge, "-n 1")
+  expect output.report() == """
     Mara Camp, in USD with park fees included
     Checked stays of up to 4 nights, from every open date:
       Tent: 4 parties on each of 18 stays
@@ -606,7 +616,7 @@ test "the channel's bill has the rounded prices, and the lodge's doesn't" with s
        Channel  2027-03-01  room for 1 guest   4 × 485.00  1,940.00
                             total                          1,940.00
     """
-  expect_run(lodge, 1, report, ["Tent,Standard,1,2027-03-01,2027-03-06,1,USD,485.00,325.00,195.00"])
+  expect output.rows() == ["Tent,Standard,1,2027-03-01,2027-03-06,1,USD,485.00,325.00,195.00"]
 }
 
 test "seasons whose rounded prices are equal are joined" with scenarios {
@@ -616,7 +626,8 @@ test "seasons whose rounded prices are equal are joined" with scenarios {
     Season { name: "Mid", dates: [march(4, 6)] },
   ]
   lodge.rooms[0].rates["Mid"] = Rate { sharing: 302, single_supplement: 80, minimum: 200 }
-  report = """
+  output = output_for(lodge, "-n 0")
+  expect output.report() == """
     Mara Camp, in USD with park fees included
     Checked stays of up to 4 nights, from every open date:
       Tent: 5 parties on each of 18 stays
@@ -624,9 +635,7 @@ test "seasons whose rounded prices are equal are joined" with scenarios {
     Room  Plan      Result       Quotes  Matching  Mean gap  Most under  Most over
     Tent  Standard  approximate      90         5      3.50       12.00       6.00
     """
-  expect_run(lodge, 0, report, [
-    "Tent,Standard,1,2027-03-01,2027-03-06,USD,480.00,800.00,0.00,190.00",
-  ])
+  expect output.rows() == ["Tent,Standard,1,2027-03-01,2027-03-06,USD,480.00,800.00,0.00,190.00"]
 }
 
 test "shillings are rounded to the largest step" with scenarios {
@@ -635,7 +644,8 @@ test "shillings are rounded to the largest step" with scenarios {
   lodge.currency = "KES"
   lodge.park_fees[0].adult = 4500
   lodge.park_fees[0].children[1].fee = 2000
-  report = """
+  output = output_for(lodge, "-n 0")
+  expect output.report() == """
     Mara Camp, in KES with park fees included
     Checked stays of up to 4 nights, from every open date:
       Tent: 5 parties on each of 18 stays
@@ -643,14 +653,14 @@ test "shillings are rounded to the largest step" with scenarios {
     Room  Plan      Result       Quotes  Matching  Mean gap  Most under  Most over
     Tent  Standard  approximate      90         0    777.78    2,200.00          -
     """
-  expect_run(lodge, 0, report, [
-    "Tent,Standard,1,2027-03-01,2027-03-06,KES,52000.00,86000.00,0.00,21000.00",
-  ])
+  expect output.rows()
+    == ["Tent,Standard,1,2027-03-01,2027-03-06,KES,52000.00,86000.00,0.00,21000.00"]
 }
 
 test "a step can be less than 1.00, and each price is rounded on its own" with scenarios {
   lodge = rounded_flat_camp(0.50, Rate { sharing: 300.60, single_supplement: 80.20, minimum: 200 })
-  report = """
+  output = output_for(lodge, "-n 0")
+  expect output.report() == """
     Mara Camp, in USD with park fees included
     Checked stays of up to 4 nights, from every open date:
       Tent: 4 parties on each of 18 stays
@@ -658,28 +668,22 @@ test "a step can be less than 1.00, and each price is rounded on its own" with s
     Room  Plan      Result       Quotes  Matching  Mean gap  Most under  Most over
     Tent  Standard  approximate      72         0      0.67           -       1.60
     """
-  expect_run(lodge, 0, report, ["Tent,Standard,1,2027-03-01,2027-03-06,1,USD,481.00,320.50,190.50"])
-}
-
-fn expect_last_prices(lodge: Tariff, prices: Str) {
-  with_tool(() => {
-    (sheet, _) = csv_and_report(lodge)
-    expect sheet.ends_with(",USD,{prices}\n")
-  })
+  expect output.rows() == ["Tent,Standard,1,2027-03-01,2027-03-06,1,USD,481.00,320.50,190.50"]
 }
 
 test "a room price is rounded up if the nearest multiple is below the minimum" with scenarios {
   // A lone adult's 482 would go to 480, and leave the lodge 380.
   rate = Rate { sharing: 300, single_supplement: 82, minimum: 381 }
-  expect_last_prices(rounded_flat_camp(5, rate), "485.00,320.00,190.00")
-  expect_last_prices(rounded_banded_camp(5, rate), "485.00,800.00,0.00,190.00")
+  expect output_for(rounded_flat_camp(5, rate)).csv.ends_with(",USD,485.00,320.00,190.00\n")
+  expect output_for(rounded_banded_camp(5, rate)).csv.ends_with(",USD,485.00,800.00,0.00,190.00\n")
 }
 
 test "a charge is rounded up if the nearest multiple is below a park fee" with scenarios {
   // A child's 190 would go to 0, though the park asks for 40.
   rate = Rate { sharing: 300, single_supplement: 80, minimum: 200 }
-  expect_last_prices(rounded_flat_camp(400, rate), "400.00,400.00,400.00")
-  expect_last_prices(rounded_banded_camp(400, rate), "400.00,800.00,0.00,400.00")
+  expect output_for(rounded_flat_camp(400, rate)).csv.ends_with(",USD,400.00,400.00,400.00\n")
+  expect output_for(rounded_banded_camp(400, rate)).csv
+    .ends_with(",USD,400.00,800.00,0.00,400.00\n")
 }
 
 test "a bad step is refused by name" with scenarios {
@@ -703,28 +707,20 @@ fn offer_camp(offers: [Offer], longest: Nights) -> Tariff {
   lodge
 }
 
-// Expects the report, and each of the longer plan's rows as its first day, last day and room price,
-// with age bands and without.
-fn expect_four_nights(lodge: Tariff, report: Str, prices: [(Int, Int, Money)]) {
-  with_tool(() => {
-    tried = each(lodge, without_bands(lodge))
-    (sheet, printed) = csv_and_report(tried, "-n 0")
-    rows = model.read_sheet(tried, sheet).filter(row => row.plan == "Four nights")
-    written = rows.map(
-      row => (
-        Int(row.from.day),
-        Int(row.to.day),
-        Money.units(model.channel_night(tried, row, [18])),
-      )
-    )
-    expect written == prices
-    expect printed == "{report}\n"
+// Returns the first day, the last day and the room price of each of the longer plan's rows.
+fn four_night_prices(lodge: Tariff, output: Output) -> List<(Int, Int, Money)> {
+  rows = model.read_sheet(lodge, output.csv).filter(row => row.plan == "Four nights")
+  rows.map(row => {
+    price = Money.units(model.channel_night(lodge, row, [18]))
+    (Int(row.from.day), Int(row.to.day), price)
   })
 }
 
 test "an offer's range that's too short to earn it isn't discounted" with scenarios {
   lodge = offer_camp([four_for_three([march(1, 15), march(25, 26)])], longest: 4)
-  report = """
+  tried = each(lodge, without_bands(lodge))
+  output = output_for(tried, "-n 0")
+  expect output.report() == """
     Mara Camp, in USD with park fees included
     Checked stays of up to 4 nights, from every open date:
       Tent: 1 party on each of 118 stays
@@ -733,12 +729,14 @@ test "an offer's range that's too short to earn it isn't discounted" with scenar
     Tent  Standard     exact            90        90      0.00           -          -
     Tent  Four nights  approximate      28        25     21.43      300.00          -
     """
-  expect_four_nights(lodge, report, [(1, 15, 300), (16, 31, 400)])
+  expect four_night_prices(tried, output) == [(1, 15, 300), (16, 31, 400)]
 }
 
 test "a lone night is discounted only if a stay that earns the offer reaches it" with scenarios {
   lodge = offer_camp([four_for_three([march(1, 15), march(17, 17), march(19, 19)])], longest: 5)
-  report = """
+  tried = each(lodge, without_bands(lodge))
+  output = output_for(tried, "-n 0")
+  expect output.report() == """
     Mara Camp, in USD with park fees included
     Checked stays of up to 5 nights, from every open date:
       Tent: 1 party on each of 145 stays
@@ -747,7 +745,8 @@ test "a lone night is discounted only if a stay that earns the offer reaches it"
     Tent  Standard     exact            90        90      0.00           -          -
     Tent  Four nights  approximate      55        32     45.10      240.00      80.00
     """
-  expect_four_nights(lodge, report, [(1, 15, 320), (16, 16, 400), (17, 17, 320), (18, 31, 400)])
+  expect four_night_prices(tried, output)
+    == [(1, 15, 320), (16, 16, 400), (17, 17, 320), (18, 31, 400)]
 }
 
 test "of offers that save the same, a stay gets the one that covers more of it" with scenarios {
@@ -757,7 +756,9 @@ test "of offers that save the same, a stay gets the one that covers more of it" 
   ]
 
   lodge = offer_camp(each(offers, offers.reversed()), longest: 7)
-  report = """
+  tried = each(lodge, without_bands(lodge))
+  output = output_for(tried, "-n 0")
+  expect output.report() == """
     Mara Camp, in USD with park fees included
     Checked stays of up to 7 nights, from every open date:
       Tent: 1 party on each of 196 stays
@@ -766,7 +767,7 @@ test "of offers that save the same, a stay gets the one that covers more of it" 
     Tent  Standard     approximate      90        85     22.23           -     400.00
     Tent  Four nights  approximate     106         3     75.23      133.34     320.00
     """
-  expect_four_nights(lodge, report, [(1, 7, 320), (8, 31, 333.33)])
+  expect four_night_prices(tried, output) == [(1, 7, 320), (8, 31, 333.33)]
 }
 
 test "of offers that also cover as many nights, a stay gets the earlier" with scenarios {
@@ -777,7 +778,9 @@ test "of offers that also cover as many nights, a stay gets the earlier" with sc
 
   var lodge = offer_camp(each(offers, offers.reversed()), longest: 4)
   lodge.seasons[0].dates = [march(1, 5)]
-  report = """
+  tried = each(lodge, without_bands(lodge))
+  output = output_for(tried, "-n 0")
+  expect output.report() == """
     Mara Camp, in USD with park fees included
     Checked stays of up to 4 nights, from every open date:
       Tent: 1 party on each of 14 stays
@@ -786,20 +789,7 @@ test "of offers that also cover as many nights, a stay gets the earlier" with sc
     Tent  Standard     approximate      12        10     66.67           -     400.00
     Tent  Four nights  approximate       2         0      0.01           -       0.01
     """
-  expect_four_nights(lodge, report, [(1, 1, 400), (2, 4, 266.67), (5, 5, 400)])
-}
-
-fn warnings_in(report: Str) -> Str { report.split_text("\n\n")[1] }
-
-// The rows are those that the command wrote before it had these warnings, which it has to give
-// without age bands too.
-fn expect_warned(lodge: Tariff, report: Str, rows: [Str]) {
-  if each(true, false) { return expect_run(lodge, 0, report, rows) }
-
-  with_tool(() => {
-    (_, printed) = csv_and_report(without_bands(lodge))
-    expect warnings_in(printed) == warnings_in(report)
-  })
+  expect four_night_prices(tried, output) == [(1, 1, 400), (2, 4, 266.67), (5, 5, 400)]
 }
 
 test "an open season at 0.00 is warned of, and so is a child's rate of up to 1%" with scenarios {
@@ -821,7 +811,8 @@ test "an open season at 0.00 is warned of, and so is a child's rate of up to 1%"
   }
 
   lodge.channel.age_bands = bands_ending([2, 5, 8, 11])
-  report = """
+  output = output_for(lodge, "-n 0")
+  expect output.report() == """
     Mara Camp, in USD with park fees included
     Checked stays of up to 2 nights, from every open date:
       Tent: 7 parties on each of 17 stays
@@ -834,10 +825,11 @@ test "an open season at 0.00 is warned of, and so is a child's rate of up to 1%"
     Room  Plan      Result  Quotes  Matching  Mean gap  Most under  Most over
     Tent  Standard  exact      119       119      0.00           -          -
     """
-  expect_warned(lodge, report, [
+  expect output.rows() == [
     "Tent,Standard,1,2027-03-01,2027-03-06,USD,400.00,800.00,0.00,2.00,4.00,4.04",
     "Tent,Standard,1,2027-03-07,2027-03-09,USD,0.00,0.00,0.00,0.00,0.00,0.00",
-  ])
+  ]
+  expect output_for(without_bands(lodge)).warnings() == output.warnings()
 }
 
 test "a room price that's rounded to 0.00 is warned of, but a charge isn't" with scenarios {
@@ -845,7 +837,8 @@ test "a room price that's rounded to 0.00 is warned of, but a charge isn't" with
   lodge.seasons[0].dates = [march(1, 6)]
   lodge.rooms = ["Tent", "Cottage"].map(name => plain_room(name, 2, [("Low", 380)]))
   lodge.rooms[1].rates["Low"] = Rate { sharing: 380, single_supplement: 0, minimum: 100 }
-  report = """
+  output = output_for(lodge, "-n 0")
+  expect output.report() == """
     Mara Camp, in USD with park fees included
     Checked stays of up to 2 nights, from every open date:
       Tent: 3 parties on each of 11 stays
@@ -858,10 +851,11 @@ test "a room price that's rounded to 0.00 is warned of, but a charge isn't" with
     Tent     Standard  approximate      33         0    669.10    1,520.00     480.00
     Cottage  Standard  approximate      33         0    533.34           -   1,240.00
     """
-  expect_warned(lodge, report, [
+  expect output.rows() == [
     "Tent,Standard,1,2027-03-01,2027-03-06,USD,0.00,1000.00,0.00",
     "Cottage,Standard,1,2027-03-01,2027-03-06,USD,1000.00,1000.00,0.00",
-  ])
+  ]
+  expect output_for(without_bands(lodge)).warnings() == output.warnings()
 }
 
 test "a closure of over 365 nights that reaches a season is warned of" with scenarios {
@@ -874,7 +868,8 @@ test "a closure of over 365 nights that reaches a season is warned of" with scen
     ],
   }
 
-  report = """
+  output = output_for(lodge, "-n 0")
+  expect output.report() == """
     Mara Camp, in USD with park fees included
     Checked stays of up to 2 nights, from every open date:
       Tent: 3 parties on each of 17 stays
@@ -886,7 +881,8 @@ test "a closure of over 365 nights that reaches a season is warned of" with scen
     Room  Plan      Result  Quotes  Matching  Mean gap  Most under  Most over
     Tent  Standard  exact       51        51      0.00           -          -
     """
-  expect_warned(lodge, report, ["Tent,Standard,1,2027-03-23,2027-03-31,USD,400.00,800.00,400.00"])
+  expect output.rows() == ["Tent,Standard,1,2027-03-23,2027-03-31,USD,400.00,800.00,400.00"]
+  expect output_for(without_bands(lodge)).warnings() == output.warnings()
 }
 
 test "rates, rounding and long closures are warned of last, in that order" with scenarios {
@@ -906,7 +902,8 @@ test "rates, rounding and long closures are warned of last, in that order" with 
 
   lodge.rooms[0].rates["High"] = Rate { sharing: 600, single_supplement: 0, minimum: 700 }
   lodge.channel.age_bands = bands_ending([11])
-  report = """
+  output = output_for(lodge, "-n 0")
+  expect output.report() == """
     Mara Camp, in USD with park fees included
     Checked stays of up to 2 nights, from every open date:
       Tent: 4 parties on each of 15 stays
@@ -925,9 +922,10 @@ test "rates, rounding and long closures are warned of last, in that order" with 
     Tent        Standard  approximate      60         0    399.55      761.90     600.00
     Guide room  Standard  exact            15        15      0.00           -          -
     """
-  expect_warned(lodge, report, [
+  expect output.rows() == [
     "Tent,Standard,1,2027-03-01,2027-03-06,USD,0.00,1000.00,0.00",
     "Tent,Standard,1,2027-03-07,2027-03-08,USD,1000.00,1000.00,0.00",
     "Guide room,Standard,1,2027-03-01,2027-03-08,USD,0.00,,0.00",
-  ])
+  ]
+  expect output_for(without_bands(lodge)).warnings() == output.warnings()
 }
