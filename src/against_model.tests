@@ -1,7 +1,6 @@
 // Checks the CSV and the printed report against the slow model.
 import ./fit_model { expect_fitted }
-import ./model { SheetRow, cells_of }
-import ./money { Money }
+import ./model { SheetRow, cells_of, shown }
 import ./rounding_model { expect_rounded }
 import ./tariff { Room, Tariff }
 import ./warnings_model { warning_lines }
@@ -78,8 +77,6 @@ fn findings(tariff: Tariff, room: Room, sheet: [SheetRow]) -> List<Findings> {
 
   all_found
 }
-
-fn shown(cents: Int) -> Text { Money.units(cents).text().with_commas() }
 
 // The cells that follow the room's and the plan's names.
 fn Findings.cells(self) -> List<Text> {

@@ -7,7 +7,7 @@ import ./money { Money }
 import ./random_tariffs { draw_banded_tariff, draw_step, draw_tariff, with_crowded_offers }
 import ./samples {
   banded_camp, banded_mara, bands_ending, dates, four_for_three, low_season, mara, mara_json, march,
-  plain_camp, plain_room, tent, without_bands,
+  plain_camp, plain_room, tent, with_step, without_bands,
 }
 import ./tariff { ChildBand, FeeBand, Nights, Offer, Plan, Rate, Room, Season, Step, Tariff }
 
@@ -64,11 +64,6 @@ fn output_for(lodge: Tariff, options: Str = "") -> Output {
   })
 
   output
-}
-
-fn with_step(take lodge: Tariff, step: Step?) -> Tariff {
-  lodge.channel.round_to = step
-  lodge
 }
 
 fn expect_model_agrees(lodge: Tariff, options: Str, examples: Size) {

@@ -279,3 +279,6 @@ fn banded_night(tariff: Tariff, row: SheetRow, party: [Int]) -> Int {
 pub fn cells_of(line: Str) -> List<Text> {
   line.split_text("  ").filter(cell => not cell.is_blank()).map(cell => "{cell.trim()}")
 }
+
+// An amount as the report shows it.
+pub fn shown(cents: Int) -> Text { Money.units(cents).text().with_commas() }

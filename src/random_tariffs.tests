@@ -2,7 +2,7 @@
 import random { Rng }
 import time { Date }
 import ./money { Money }
-import ./samples { bands_ending, date }
+import ./samples { date, with_bands }
 import ./tariff {
   Channel, ChildBand, Dates, FeeBand, Offer, ParkFees, Percent, Plan, Rate, Room, Season, Step,
   Tariff,
@@ -155,14 +155,12 @@ pub fn draw_tariff(seed: u64) -> Tariff {
 
 // The same tariff, on a channel with one to five age bands. The last often ends at 17.
 pub fn draw_banded_tariff(seed: u64) -> Tariff {
-  var tariff = draw_tariff(seed), rng = random.new(~seed)
+  var rng = random.new(~seed)
   count = 1 + rng.below(5)
   var ends = draw_rising(edit rng, count, 0, 17)
   if rng.below(3) == 0 { ends[ends.size - 1] = 17 }
 
-  tariff.channel = Channel { age_bands: bands_ending(ends), plans: tariff.channel.plans }
-  for edit room in tariff.rooms { room.included_guests = none }
-  tariff
+  with_bands(draw_tariff(seed), ends)
 }
 
 // Gives the tariff two to four offers of one free night, which often save a stay the same. Their

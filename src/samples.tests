@@ -6,7 +6,7 @@ import ./money { Amount }
 import ./rate_sheet
 import ./tariff {
   AgeBand, AgeBands, Channel, ChildBand, Dates, FeeBand, Guests, Nights, Offer, ParkFees, Percent,
-  Plan, Rate, Room, Season, Tariff,
+  Plan, Rate, Room, Season, Step, Tariff,
 }
 import ./translation { Translation }
 
@@ -70,11 +70,28 @@ pub fn as_flat(prices: Prices) -> FlatPrices {
 
 pub fn bands_ending(ages: [Int]) -> AgeBands { ages.map(up_to_age => AgeBand { up_to_age }) }
 
+// The same tariff, on a channel whose age bands end at these ages.
+pub fn with_bands(take camp: Tariff, ends: [Int]) -> Tariff {
+  camp.channel = Channel { ..camp.channel, age_bands: bands_ending(ends), child_up_to_age: none }
+  for edit room in camp.rooms { room.included_guests = none }
+  camp
+}
+
+// The same tariff, on a channel whose room prices include one guest.
+pub fn without_bands(take camp: Tariff) -> Tariff {
+  camp.channel = Channel { ..camp.channel, age_bands: none, child_up_to_age: 11 }
+  for edit room in camp.rooms { room.included_guests = 1 }
+  camp
+}
+
+pub fn with_step(take camp: Tariff, step: Step?) -> Tariff {
+  camp.channel.round_to = step
+  camp
+}
+
 // The low season, on a channel with age bands. Each percent and fee follows its band's last age.
 pub fn banded_camp(ends: [Int], percents: [(Int, Percent)], fees: [(Int, Amount)]) -> Tariff {
-  var camp = low_season(minimum: 200)
-  camp.channel = Channel { age_bands: bands_ending(ends), plans: camp.channel.plans }
-  camp.rooms[0].included_guests = none
+  var camp = with_bands(low_season(minimum: 200), ends)
   camp.child_bands = percents.map(((up_to_age, percent)) => ChildBand { up_to_age, percent })
   camp.park_fees[0].children = fees.map(((up_to_age, fee)) => FeeBand { up_to_age, fee })
   camp
@@ -103,13 +120,6 @@ pub fn plain_camp(guests: Guests, longest: Nights) -> Tariff {
     rooms: [plain_room("Tent", guests, [("Low", 400)])],
     check_up_to_nights: longest,
   }
-}
-
-// The same tariff, on a channel whose room prices include one guest.
-pub fn without_bands(take camp: Tariff) -> Tariff {
-  camp.channel = Channel { ..camp.channel, age_bands: none, child_up_to_age: 11 }
-  for edit room in camp.rooms { room.included_guests = 1 }
-  camp
 }
 
 pub fn csv_for(camp: Tariff) -> Text {

@@ -1,4 +1,4 @@
-import ./samples { banded_mara, bands_ending, mara, mara_json, mara_with }
+import ./samples { banded_mara, mara, mara_json, mara_with, with_bands }
 
 fn refusal(before: Str, after: Str) -> Text {
   _ = mara_with(before, after) catch e { return e.message }
@@ -64,14 +64,7 @@ test "the checked stays have to reach every plan and offer" {
 }
 
 test "the second example is the first, with age bands" {
-  var tariff = mara()
-  tariff.channel = Channel {
-    age_bands: bands_ending([2, 8, 11, 15, 17]),
-    plans: tariff.channel.plans,
-  }
-
-  for edit room in tariff.rooms { room.included_guests = none }
-  expect banded_mara() == tariff
+  expect banded_mara() == with_bands(mara(), [2, 8, 11, 15, 17])
 }
 
 fn bands_refusal(ends: [Int]) -> Text {

@@ -1,7 +1,7 @@
 import ./model
 import ./random_tariffs { draw_banded_tariff, draw_tariff, with_slips }
 import ./samples {
-  csv_for, dates, four_for_three, low_season, mara, march, plain_camp, plain_room, tent,
+  csv_for, dates, four_for_three, low_season, mara, march, plain_camp, plain_room, tent, with_step,
   without_bands,
 }
 import ./tariff { Channel, ChildBand, Offer, Plan, Rate, Room }
@@ -126,8 +126,7 @@ test "a long closure between two seasons is warned of only if it reaches one" {
 
 test "any tariff with slips gets just the slow model's warnings" (seed: u64) {
   tariff = with_slips(each(draw_tariff(seed), draw_banded_tariff(seed)), seed)
-  without_step = Tariff { ..tariff, channel: Channel { ..tariff.channel, round_to: none } }
-  unrounded = model.read_sheet(tariff, csv_for(without_step))
+  unrounded = model.read_sheet(tariff, csv_for(with_step(tariff, none)))
   sheet = model.read_sheet(tariff, csv_for(tariff))
   expect lines(tariff) == warning_lines(tariff, unrounded, sheet)
 }

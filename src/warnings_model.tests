@@ -1,9 +1,6 @@
 // A slow model of the report's warnings. It tries every age, date and stay.
-import ./model { SheetRow }
-import ./money { Money }
+import ./model { SheetRow, shown }
 import ./tariff { Offer, Room, Season, Tariff }
-
-fn shown(cents: Int) -> Text { Money.units(cents).text().with_commas() }
 
 fn minimum_line(tariff: Tariff, room: Room, season: Season) -> Text? {
   days = model.open_days(tariff, room).filter(day => model.has_date(season.dates, day.date))

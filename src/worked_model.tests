@@ -1,7 +1,6 @@
 // Reads the report's worked examples back, and checks every line against the slow model.
 import time { Date }
-import ./model { Day, SheetRow, cells_of }
-import ./money { Money }
+import ./model { Day, SheetRow, cells_of, shown }
 import ./samples { date }
 import ./tariff { Room, Tariff }
 
@@ -159,7 +158,7 @@ pub fn expect_worked(
 ) {
   sold_on = tariff.channel.plans[plan]
   [title, booking] = heading.lines() else panic("a heading has two lines")
-  amount = Money.units(gap.abs()).text().with_commas()
+  amount = shown(gap.abs())
   side = if gap < 0 { "under" } else { "over" }
   expect title == "{room.name}, {sold_on.name}: the channel is {amount} {side} the lodge"
 
