@@ -25,6 +25,15 @@ test "a bad tariff leaves the old rates alone" with scenarios {
   })
 }
 
+test "seasons that overlap are refused, and no file is written" with scenarios {
+  with_tool(() => {
+    write_file("mara.json", mara_json().replace("2027-03-31", "2027-04-01"))
+    expect run_command("mara.json --out new.csv")
+      == refusal(1, `in the tariff, 2027-04-01 is in both "Mid" and "Green"`)
+    expect read_file("new.csv") is none
+  })
+}
+
 test "files that can't be used are reported" with scenarios {
   with_tool(() => {
     expect run_command("x --out rates.csv") == refusal(2, `"x": no such file or folder`)
@@ -32,6 +41,7 @@ test "files that can't be used are reported" with scenarios {
       == refusal(2, "--out would overwrite the tariff")
     expect run_command("mara.json --out x/rates.csv")
       == refusal(3, `couldn't write the rate plans: "x/rates.csv": no such file or folder`)
+    expect read_file("mara.json") == mara_json() and read_file("x/rates.csv") is none
   })
 }
 

@@ -9,6 +9,7 @@ test "the example is read, with its defaults" {
   tariff = mara()
   expect tariff.rooms[0].rates.get("Mid")?.single_supplement == 110
   expect tariff.offers[0].repeats
+  expect mara_with(",\n  \"check_up_to_nights\": 10", "").check_up_to_nights == 14
 }
 
 test "a value that is out of range is refused, with its place" {

@@ -97,3 +97,80 @@ test "of offers that also cover as many nights, a stay gets the earlier" with sc
     """
   expect four_night_prices(tried, output) == [(1, 1, 400), (2, 4, 266.67), (5, 5, 400)]
 }
+
+test "an offer that doesn't repeat gives one free night in eight" with scenarios {
+  var lodge = offer_camp([Offer { ..four_for_three([march(1, 8)]), repeats: false }], longest: 14)
+  lodge.seasons[0].dates = [march(1, 8)]
+  lodge.park_fees[0].adult = 100
+  output = output_for(lodge)
+  expect output.report() == """
+    Mara Camp, in USD with park fees included
+    Checked stays of up to 14 nights, from every open date:
+      Tent: 1 party on each of 36 stays
+
+    Room  Plan         Result       Quotes  Matching  Mean gap  Most under  Most over
+    Tent  Standard     exact            21        21      0.00           -          -
+    Tent  Four nights  approximate      15         0     80.00      133.36     133.32
+
+    Largest differences
+
+    1. Tent, Four nights: the channel is 133.36 under the lodge
+       1 adult, 8 nights from 2027-03-01
+
+       Lodge    2027-03-01  1 adult                      8 × 400.00  3,200.00
+                            park fees                    8 × 100.00    800.00
+                            Stay 4, pay 3: 1 free night               -400.00
+                            total                                    3,600.00
+       Channel  2027-03-01  room for 1 adult             8 × 433.33  3,466.64
+                            total                                    3,466.64
+
+    2. Tent, Four nights: the channel is 133.32 over the lodge
+       1 adult, 4 nights from 2027-03-01 or 4 other dates
+
+       Lodge    2027-03-01  1 adult                      4 × 400.00  1,600.00
+                            park fees                    4 × 100.00    400.00
+                            Stay 4, pay 3: 1 free night               -400.00
+                            total                                    1,600.00
+       Channel  2027-03-01  room for 1 adult             4 × 433.33  1,733.32
+                            total                                    1,733.32
+    """
+  expect output.rows() == [
+    "Tent,Standard,1,2027-03-01,2027-03-08,USD,500.00,100.00",
+    "Tent,Four nights,4,2027-03-01,2027-03-08,USD,433.33,100.00",
+  ]
+}
+
+test "of twin offers, a worked example names the first" with scenarios {
+  var lodge = plain_camp(1, longest: 4)
+  lodge.seasons[0].dates = [march(1, 4)]
+  lodge.park_fees[0].adult = 100
+  lodge.offers =
+    ["Residents", "Fly-in"].map(name => Offer { name, stay: 3, pay: 2, dates: [march(1, 4)] })
+  lodge.channel.plans.push(Plan { name: "Three nights", min_stay: 3 })
+  output = output_for(lodge, "-n 1")
+  expect output.report() == """
+    Mara Camp, in USD with park fees included
+    Checked stays of up to 4 nights, from every open date:
+      Tent: 1 party on each of 10 stays
+
+    Room  Plan          Result       Quotes  Matching  Mean gap  Most under  Most over
+    Tent  Standard      exact             7         7      0.00           -          -
+    Tent  Three nights  approximate       3         0     44.45      133.32       0.01
+
+    Largest differences
+
+    1. Tent, Three nights: the channel is 133.32 under the lodge
+       1 adult, 4 nights from 2027-03-01
+
+       Lodge    2027-03-01  1 adult                  4 × 400.00  1,600.00
+                            park fees                4 × 100.00    400.00
+                            Residents: 1 free night               -400.00
+                            total                                1,600.00
+       Channel  2027-03-01  room for 1 adult         4 × 366.67  1,466.68
+                            total                                1,466.68
+    """
+  expect output.rows() == [
+    "Tent,Standard,1,2027-03-01,2027-03-04,USD,500.00,100.00",
+    "Tent,Three nights,3,2027-03-01,2027-03-04,USD,366.67,100.00",
+  ]
+}

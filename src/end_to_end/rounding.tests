@@ -131,6 +131,44 @@ test "a charge is rounded up if the nearest multiple is below a park fee" with s
     .ends_with(",USD,400.00,800.00,0.00,400.00\n")
 }
 
+test "a minimum and a child's fee are both rounded up, and the report shows it" with scenarios {
+  var lodge = with_step(banded_camp([17], percents: [(17, 0)], fees: [(17, 42)]), 5)
+  lodge.rooms[0].rates["Low"] = Rate { sharing: 301, single_supplement: 81, minimum: 381 }
+  output = output_for(lodge, "-n 3")
+  expect output.report() == """
+    Mara Camp, in USD with park fees included
+    Checked stays of up to 4 nights, from every open date:
+      Tent: 3 parties on each of 18 stays
+
+    Room  Plan      Result       Quotes  Matching  Mean gap  Most under  Most over
+    Tent  Standard  approximate      54         0      8.15        8.00      24.00
+
+    Largest differences
+
+    1. Tent, Standard: the channel is 24.00 over the lodge
+       1 adult and 1 child (aged 17), 4 nights from 2027-03-01 or 2 other dates
+
+       Lodge    2027-03-01  1 adult               4 × 301.00  1,204.00
+                            single supplement      4 × 81.00    324.00
+                            child aged 17           4 × 0.00      0.00
+                            park fees             4 × 142.00    568.00
+                            total                             2,096.00
+       Channel  2027-03-01  room for 1 adult      4 × 485.00  1,940.00
+                            1 child aged 0 to 17   4 × 45.00    180.00
+                            total                             2,120.00
+
+    2. Tent, Standard: the channel is 8.00 under the lodge
+       2 adults, 4 nights from 2027-03-01 or 2 other dates
+
+       Lodge    2027-03-01  2 adults           4 × 602.00  2,408.00
+                            park fees          4 × 200.00    800.00
+                            total                          3,208.00
+       Channel  2027-03-01  room for 2 adults  4 × 800.00  3,200.00
+                            total                          3,200.00
+    """
+  expect output.rows() == ["Tent,Standard,1,2027-03-01,2027-03-06,USD,485.00,800.00,45.00"]
+}
+
 test "a bad step is refused by name" with scenarios {
   (step, message) = each(
     ("0", `"channel.round_to": must be 0.01 to 1000`),
