@@ -38,7 +38,8 @@ pub fn Checks.of(tariff: Tariff, room: Room) -> Checks {
   }
 }
 
-// A stay that's too short for every plan has no quote on the channel, so it isn't checked.
+// Stays of every length are listed, but one that's too short for every plan has no quote on the
+// channel. Only the others are checked stays.
 pub fn Checks.can_sell(self, stays: Stays) -> Bool {
   stays.terms.size >= @tariff.channel.plans[0].min_stay
 }
@@ -49,12 +50,6 @@ pub spec fn Checks.booking(self, party: Int, stays: Int) -> Booking? {
   group = try @stays.get(stays)
   arrival = group.arrivals.first.day_number()
   Booking { party: weighted.party, arrival, nights: group.terms.size }
-}
-
-// The stay is checked, and long enough for some plan.
-pub spec fn Checks.is_sold(self, booking: Booking) -> Bool {
-  stated.is_checked(@tariff, @room, booking)
-    and @tariff.channel.plans.any(plan => plan.min_stay <= booking.nights)
 }
 
 // The party's night at the lodge, with only the offers that it helps to earn.

@@ -1,4 +1,4 @@
-// Lists the stays that a room is checked with.
+// Lists a room's open stays. The checked stays are those of them that are long enough for a plan.
 part proofs/stays
 
 import time { Date }

@@ -12,7 +12,7 @@ spec fn Checks.stated_stay(self, booking: Booking) -> [LodgeNight] {
 pub proof fn totals_are_kept(checks: Checks, booking: Booking) {
   spec offers = checks.tariff.offers
 
-  require checks.is_sold(booking)
+  require stated.is_checked(checks.tariff, checks.room, booking)
 
   claim stated.lodge_quote(checks.tariff, checks.room, booking)
     == stated.lodge_total(offers, booking.days().map(day => checks.night_for(booking.party, day)))
@@ -42,7 +42,7 @@ proof fn savings_are_kept(checks: Checks, booking: Booking, count: Size) {
   spec ours = checks.stay_for(booking)
   spec theirs = checks.stated_stay(booking)
 
-  require checks.is_sold(booking) and count <= offers.size
+  require stated.is_checked(checks.tariff, checks.room, booking) and count <= offers.size
 
   claim stated.best_saving(offers[..count], ours) == stated.best_saving(offers[..count], theirs)
 

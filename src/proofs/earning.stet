@@ -26,16 +26,10 @@ spec fn is_open_for(tariff: Tariff, arrival: Int, nights: Int) -> Bool {
     and every day in arrival..arrival + nights { stated.is_open(tariff, day) }
 }
 
-spec fn is_checked(tariff: Tariff, arrival: Int, nights: Int) -> Bool {
-  nights <= tariff.check_up_to_nights
-    and tariff.channel.plans.any(plan => plan.min_stay <= nights)
-    and every day in arrival..arrival + nights { stated.is_open(tariff, day) }
-}
-
 spec fn is_longest(tariff: Tariff, arrival: Int, length: Int) -> Bool {
   opaque
-  (length == 0 or is_checked(tariff, arrival, length)) and every nights: Int {
-    if is_checked(tariff, arrival, nights) { nights <= length }
+  (length == 0 or stated.is_checked_stay(tariff, arrival, length)) and every nights: Int {
+    if stated.is_checked_stay(tariff, arrival, nights) { nights <= length }
   }
 }
 

@@ -1,6 +1,6 @@
 part of fit
 
-// The night's full price, or less if one of the offers runs then.
+// The night's full price, or less if it helps to earn one of the offers.
 spec fn is_spread(cost: NightCost, price: Money, offer_count: Int) -> Bool {
   full = max(cost.rate.units, cost.minimum.units) + cost.park_fees.units
   price.units == full or price.units < full and cost.offers.any(offer => offer < offer_count)

@@ -158,7 +158,9 @@ proof fn like_days_cost_alike(checks: Checks, party: Party, day: Int, other: Int
 }
 
 proof fn lodge_quotes_are_alike(checks: Checks, listed: Booking, booking: Booking) {
-  require stands_for(checks, listed, booking) and checks.is_sold(listed) and checks.is_sold(booking)
+  require stands_for(checks, listed, booking)
+    and stated.is_checked(checks.tariff, checks.room, listed)
+    and stated.is_checked(checks.tariff, checks.room, booking)
 
   spec tariff = checks.tariff
   spec room = checks.room
@@ -223,7 +225,7 @@ proof fn one_stands_for(checks: Checks, booking: Booking) {
 }
 
 proof fn listed_stand_for_all(checks: Checks, plans: [RatePlan], tallies: [Tally]) {
-  require tallies.size == plans.size and are_plans_of(checks, plans)
+  require tallies.size == plans.size
   require every rate_plan in plans { rate_plan.goes_by_terms(checks.calendar.nights) }
   require every stays in 0..checks.stays.size {
     every party in 0..checks.parties.size { have_seen(checks, plans, tallies, party, stays) }
@@ -259,7 +261,7 @@ proof fn stands_in(
   listed: Booking,
   booking: Booking,
 ) {
-  require tallies.size == plans.size and are_plans_of(checks, plans)
+  require tallies.size == plans.size
   require every rate_plan in plans { rate_plan.goes_by_terms(checks.calendar.nights) }
   require stated.is_checked(checks.tariff, checks.room, listed)
     and stated.is_checked(checks.tariff, checks.room, booking)
@@ -267,8 +269,7 @@ proof fn stands_in(
   require allow_for(checks, plans, tallies, listed)
   claim allow_for(checks, plans, tallies, booking)
 
-  judged_are_sold(checks, plans, booking)
-  if checks.is_sold(booking) { lodge_quotes_are_alike(checks, listed, booking) }
+  lodge_quotes_are_alike(checks, listed, booking)
   prove every plan in 0..plans.size {
     stated.channel_quote(checks.tariff, checks.room, plans[plan].rows, listed)
       == stated.channel_quote(checks.tariff, checks.room, plans[plan].rows, booking)

@@ -87,10 +87,12 @@ spec fn are_nightly(plans: [RatePlan], arrival: Int, nights: Int, nightly: [List
     }
 }
 
+// A listed stay is checked if it's long enough for some plan.
 proof fn listed_are_checked(checks: Checks, party: Int, stays: Int) {
   require 0 <= party < checks.parties.size and 0 <= stays < checks.stays.size
   claim checks.booking(party, stays) is some(booking)
     and stated.is_checked(checks.tariff, checks.room, booking)
+      == checks.tariff.channel.plans.any(plan => plan.min_stay <= booking.nights)
 
   group = checks.stays[stays]
   prove group.are_among(checks.calendar.nights, checks.tariff.check_up_to_nights)
@@ -104,21 +106,12 @@ proof fn listed_are_checked(checks: Checks, party: Int, stays: Int) {
   }
 }
 
-proof fn judged_are_sold(checks: Checks, plans: [RatePlan], booking: Booking) {
-  require are_plans_of(checks, plans)
-  claim every plan in 0..plans.size {
-    if stated.is_judged(checks.tariff, checks.room, plans, plan, booking) {
-      checks.is_sold(booking)
-    }
-  }
-}
-
 proof fn lodge_asks_as_stated(checks: Checks, costs: [NightCost], party: Int, stays: Int) {
   require 0 <= party < checks.parties.size and 0 <= stays < checks.stays.size
   require checks.are_costs_for(checks.parties[party].party, costs)
   claim checks.booking(party, stays) is some(booking)
     and every terms in checks.stays[stays].terms { terms < costs.size }
-    and (not checks.is_sold(booking)
+    and (not stated.is_checked(checks.tariff, checks.room, booking)
       or stated.lodge_quote(checks.tariff, checks.room, booking) == stated.lodge_total(
         checks.tariff.offers,
         checks.stays[stays].terms
@@ -134,7 +127,8 @@ proof fn lodge_asks_as_stated(checks: Checks, costs: [NightCost], party: Int, st
       and costs[terms].as_stated(checks.tariff.offers.size) == checks.night_for(guests, first + at)
   }
 
-  if checks.booking(party, stays) is some(booking) and checks.is_sold(booking) {
+  if checks.booking(party, stays) is some(booking)
+      and stated.is_checked(checks.tariff, checks.room, booking) {
     totals_are_kept(checks, booking)
   }
 }
@@ -183,7 +177,6 @@ proof fn quotes_are_those_judged(
   claim checks.booking(party, stays) is some(booking)
     and every quote in quotes {
       stated.is_judged(checks.tariff, checks.room, plans, quote.0, booking)
-        and checks.is_sold(booking)
         and quote.1.units
           == stated.channel_quote(checks.tariff, checks.room, plans[quote.0].rows, booking)
     }

@@ -43,7 +43,10 @@ pub spec fn party_rate(bands: [ChildBand], rate: Rate, party: Party) -> Int {
     + if full_payers == 1 { rate.single_supplement.units } else { 0 }
 }
 
-// One party's night at the lodge. `offers` says whether each of the tariff's offers runs then.
+// One party's night at the lodge. `offers` says whether it counts toward each of the tariff's
+// offers. `lodge_night` counts it if it's within the offer's dates, and `Checks.night_for` only if
+// it also helps to earn the offer. `totals_are_kept` proves that both give a checked stay one
+// total.
 pub spec data LodgeNight { rate: Int, minimum: Int, park_fees: Int, offers: List<Bool> }
 
 pub spec fn LodgeNight.is_within(self, offer: Int) -> Bool { @offers.get(offer) == true }

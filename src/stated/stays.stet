@@ -10,17 +10,22 @@ pub spec data Booking { party: Party, arrival: Int, nights: Int }
 
 pub spec fn Booking.days(self) -> [Int] { range_list(@arrival, @arrival + @nights) }
 
-pub spec fn is_checked(tariff: Tariff, room: Room, booking: Booking) -> Bool {
-  fits(room, booking.party)
-    and 1 <= booking.nights <= tariff.check_up_to_nights
-    and every day in booking.arrival..booking.arrival + booking.nights { is_open(tariff, day) }
-}
-
-// The stay from the day `arrival` is checked, and has enough nights within the offer's dates.
-pub spec fn earns(tariff: Tariff, offer: Offer, arrival: Int, nights: Int) -> Bool {
+// The stay from the day `arrival` is open throughout, long enough for some plan, and no longer than
+// `check_up_to_nights`.
+pub spec fn is_checked_stay(tariff: Tariff, arrival: Int, nights: Int) -> Bool {
   nights <= tariff.check_up_to_nights
     and tariff.channel.plans.any(plan => plan.min_stay <= nights)
     and every day in arrival..arrival + nights { is_open(tariff, day) }
+}
+
+// It's a checked stay, by a party that fits the room.
+pub spec fn is_checked(tariff: Tariff, room: Room, booking: Booking) -> Bool {
+  fits(room, booking.party) and is_checked_stay(tariff, booking.arrival, booking.nights)
+}
+
+// It's a checked stay, with enough nights within the offer's dates.
+pub spec fn earns(tariff: Tariff, offer: Offer, arrival: Int, nights: Int) -> Bool {
+  is_checked_stay(tariff, arrival, nights)
     and range_list(arrival, arrival + nights).count(day => includes(offer.dates, day)) >= offer.stay
 }
 
