@@ -25,12 +25,7 @@ pub spec fn are_within_bounds(prices: Prices, checks: Checks, terms: Int) -> Boo
     if night.terms == terms {
       stated.covers_costs(checks.tariff, checks.room, prices, night.date.day_number())
         and stated.are_each_enough(checks.tariff, checks.room, prices, night.date.day_number())
-        and stated.is_no_dearer_than_needed(
-          checks.tariff,
-          checks.room,
-          prices,
-          night.date.day_number(),
-        )
+        and stated.are_fair(checks.tariff, checks.room, prices, night.date.day_number())
     }
   }
 }
@@ -74,7 +69,7 @@ fn flat_prices(checks: Checks, stays: [Stays], counting: Counting) -> List<Price
         day = night.date.day_number()
         stated.covers_costs(checks.tariff, checks.room, :flat(prices), day)
           and stated.are_each_enough(checks.tariff, checks.room, :flat(prices), day)
-          and stated.is_flat_no_dearer(checks.tariff, checks.room, counting, prices, day)
+          and stated.are_flat_prices_fair(checks.tariff, checks.room, counting, prices, day)
       }
     } by {
       safe_prices_cover_costs(checks, terms, counting, prices, night.date.day_number())
@@ -117,7 +112,7 @@ fn banded_prices(checks: Checks, stays: [Stays], bands: AgeBands) -> List<Prices
         day = night.date.day_number()
         stated.covers_costs(checks.tariff, checks.room, :banded(prices), day)
           and stated.are_each_enough(checks.tariff, checks.room, :banded(prices), day)
-          and stated.is_banded_no_dearer(checks.tariff, checks.room, bands, prices, day)
+          and stated.are_banded_prices_fair(checks.tariff, checks.room, bands, prices, day)
       }
     } by {
       banded_are_within_bounds(checks, bands, prices, night)

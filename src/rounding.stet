@@ -1,4 +1,4 @@
-// Rounds a night's fitted prices to the channel's step, each on its own.
+// Rounds a plan's fitted prices to the channel's step, each on its own.
 part proofs/rounding
 
 import ./banded { BandedPrices, ages_in, lowest_charge, lowest_room_price, most_adults }
@@ -12,8 +12,39 @@ import ./parties { Party }
 import ./stated { Column }
 import ./tariff { AgeBands, Guests, Room, Step, Tariff, adult_age }
 
+// Both lists have prices for each of the calendar's terms.
+pub spec fn are_all_written_for(checks: Checks, fitted: [Prices], written: [Prices]) -> Bool {
+  fitted.size == checks.calendar.terms.size
+    and written.size == fitted.size
+    and every night in checks.calendar.nights {
+      day = night.date.day_number()
+      stated.are_written_for(
+        checks.tariff,
+        checks.room,
+        fitted[night.terms],
+        written[night.terms],
+        day,
+      )
+    }
+}
+
+// If the channel has no step, the prices are written as they were fitted.
+pub fn prices_to_write(checks: Checks, fitted: [Prices]) -> List<Prices> {
+  proved require fitted.size == checks.calendar.terms.size
+  proved require every at, prices in fitted { fit.are_within_bounds(prices, checks, at) }
+  claim are_all_written_for(checks, fitted, result)
+
+  step = checks.tariff.channel.round_to else return fitted
+  List.filled_by(fitted.size, at => {
+    lowest = lowest_prices(checks, checks.calendar.terms[at])
+    prices = rounded(fitted[at], lowest, step)
+    proof rounding_is_as_stated(checks, at, fitted[at], lowest, step, prices)
+    prices
+  })
+}
+
 // Returns the floor of each price, which is the minimum and park fees that it has to cover.
-pub fn lowest_prices(checks: Checks, terms: Terms) -> Prices {
+fn lowest_prices(checks: Checks, terms: Terms) -> Prices {
   claim every day: Int {
     if terms.apply_on(checks.tariff, checks.room, day) { are_floors(checks, result, day) }
   }
@@ -39,7 +70,7 @@ pub fn lowest_prices(checks: Checks, terms: Terms) -> Prices {
   lowest
 }
 
-pub fn rounded(fitted: Prices, lowest: Prices, step: Step) -> Prices {
+fn rounded(fitted: Prices, lowest: Prices, step: Step) -> Prices {
   claim are_rounded_above(fitted, lowest, step, result)
 
   match (fitted, lowest) {

@@ -19,23 +19,26 @@ pub fn Row.overlaps(self, other: Row) -> Bool {
   @covers(start) and other.covers(start)
 }
 
+// An open date is in exactly one row, and any other date is in none. Each night keeps its own
+// prices.
+pub spec fn are_joined(nights: [Night], prices: [Prices], rows: [Row]) -> Bool {
+  every day: Int {
+    rows.count(row => is_in_row(row, day)) == if has_day(nights, day) { 1 } else { 0 }
+  }
+    and every night in nights {
+      every row in rows {
+        if is_in_row(row, night.date.day_number()) { row.prices == prices.get(night.terms) }
+      }
+    }
+}
+
 // `prices` has an entry for each of the calendar's terms.
 pub fn join(nights: [Night], prices: [Prices]) -> List<Row> {
   require every at in 1..nights.size {
     nights[at - 1].date.day_number() < nights[at].date.day_number()
   }
 
-  // An open date is in exactly one row, and any other date is in none.
-  claim every day: Int {
-    result.count(row => is_in_row(row, day)) == if has_day(nights, day) { 1 } else { 0 }
-  }
-
-  // Each night keeps its own prices.
-  claim every night in nights {
-    every row in result {
-      if is_in_row(row, night.date.day_number()) { row.prices == prices.get(night.terms) }
-    }
-  }
+  claim are_joined(nights, prices, result)
 
   var rows = List<Row>()
   for at, night in nights {

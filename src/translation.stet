@@ -27,11 +27,7 @@ pub type Translation {
   }
 
   claim every rate_plan in @plans {
-    stated.never_overprices(@checks.tariff, @checks.room, rate_plan.rows)
-  }
-
-  claim every rate_plan in @plans {
-    stated.keeps_unrounded_prices(@checks.tariff, @checks.room, rate_plan)
+    stated.are_fairly_priced(@checks.tariff, @checks.room, rate_plan.unrounded, rate_plan.rows)
   }
 
   claim @tallies.size == @plans.size

@@ -156,7 +156,7 @@ proof fn banded_are_within_bounds(
   spec day = night.date.day_number()
   claim stated.covers_costs(checks.tariff, checks.room, :banded(prices), day)
   claim stated.are_each_enough(checks.tariff, checks.room, :banded(prices), day)
-  claim stated.is_banded_no_dearer(checks.tariff, checks.room, bands, prices, day)
+  claim stated.are_banded_prices_fair(checks.tariff, checks.room, bands, prices, day)
 
   terms = checks.calendar.terms[night.terms]
   safe_bands_cover_costs(checks, terms, bands, prices, day)

@@ -6,7 +6,7 @@ spec fn is_floor(checks: Checks, column: Column, floor: Int, day: Int) -> Bool {
   }
 }
 
-pub spec fn are_floors(checks: Checks, lowest: Prices, day: Int) -> Bool {
+spec fn are_floors(checks: Checks, lowest: Prices, day: Int) -> Bool {
   opaque
   every column: Column {
     if stated.cents_in(lowest, column) is some(floor) { is_floor(checks, column, floor, day) }
@@ -67,7 +67,7 @@ spec fn is_rounded_above(before: Int, floor: Int, step: Step, after: Int) -> Boo
       and after == if nearest >= floor { nearest } else { nearest + step.units }
 }
 
-pub spec fn are_rounded_above(fitted: Prices, lowest: Prices, step: Step, written: Prices) -> Bool {
+spec fn are_rounded_above(fitted: Prices, lowest: Prices, step: Step, written: Prices) -> Bool {
   opaque
   every column: Column {
     match (
@@ -82,30 +82,50 @@ pub spec fn are_rounded_above(fitted: Prices, lowest: Prices, step: Step, writte
   }
 }
 
-pub proof fn rounding_keeps_the_rules(
+// `terms` is a position in the calendar's terms.
+proof fn rounding_is_as_stated(
   checks: Checks,
-  terms: Terms,
+  terms: Size,
   fitted: Prices,
   lowest: Prices,
   step: Step,
+  written: Prices,
+) {
+  require checks.tariff.channel.round_to == step and fit.are_within_bounds(fitted, checks, terms)
+  require are_rounded_above(fitted, lowest, step, written)
+  require every night in checks.calendar.nights {
+    if night.terms == terms { are_floors(checks, lowest, night.date.day_number()) }
+  }
+
+  claim every night in checks.calendar.nights {
+    if night.terms == terms {
+      stated.are_written_for(checks.tariff, checks.room, fitted, written, night.date.day_number())
+    }
+  } by {
+    day = night.date.day_number()
+    prove stated.are_each_enough(checks.tariff, checks.room, fitted, day)
+    prove stated.are_rounded(checks.tariff, checks.room, step, fitted, written, day)
+  }
+}
+
+pub proof fn written_prices_cover_costs(
+  checks: Checks,
+  terms: Terms,
+  fitted: Prices,
   written: Prices,
   day: Int,
 ) {
   spec tariff = checks.tariff
   spec room = checks.room
 
-  require tariff.channel.round_to == step and terms.apply_on(tariff, room, day)
-  require stated.are_each_enough(tariff, room, fitted, day)
-  require stated.is_no_dearer_than_needed(tariff, room, fitted, day)
-  require are_floors(checks, lowest, day) and are_rounded_above(fitted, lowest, step, written)
+  require terms.apply_on(tariff, room, day)
+  require stated.are_written_for(tariff, room, fitted, written, day)
 
   claim stated.covers_costs(tariff, room, written, day)
   claim stated.are_each_enough(tariff, room, written, day)
-  claim stated.is_fairly_priced(tariff, room, written, day)
-  claim stated.are_written_for(tariff, room, fitted, written, day)
 
   prove stated.are_each_enough(tariff, room, written, day)
-  prove stated.are_rounded(tariff, room, step, fitted, written, day)
+  prove stated.are_fair(tariff, room, fitted, day)
   prove every column: Column {
     (stated.cents_in(written, column) is none) == (stated.cents_in(fitted, column) is none)
   }
@@ -176,11 +196,13 @@ pub proof fn free_bands_stay_free(
   tariff: Tariff,
   room: Room,
   bands: AgeBands,
+  fitted: Prices,
   written: Prices,
   band: Size,
   day: Int,
 ) {
-  require tariff.channel.age_bands == bands and stated.is_fairly_priced(tariff, room, written, day)
+  require tariff.channel.age_bands == bands
+    and stated.are_written_for(tariff, room, fitted, written, day)
   require band < bands.size and stated.is_free_band(tariff, room, bands, band, day)
   claim stated.cents_in(written, :band(band)) == 0
 }
@@ -191,6 +213,7 @@ pub proof fn adults_pay_as_asked_rounded(
   room: Room,
   bands: AgeBands,
   step: Step,
+  fitted: Prices,
   written: Prices,
   adults: Guests,
   day: Int,
@@ -199,7 +222,7 @@ pub proof fn adults_pay_as_asked_rounded(
   spec nearest = stated.nearest_multiple(asked.full_price(), step)
 
   require tariff.channel.age_bands == bands and tariff.channel.round_to == step
-  require stated.is_fairly_priced(tariff, room, written, day)
+  require stated.are_written_for(tariff, room, fitted, written, day)
   require adults <= room.max_adults and not stated.helps_earn_any(tariff, day)
   require stated.fees_on(tariff, day) is some(fees)
     and (adults == 1 or not stated.has_dear_teenager(fees.adult, fees.children, bands))

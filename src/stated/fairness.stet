@@ -45,7 +45,7 @@ pub spec fn is_room_price_needed(
 // The room costs what the lodge asks of the included adults. It's only less on a night that helps
 // to earn an offer, and only more if it has to be. Each extra charge has a floor, which covers a
 // park fee.
-pub spec fn is_flat_no_dearer(
+pub spec fn are_flat_prices_fair(
   tariff: Tariff,
   room: Room,
   counting: Counting,
@@ -158,7 +158,7 @@ pub spec fn is_free_band(
 }
 
 // There's a fair price for each number of adults that the channel can count, and for each band.
-pub spec fn is_banded_no_dearer(
+pub spec fn are_banded_prices_fair(
   tariff: Tariff,
   room: Room,
   bands: [AgeBand],
@@ -178,12 +178,12 @@ pub spec fn is_banded_no_dearer(
     }
 }
 
-pub spec fn is_no_dearer_than_needed(tariff: Tariff, room: Room, prices: Prices, day: Int) -> Bool {
+pub spec fn are_fair(tariff: Tariff, room: Room, prices: Prices, day: Int) -> Bool {
   match (scheme_for(tariff, room), prices) {
     (some(:flat(counting)), :flat(amounts)) =>
-      is_flat_no_dearer(tariff, room, counting, amounts, day)
+      are_flat_prices_fair(tariff, room, counting, amounts, day)
     (some(:banded(bands)), :banded(amounts)) =>
-      is_banded_no_dearer(tariff, room, bands, amounts, day)
+      are_banded_prices_fair(tariff, room, bands, amounts, day)
     else => false
   }
 }

@@ -36,25 +36,7 @@ pub spec fn are_rounded(
   }
 }
 
-// With a step, the prices are the rounding of some that are between their floor and their ceiling.
-pub spec fn is_fairly_priced(tariff: Tariff, room: Room, prices: Prices, day: Int) -> Bool {
-  step = tariff.channel.round_to else return is_no_dearer_than_needed(tariff, room, prices, day)
-  any fitted: Prices {
-    are_each_enough(tariff, room, fitted, day)
-      and is_no_dearer_than_needed(tariff, room, fitted, day)
-      and are_rounded(tariff, room, step, fitted, prices, day)
-  }
-}
-
-pub spec fn never_overprices(tariff: Tariff, room: Room, rows: [Row]) -> Bool {
-  every row in rows {
-    every day: Int {
-      if is_in_row(row, day) { is_fairly_priced(tariff, room, row.prices, day) }
-    }
-  }
-}
-
-// `fitted` are between their floor and their ceiling, and `written` are the same but for rounding.
+// `fitted` are enough and are fair, and `written` are the same but for rounding.
 pub spec fn are_written_for(
   tariff: Tariff,
   room: Room,
@@ -64,7 +46,7 @@ pub spec fn are_written_for(
 ) -> Bool {
   opaque
   are_each_enough(tariff, room, fitted, day)
-    and is_no_dearer_than_needed(tariff, room, fitted, day)
+    and are_fair(tariff, room, fitted, day)
     and if tariff.channel.round_to is some(step) {
       are_rounded(tariff, room, step, fitted, written, day)
     } else {
@@ -72,11 +54,11 @@ pub spec fn are_written_for(
     }
 }
 
-// Each open date has one unrounded row, whose prices are those that its written ones came from.
-pub spec fn keeps_unrounded_prices(tariff: Tariff, room: Room, rate_plan: RatePlan) -> Bool {
+// Each open date has one unrounded row. Its prices are fair, and the written ones come from them.
+pub spec fn are_fairly_priced(tariff: Tariff, room: Room, unrounded: [Row], rows: [Row]) -> Bool {
   opaque
-  prices_each_date_once(tariff, rate_plan.unrounded) and every before in rate_plan.unrounded {
-    every row in rate_plan.rows {
+  prices_each_date_once(tariff, unrounded) and every before in unrounded {
+    every row in rows {
       every day: Int {
         if is_in_row(before, day) and is_in_row(row, day) {
           are_written_for(tariff, room, before.prices, row.prices, day)
