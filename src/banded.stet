@@ -73,7 +73,7 @@ pub fn lowest_room_price(terms: Terms, bands: AgeBands, room: Room, counted: Gue
   claim is_lowest_for_adults(terms, bands, room, counted, result)
 
   adults = min(counted, room.max_adults)
-  teenager_fee = highest_fee(terms, youngest_adult(bands), adult_age)
+  teenager_fee = terms.highest_fee(youngest_adult(bands), adult_age)
   fees = terms.adult_fee
     + max(teenager_fee, terms.adult_fee) * (adults - 1)
     + teenager_fee * (counted - adults)
@@ -90,15 +90,5 @@ pub fn lowest_room_price(terms: Terms, bands: AgeBands, room: Room, counted: Gue
 }
 
 pub fn lowest_charge(terms: Terms, ages: Ages) -> Money {
-  highest_fee(terms, ages.youngest, ages.oldest + 1)
-}
-
-// Returns 0 if `from..to` has no age.
-fn highest_fee(terms: Terms, from: Int, to: Int) -> Money {
-  claim is_highest_fee(terms, from, to, result.units)
-
-  var highest: Money = 0
-  for age in from..to { highest = max(highest, terms.child_fee(age)) }
-
-  highest
+  terms.highest_fee(ages.youngest, ages.oldest + 1)
 }

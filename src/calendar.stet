@@ -1,7 +1,7 @@
 // Works out which nights the lodge is open, and what a room costs on each.
 import time { Date }
 import ./earning
-import ./money { Amount }
+import ./money { Amount, Money }
 import ./stated
 import ./tariff { BadTariff, ChildAge, Dates, FeeBand, Rate, Room, Tariff, is_among }
 
@@ -19,6 +19,20 @@ pub fn Terms.child_fee(self, age: ChildAge) -> Amount {
   claim result.units == stated.child_fee(@adult_fee, @child_fees, age)
 
   @child_fees.first_where(band => age <= band.up_to_age)?.fee else @adult_fee
+}
+
+// The highest fee of a child whose age is in `from..to`, or 0 if there's no such age.
+pub fn Terms.highest_fee(self, from: Int, to: Int) -> Money {
+  claim result.units == stated.highest_fee(@adult_fee, @child_fees, from, to)
+
+  var highest: Money = 0
+  for age in from..to {
+    invariant highest.units == stated.highest_fee(@adult_fee, @child_fees, from, age)
+
+    highest = max(highest, @child_fee(age))
+  }
+
+  highest
 }
 
 // These are the tariff's own rate and park fees for the date, and the offers that it helps to earn.

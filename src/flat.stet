@@ -66,17 +66,9 @@ pub fn lowest_safe_prices(terms: Terms, counting: Counting) -> FlatPrices {
     stated.highest_fee(terms.adult_fee, terms.child_fees, older, adult_age),
   )
 
-  var extra_adult: Money = terms.adult_fee, extra_child: Money = 0
-  for age in 0..adult_age {
-    invariant extra_child.units
-      == stated.highest_fee(terms.adult_fee, terms.child_fees, 0, min(age, older))
-
-    if age <= counting.child_up_to_age {
-      extra_child = max(extra_child, terms.child_fee(age))
-    } else {
-      extra_adult = max(extra_adult, terms.child_fee(age))
-    }
-  }
+  youngest_adult = counting.child_up_to_age + 1
+  extra_child = terms.highest_fee(0, youngest_adult)
+  extra_adult = max(terms.highest_fee(youngest_adult, adult_age), terms.adult_fee)
 
   // Every party has an adult, and anyone may take the other included places.
   highest = max(extra_adult, extra_child)

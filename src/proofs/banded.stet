@@ -51,12 +51,6 @@ pub spec fn is_lowest_for_adults(
       or price.units == costs(terms, Party { adults: counted }))
 }
 
-pub spec fn is_highest_fee(terms: Terms, from: Int, to: Int, cents: Int) -> Bool {
-  if to <= from { return cents == 0 }
-  every age in from..to { fee_at(terms, age) <= cents }
-    and any age in from..to { fee_at(terms, age) == cents }
-}
-
 // The party has at most `adults` adults, and none of its children pays more than `fee`.
 proof fn fees_are_at_most(terms: Terms, party: Party, adults: Int, fee: Int) {
   spec guests = party.adults + party.children.size
@@ -75,7 +69,8 @@ proof fn fees_are_at_most(terms: Terms, party: Party, adults: Int, fee: Int) {
 // Some party pays all the fees that the floor allows for. `fee` is a teenager's highest.
 proof fn someone_pays(terms: Terms, bands: AgeBands, room: Room, counted: Guests, fee: Int) {
   require counted <= most_adults(bands, room)
-  require is_highest_fee(terms, youngest_adult(bands), adult_age, fee)
+  require fee
+    == stated.highest_fee(terms.adult_fee, terms.child_fees, youngest_adult(bands), adult_age)
 
   spec most = min(counted, room.max_adults)
   spec adult_fee = terms.adult_fee.units

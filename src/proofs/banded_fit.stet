@@ -111,7 +111,7 @@ proof fn charge_suits_band(
   }
 
   require banded.is_safe_for_band(terms, bands, band, charge)
-  require banded.is_highest_fee(terms, ages.youngest, end, charge.units)
+  require charge.units == stated.highest_fee(terms.adult_fee, terms.child_fees, ages.youngest, end)
     or is_added(checks, ages, rooms, night, charge)
       and not cost_nothing(checks.tariff.child_bands, terms, ages.youngest, end)
 

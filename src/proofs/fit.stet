@@ -56,22 +56,6 @@ pub proof fn safe_prices_cover_costs(
   } by {
     safe_prices_never_undersell(prices, terms, counting, party)
   }
-
-  older = counting.child_up_to_age + 1
-  covers_highest_fee(terms, 0, older, prices.extra_child.units)
-  covers_highest_fee(terms, older, adult_age, prices.extra_adult.units)
-}
-
-proof fn covers_highest_fee(terms: Terms, from: Int, to: Int, cents: Int) {
-  require cents >= 0
-  require every age in from..to {
-    cents >= stated.child_fee(terms.adult_fee, terms.child_fees, age)
-  }
-
-  claim cents >= stated.highest_fee(terms.adult_fee, terms.child_fees, from, to)
-  decreases to - from
-
-  if from < to { covers_highest_fee(terms, from, to - 1, cents) }
 }
 
 proof fn floor_is_needed(

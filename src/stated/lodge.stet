@@ -12,6 +12,8 @@ pub spec fn child_fee(adult: Amount, bands: [FeeBand], age: Int) -> Int {
 // The highest fee of a child whose age is in `from..to`, or 0 if there's no such age.
 pub spec fn highest_fee(adult: Amount, bands: [FeeBand], from: Int, to: Int) -> Int {
   decreases to - from
+  claim result >= 0 and every age in from..to { child_fee(adult, bands, age) <= result }
+  claim to <= from or any age in from..to { child_fee(adult, bands, age) == result }
 
   if to <= from { return 0 }
   max(highest_fee(adult, bands, from, to - 1), child_fee(adult, bands, to - 1))
