@@ -4,14 +4,19 @@ part proofs/charges
 import ./flat { Extras, FlatPrices }
 import ./money { Money }
 import ./parties { Weight }
+import ./stated { Extra }
 
 // What one party ought to pay for the night.
 pub data Target { extras: Extras, price: Money, weight: Weight }
 
 // Some party pays a charge so many times that a cent less would put it below its target.
-pub spec fn is_needed(targets: [Target], prices: FlatPrices, adult: Int, child: Int) -> Bool {
+pub spec fn is_needed(targets: [Target], prices: FlatPrices, extra: Extra) -> Bool {
   any target in targets {
-    times = adult * target.extras.adults + child * target.extras.children
+    times = match extra {
+      :adult => target.extras.adults
+      :child => target.extras.children
+    }
+
     times > 0 and prices.cents_for(target.extras) - times < target.price.units
   }
 }
@@ -21,8 +26,8 @@ pub spec fn is_needed(targets: [Target], prices: FlatPrices, adult: Int, child: 
 pub fn fit(targets: [Target], lowest: FlatPrices) -> FlatPrices {
   claim result.room == lowest.room
   claim result.extra_adult >= lowest.extra_adult and result.extra_child >= lowest.extra_child
-  claim result.extra_adult == lowest.extra_adult or is_needed(targets, result, 1, 0)
-  claim result.extra_child == lowest.extra_child or is_needed(targets, result, 0, 1)
+  claim result.extra_adult == lowest.extra_adult or is_needed(targets, result, :adult)
+  claim result.extra_child == lowest.extra_child or is_needed(targets, result, :child)
 
   directions = directions_for(targets)
   var best = lowest, best_score = score(targets, lowest)
@@ -65,8 +70,8 @@ pub fn fit(targets: [Target], lowest: FlatPrices) -> FlatPrices {
   }
 
   // The last steps were of one cent, and none of them helped.
-  proof needed_if_uphill(targets, best, 1, 0)
-  proof needed_if_uphill(targets, best, 0, 1)
+  proof needed_if_uphill(targets, best, :adult)
+  proof needed_if_uphill(targets, best, :child)
   best
 }
 

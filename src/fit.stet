@@ -14,7 +14,7 @@ import ./flat {
 import ./lodge { NightCost }
 import ./money { Money }
 import ./parties { Party }
-import ./stated
+import ./stated { Extra }
 import ./stays { Stays }
 import ./tariff { AgeBands, ChildAge, ChildBand, Guests, Offer, adult_age }
 
@@ -82,8 +82,8 @@ fn flat_prices(checks: Checks, stays: [Stays], counting: Counting) -> List<Price
       // The room price is the included adults' own, or else a floor that some party needs.
       prove is_typical(checks, Party { adults: counting.included_guests }, night, rooms[at])
       floor_is_needed(checks, terms, counting, prices, night.date.day_number())
-      needed_by_a_party(checks, counting, targets, prices, night, true)
-      needed_by_a_party(checks, counting, targets, prices, night, false)
+      needed_by_a_party(checks, counting, targets, prices, night, :adult)
+      needed_by_a_party(checks, counting, targets, prices, night, :child)
     }
 
     fitted.push(:flat(prices))

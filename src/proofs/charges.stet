@@ -48,9 +48,11 @@ proof fn moving_shifts_distance(
   claim distance(targets, moved, 0, 0) == distance(targets, prices, adult, child)
 }
 
-proof fn needed_if_uphill(targets: [Target], prices: FlatPrices, adult: Int, child: Int) {
-  require adult == 1 and child == 0 or adult == 0 and child == 1
-  claim if distance(targets, prices, -adult, -child) > distance(targets, prices, 0, 0) {
-    is_needed(targets, prices, adult, child)
+proof fn needed_if_uphill(targets: [Target], prices: FlatPrices, extra: Extra) {
+  spec at_a_cent_less = match extra {
+    :adult => distance(targets, prices, -1, 0)
+    :child => distance(targets, prices, 0, -1)
   }
+
+  claim if at_a_cent_less > distance(targets, prices, 0, 0) { is_needed(targets, prices, extra) }
 }

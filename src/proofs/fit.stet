@@ -78,7 +78,7 @@ proof fn needed_by_a_party(
   targets: [Target],
   prices: FlatPrices,
   night: Night,
-  for_adults: Bool,
+  extra: Extra,
 ) {
   spec included = counting.included_guests
   spec oldest = counting.child_up_to_age
@@ -90,14 +90,14 @@ proof fn needed_by_a_party(
       and targets[at].extras.children == stated.extra_children(included, oldest, weighted.party)
   }
 
-  claim if is_needed(targets, prices, Int(for_adults), Int(not for_adults)) {
+  claim if is_needed(targets, prices, extra) {
     stated.is_charge_needed(
       checks.tariff,
       checks.room,
       counting,
       prices,
       night.date.day_number(),
-      for_adults,
+      extra,
     )
   }
 }

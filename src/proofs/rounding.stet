@@ -159,8 +159,8 @@ proof fn enough_flat_cover_costs(
   claim stated.covers_costs(checks.tariff, checks.room, :flat(prices), day)
 
   prove stated.is_enough(checks.tariff, checks.room, :room, prices.room.units, day)
-  prove stated.is_enough(checks.tariff, checks.room, :extra_adult, prices.extra_adult.units, day)
-  prove stated.is_enough(checks.tariff, checks.room, :extra_child, prices.extra_child.units, day)
+  prove stated.is_enough(checks.tariff, checks.room, :extra(:adult), prices.extra_adult.units, day)
+  prove stated.is_enough(checks.tariff, checks.room, :extra(:child), prices.extra_child.units, day)
 
   lowest = lowest_safe_prices(terms, counting)
   prove prices.room >= lowest.room

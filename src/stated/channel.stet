@@ -11,6 +11,9 @@ pub spec fn extra_adults(included: Int, oldest_child: Int, party: Party) -> Int 
   max(party.adults + party.children.count(age => age > oldest_child) - included, 0)
 }
 
+// Which of a flat channel's two extra guest charges is meant.
+pub spec type Extra = adult | child
+
 pub spec fn flat_night(prices: FlatPrices, included: Int, oldest_child: Int, party: Party) -> Int {
   prices.room.units
     + prices.extra_adult.units * extra_adults(included, oldest_child, party)
@@ -64,13 +67,13 @@ pub spec fn channel_night(scheme: Scheme, prices: Prices, party: Party) -> Int {
 }
 
 // One of a night's prices. `adults` has their number, and `band` has a position.
-pub spec type Column = room | extra_adult | extra_child | adults(Int) | band(Int)
+pub spec type Column = room | extra(Extra) | adults(Int) | band(Int)
 
 pub spec fn cents_in(prices: Prices, column: Column) -> Int? {
   match (prices, column) {
     (:flat(amounts), :room) => amounts.room.units
-    (:flat(amounts), :extra_adult) => amounts.extra_adult.units
-    (:flat(amounts), :extra_child) => amounts.extra_child.units
+    (:flat(amounts), :extra(:adult)) => amounts.extra_adult.units
+    (:flat(amounts), :extra(:child)) => amounts.extra_child.units
     (:banded(amounts), :adults(counted)) => amounts.adults.get(counted - 1)?.units
     (:banded(amounts), :band(band)) => amounts.children.get(band)?.units
     else => none

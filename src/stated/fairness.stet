@@ -8,15 +8,14 @@ pub spec fn is_charge_needed(
   counting: Counting,
   prices: FlatPrices,
   day: Int,
-  for_adults: Bool,
+  extra: Extra,
 ) -> Bool {
   included = counting.included_guests
   oldest = counting.child_up_to_age
   any party: Party {
-    times = if for_adults {
-      extra_adults(included, oldest, party)
-    } else {
-      extra_children(included, oldest, party)
+    times = match extra {
+      :adult => extra_adults(included, oldest, party)
+      :child => extra_children(included, oldest, party)
     }
 
     fits(room, party)
@@ -62,9 +61,9 @@ pub spec fn are_flat_prices_fair(
     and (prices.room.units <= adults.full_price()
       or is_room_price_needed(tariff, room, counting, prices, day))
     and (prices.extra_adult.units == adult_floor
-      or is_charge_needed(tariff, room, counting, prices, day, true))
+      or is_charge_needed(tariff, room, counting, prices, day, :adult))
     and (prices.extra_child.units == child_floor
-      or is_charge_needed(tariff, room, counting, prices, day, false))
+      or is_charge_needed(tariff, room, counting, prices, day, :child))
 }
 
 // A child whom the channel counts as an adult has a higher park fee than an adult.

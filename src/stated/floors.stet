@@ -29,9 +29,9 @@ pub spec fn is_enough(tariff: Tariff, room: Room, column: Column, cents: Int, da
         cents >= park_fees(fees.adult, fees.children, party) + rate.minimum.units
       }
     }
-    (:flat(counting), :extra_adult) => cents >= fees.adult.units
+    (:flat(counting), :extra(:adult)) => cents >= fees.adult.units
       and cents >= highest_fee(fees.adult, fees.children, counting.child_up_to_age + 1, adult_age)
-    (:flat(counting), :extra_child) =>
+    (:flat(counting), :extra(:child)) =>
       cents >= highest_fee(fees.adult, fees.children, 0, counting.child_up_to_age + 1)
     (:banded(bands), :adults(counted)) => every party: Party {
       if books_as_adults(room, bands, party, counted) {
