@@ -6,7 +6,7 @@ import ./calendar { Terms }
 import ./money { Money }
 import ./parties { Party }
 import ./stated
-import ./tariff { AgeBands, ChildAge, Guests, Room, adult_age }
+import ./tariff { AgeBands, ChildAge, Guests, Room, Tariff, adult_age }
 
 // `adults` has the room's price for 1 adult, for 2 and so on. `children` has each band's charge.
 pub data BandedPrices { adults: List<Money>, children: List<Money> }
@@ -64,6 +64,17 @@ pub fn BandedPrices.for_night(self, occupancy: Occupancy) -> Money {
 pub spec fn BandedPrices.cents_for(self, occupancy: Occupancy) -> Int {
   stated.cents_at(@adults, occupancy.adults - 1)
     + occupancy.children.sum(band => stated.cents_at(@children, band))
+}
+
+// Returns the floor of each price, which is the minimum and the park fees that it has to cover.
+pub fn lowest_banded_prices(terms: Terms, bands: AgeBands, room: Room) -> BandedPrices {
+  claim are_lowest(result, terms, bands, room)
+
+  most = most_adults(bands, room)
+  BandedPrices {
+    adults: List.filled_by(most, at => lowest_room_price(terms, bands, room, at + 1)),
+    children: List.filled_by(bands.size, band => lowest_charge(terms, ages_in(bands, band))),
+  }
 }
 
 // The minimum, and the highest park fees of any party that's counted as this many adults alone.

@@ -7,10 +7,7 @@ import ./calendar { Night, Terms }
 import ./channel { Prices }
 import ./charges { Target, is_needed }
 import ./checks { Checks }
-import ./flat {
-  Counting, FlatPrices, are_included_fees, are_safe, lowest_safe_prices,
-  safe_prices_never_undersell,
-}
+import ./flat { Counting, FlatPrices, are_included_fees, lowest_flat_prices }
 import ./lodge { NightCost }
 import ./money { Money }
 import ./parties { Party }
@@ -62,7 +59,7 @@ fn flat_prices(checks: Checks, stays: [Stays], counting: Counting) -> List<Price
       weight: checks.parties[party].weight,
     })
 
-    lowest = lowest_safe_prices(terms, counting)
+    lowest = lowest_flat_prices(terms, counting)
     prices = charges.fit(targets, FlatPrices { ..lowest, room: max(rooms[at], lowest.room) })
     prove every night in checks.calendar.nights {
       if night.terms == at {
@@ -72,7 +69,14 @@ fn flat_prices(checks: Checks, stays: [Stays], counting: Counting) -> List<Price
           and stated.are_flat_prices_fair(checks.tariff, checks.room, counting, prices, day)
       }
     } by {
-      safe_prices_cover_costs(checks, terms, counting, prices, night.date.day_number())
+      flat.safe_flat_prices_cover_costs(
+        checks.tariff,
+        checks.room,
+        terms,
+        counting,
+        prices,
+        night.date.day_number(),
+      )
 
       // Each target is at most the lodge's full price for that party.
       prove every party, weighted in checks.parties {

@@ -1,10 +1,12 @@
 // Prices a night as a channel would that has one room price and flat charges for extra guests, and
 // sets the lowest prices that are safe to give it.
+part proofs/flat
+
 import ./calendar { Terms }
 import ./money { Money }
 import ./parties { Party }
 import ./stated
-import ./tariff { ChildAge, Guests, adult_age }
+import ./tariff { ChildAge, Guests, Room, Tariff, adult_age }
 
 pub data FlatPrices { room: Money, extra_adult: Money, extra_child: Money }
 
@@ -34,37 +36,9 @@ pub spec fn FlatPrices.cents_for(self, extras: Extras) -> Int {
   @room.units + @extra_adult.units * extras.adults + @extra_child.units * extras.children
 }
 
-// The room price pays for the minimum and for the park fees of whoever takes its places, the first
-// of whom is an adult. Each extra guest's charge pays for that guest's park fee.
-pub spec fn are_safe(prices: FlatPrices, terms: Terms, counting: Counting) -> Bool {
-  others = counting.included_guests - 1
-  prices.room >= terms.rate.minimum + terms.adult_fee * counting.included_guests
-    and prices.extra_adult >= terms.adult_fee
-    and every age in 0..adult_age {
-      charge = if age <= counting.child_up_to_age { prices.extra_child } else { prices.extra_adult }
-      charge >= terms.child_fee(age)
-        and prices.room >= terms.rate.minimum + terms.adult_fee + terms.child_fee(age) * others
-    }
-}
-
-// Some party that just fills the included places has park fees of this many cents.
-pub spec fn are_included_fees(cents: Int, terms: Terms, counting: Counting) -> Bool {
-  any party: Party {
-    party.adults + party.children.size == counting.included_guests
-      and stated.park_fees(terms.adult_fee, terms.child_fees, party) == cents
-  }
-}
-
-pub fn lowest_safe_prices(terms: Terms, counting: Counting) -> FlatPrices {
-  claim are_safe(result, terms, counting)
-  claim are_included_fees(result.room.units - terms.rate.minimum.units, terms, counting)
-
-  spec older = counting.child_up_to_age + 1
-  claim result.extra_child.units == stated.highest_fee(terms.adult_fee, terms.child_fees, 0, older)
-  claim result.extra_adult.units == max(
-    terms.adult_fee.units,
-    stated.highest_fee(terms.adult_fee, terms.child_fees, older, adult_age),
-  )
+// Returns the floor of each price, which is the minimum and the park fees that it has to cover.
+pub fn lowest_flat_prices(terms: Terms, counting: Counting) -> FlatPrices {
+  claim are_lowest(result, terms, counting)
 
   youngest_adult = counting.child_up_to_age + 1
   extra_child = terms.highest_fee(0, youngest_adult)
@@ -75,78 +49,4 @@ pub fn lowest_safe_prices(terms: Terms, counting: Counting) -> FlatPrices {
   fees = terms.adult_fee + highest * (counting.included_guests - 1)
   proof someone_fills_the_places(terms, counting, highest.units)
   FlatPrices { room: terms.rate.minimum + fees, extra_adult, extra_child }
-}
-
-// An adult takes the first included place, and guests who each pay `fee` take the others.
-proof fn someone_fills_the_places(terms: Terms, counting: Counting, fee: Int) {
-  require fee == terms.adult_fee.units or any age in 0..adult_age {
-    stated.child_fee(terms.adult_fee, terms.child_fees, age) == fee
-  }
-
-  spec others = counting.included_guests - 1
-  claim are_included_fees(terms.adult_fee.units + fee * others, terms, counting)
-
-  prove stated.park_fees(terms.adult_fee, terms.child_fees, Party { adults: others + 1 })
-    == terms.adult_fee.units * (others + 1)
-  ages = range_list(0, adult_age)
-  if ages.first_where(one => stated.child_fee(terms.adult_fee, terms.child_fees, one) == fee)
-      is some(age) {
-    family = Party { adults: 1, children: List.filled(others, age) }
-    prove stated.park_fees(terms.adult_fee, terms.child_fees, family)
-      == terms.adult_fee.units + fee * others
-  }
-}
-
-// Whoever books, the lodge can pay every guest's park fee in full and still keep its minimum.
-pub proof fn safe_prices_never_undersell(
-  prices: FlatPrices,
-  terms: Terms,
-  counting: Counting,
-  party: Party,
-) {
-  require are_safe(prices, terms, counting)
-
-  spec fees = stated.park_fees(terms.adult_fee, terms.child_fees, party)
-  claim stated.flat_night(prices, counting.included_guests, counting.child_up_to_age, party)
-    >= fees + terms.rate.minimum.units
-
-  // After the first adult's, no guest's fee is more than an included place allows for, or than
-  // that guest's extra charge.
-  others = counting.included_guests - 1
-  for_others = prices.room.units - terms.rate.minimum.units - terms.adult_fee.units
-  place = if others > 0 {
-    for_others / others
-  } else {
-    max(prices.extra_adult.units, prices.extra_child.units)
-  }
-
-  adult = min(prices.extra_adult.units, place)
-  child = min(prices.extra_child.units, place)
-  prove 0 <= terms.adult_fee.units <= adult
-  prove 0 <= terms.child_fee(0).units <= child
-  fees_are_at_most(terms, party.children, counting.child_up_to_age, adult, child)
-
-  children = party.children.count(age => age <= counting.child_up_to_age)
-  adults = party.adults + party.children.size - children
-  prove fees <= terms.adult_fee.units + adult * (adults - 1) + child * children
-
-  extras = counting.extras(party)
-  prove adult * (adults - 1 - extras.adults) + child * (children - extras.children)
-    <= place * others
-  prove adult * extras.adults <= prices.extra_adult.units * extras.adults
-  prove child * extras.children <= prices.extra_child.units * extras.children
-}
-
-proof fn fees_are_at_most(terms: Terms, ages: [ChildAge], oldest: Int, adult: Int, child: Int) {
-  require every age in ages {
-    terms.child_fee(age).units <= if age <= oldest { child } else { adult }
-  }
-
-  spec children = ages.count(age => age <= oldest)
-  claim ages.sum(age => stated.child_fee(terms.adult_fee, terms.child_fees, age))
-    <= adult * (ages.size - children) + child * children
-
-  if ages.size > 0 {
-    fees_are_at_most(terms, ages[..ages.size - 1], oldest, adult, child)
-  }
 }

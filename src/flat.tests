@@ -24,11 +24,11 @@ test "a night costs the room price and a charge for each extra guest" {
 }
 
 test "the lowest prices are the minimum and the highest park fees" {
-  expect lowest_safe_prices(terms(100), double)
+  expect lowest_flat_prices(terms(100), double)
     == FlatPrices { room: 450, extra_adult: 100, extra_child: 30 }
 }
 
 test "they allow for a child whose fee is above an adult's, except in the first place" {
-  expect lowest_safe_prices(terms(10), double)
+  expect lowest_flat_prices(terms(10), double)
     == FlatPrices { room: 310, extra_adult: 50, extra_child: 30 }
 }

@@ -1,16 +1,16 @@
 // Rounds a plan's fitted prices to the channel's step, each on its own.
 part proofs/rounding
 
-import ./banded { BandedPrices, ages_in, lowest_charge, lowest_room_price, most_adults }
+import ./banded { BandedPrices, lowest_banded_prices, most_adults }
 import ./calendar { Terms }
 import ./channel { Prices }
 import ./checks { Checks }
 import ./fit
-import ./flat { Counting, FlatPrices, lowest_safe_prices }
+import ./flat { FlatPrices, lowest_flat_prices }
 import ./money { Money }
 import ./parties { Party }
 import ./stated { Column }
-import ./tariff { AgeBands, Guests, Room, Step, Tariff, adult_age }
+import ./tariff { AgeBands, Guests, Room, Step, Tariff }
 
 // Both lists have prices for each of the calendar's terms.
 pub spec fn are_all_written_for(checks: Checks, fitted: [Prices], written: [Prices]) -> Bool {
@@ -50,15 +50,8 @@ fn lowest_prices(checks: Checks, terms: Terms) -> Prices {
   }
 
   lowest: Prices = match checks.scheme {
-    :flat(counting) => :flat(lowest_safe_prices(terms, counting))
-    :banded(bands) => {
-      room = checks.room
-      most = most_adults(bands, room)
-      :banded(BandedPrices {
-        adults: List.filled_by(most, at => lowest_room_price(terms, bands, room, at + 1)),
-        children: List.filled_by(bands.size, band => lowest_charge(terms, ages_in(bands, band))),
-      })
-    }
+    :flat(counting) => :flat(lowest_flat_prices(terms, counting))
+    :banded(bands) => :banded(lowest_banded_prices(terms, bands, checks.room))
   }
 
   prove every day: Int {

@@ -1,7 +1,7 @@
 part of banded
 
 // The minimum and the party's park fees, in cents.
-pub spec fn costs(terms: Terms, party: Party) -> Int {
+spec fn costs(terms: Terms, party: Party) -> Int {
   terms.rate.minimum.units + stated.park_fees(terms.adult_fee, terms.child_fees, party)
 }
 
@@ -51,6 +51,20 @@ pub spec fn is_lowest_for_adults(
       or price.units == costs(terms, Party { adults: counted }))
 }
 
+spec fn is_lowest_for_band(terms: Terms, bands: AgeBands, band: Int, charge: Money) -> Bool {
+  is_safe_for_band(terms, bands, band, charge) and any age in 0..adult_age {
+    stated.band_of(bands, age) == band
+      and charge.units == stated.child_fee(terms.adult_fee, terms.child_fees, age)
+  }
+}
+
+// Each price is safe, and a cent less wouldn't be.
+pub spec fn are_lowest(prices: BandedPrices, terms: Terms, bands: AgeBands, room: Room) -> Bool {
+  every at, price in prices.adults {
+    at < room.max_guests and is_lowest_for_adults(terms, bands, room, at + 1, price)
+  } and every band, charge in prices.children { is_lowest_for_band(terms, bands, band, charge) }
+}
+
 // The party has at most `adults` adults, and none of its children pays more than `fee`.
 proof fn fees_are_at_most(terms: Terms, party: Party, adults: Int, fee: Int) {
   spec guests = party.adults + party.children.size
@@ -96,7 +110,7 @@ proof fn someone_pays(terms: Terms, bands: AgeBands, room: Room, counted: Guests
 }
 
 // The room's price covers those who count as adults, and each other child's charge covers its fee.
-pub proof fn safe_bands_never_undersell(
+proof fn safe_banded_prices_never_undersell(
   prices: BandedPrices,
   terms: Terms,
   bands: AgeBands,
@@ -131,4 +145,50 @@ proof fn charges_cover_fees(prices: BandedPrices, terms: Terms, bands: AgeBands,
   if ages.size > 0 {
     charges_cover_fees(prices, terms, bands, ages[..ages.size - 1])
   }
+}
+
+pub proof fn safe_banded_prices_cover_costs(
+  tariff: Tariff,
+  room: Room,
+  terms: Terms,
+  bands: AgeBands,
+  prices: BandedPrices,
+  day: Int,
+) {
+  require terms.apply_on(tariff, room, day)
+  require stated.scheme_for(tariff, room) == :banded(bands) and are_safe(prices, terms, bands, room)
+  claim stated.covers_costs(tariff, room, :banded(prices), day)
+  claim stated.are_each_enough(tariff, room, :banded(prices), day)
+
+  prove every party: Party {
+    if stated.fits(room, party) {
+      stated.banded_night(prices, bands, party) >= costs(terms, party)
+    }
+  } by {
+    safe_banded_prices_never_undersell(prices, terms, bands, room, party)
+  }
+}
+
+pub proof fn enough_banded_prices_cover_costs(
+  tariff: Tariff,
+  room: Room,
+  terms: Terms,
+  bands: AgeBands,
+  prices: BandedPrices,
+  day: Int,
+) {
+  require stated.scheme_for(tariff, room) == :banded(bands) and terms.apply_on(tariff, room, day)
+  require prices.adults.size == most_adults(bands, room) and prices.children.size == bands.size
+  require stated.are_each_enough(tariff, room, :banded(prices), day)
+  claim stated.covers_costs(tariff, room, :banded(prices), day)
+
+  prove every at, price in prices.adults {
+    stated.is_enough(tariff, room, :adults(at + 1), price.units, day)
+  }
+
+  prove every band, charge in prices.children {
+    stated.is_enough(tariff, room, :band(band), charge.units, day)
+  }
+
+  safe_banded_prices_cover_costs(tariff, room, terms, bands, prices, day)
 }

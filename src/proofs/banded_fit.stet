@@ -118,27 +118,6 @@ proof fn charge_suits_band(
   claim suits_band(checks, bands, band, rooms, night, charge)
 }
 
-pub proof fn safe_bands_cover_costs(
-  checks: Checks,
-  terms: Terms,
-  bands: AgeBands,
-  prices: BandedPrices,
-  day: Int,
-) {
-  require terms.apply_on(checks.tariff, checks.room, day)
-  require checks.scheme == :banded(bands) and banded.are_safe(prices, terms, bands, checks.room)
-  claim stated.covers_costs(checks.tariff, checks.room, :banded(prices), day)
-  claim stated.are_each_enough(checks.tariff, checks.room, :banded(prices), day)
-
-  prove every party: Party {
-    if stated.fits(checks.room, party) {
-      stated.banded_night(prices, bands, party) >= banded.costs(terms, party)
-    }
-  } by {
-    banded.safe_bands_never_undersell(prices, terms, bands, checks.room, party)
-  }
-}
-
 proof fn banded_are_within_bounds(
   checks: Checks,
   bands: AgeBands,
@@ -159,7 +138,7 @@ proof fn banded_are_within_bounds(
   claim stated.are_banded_prices_fair(checks.tariff, checks.room, bands, prices, day)
 
   terms = checks.calendar.terms[night.terms]
-  safe_bands_cover_costs(checks, terms, bands, prices, day)
+  banded.safe_banded_prices_cover_costs(checks.tariff, checks.room, terms, bands, prices, day)
 
   prove every adults in 1..checks.room.max_adults + 1 {
     suits_adults(checks, bands, adults, night, prices.adults[adults - 1])

@@ -38,26 +38,6 @@ proof fn spread_is_typical(
   }
 }
 
-pub proof fn safe_prices_cover_costs(
-  checks: Checks,
-  terms: Terms,
-  counting: Counting,
-  prices: FlatPrices,
-  day: Int,
-) {
-  require terms.apply_on(checks.tariff, checks.room, day)
-  require checks.scheme == :flat(counting) and are_safe(prices, terms, counting)
-  claim stated.covers_costs(checks.tariff, checks.room, :flat(prices), day)
-  claim stated.are_each_enough(checks.tariff, checks.room, :flat(prices), day)
-
-  prove every party: Party {
-    stated.flat_night(prices, counting.included_guests, counting.child_up_to_age, party)
-      >= stated.park_fees(terms.adult_fee, terms.child_fees, party) + terms.rate.minimum.units
-  } by {
-    safe_prices_never_undersell(prices, terms, counting, party)
-  }
-}
-
 proof fn floor_is_needed(
   checks: Checks,
   terms: Terms,

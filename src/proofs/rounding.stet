@@ -16,29 +16,9 @@ spec fn are_floors(checks: Checks, lowest: Prices, day: Int) -> Bool {
 // The same, as flat.stet and banded.stet claim it.
 spec fn are_lowest(checks: Checks, terms: Terms, lowest: Prices) -> Bool {
   match (checks.scheme, lowest) {
-    (:flat(counting), :flat(prices)) => {
-      older = counting.child_up_to_age + 1
-      flat.are_safe(prices, terms, counting)
-        and flat.are_included_fees(prices.room.units - terms.rate.minimum.units, terms, counting)
-        and prices.extra_child.units
-          == stated.highest_fee(terms.adult_fee, terms.child_fees, 0, older)
-        and prices.extra_adult.units == max(
-          terms.adult_fee.units,
-          stated.highest_fee(terms.adult_fee, terms.child_fees, older, adult_age),
-        )
-    }
-    (:banded(bands), :banded(prices)) => every at, price in prices.adults {
-      at < checks.room.max_guests
-        and banded.is_lowest_for_adults(terms, bands, checks.room, at + 1, price)
-    } and every band, charge in prices.children { is_lowest_for_band(terms, bands, band, charge) }
+    (:flat(counting), :flat(prices)) => flat.are_lowest(prices, terms, counting)
+    (:banded(bands), :banded(prices)) => banded.are_lowest(prices, terms, bands, checks.room)
     else => false
-  }
-}
-
-spec fn is_lowest_for_band(terms: Terms, bands: AgeBands, band: Int, charge: Money) -> Bool {
-  banded.is_safe_for_band(terms, bands, band, charge) and any age in 0..adult_age {
-    stated.band_of(bands, age) == band
-      and charge.units == stated.child_fee(terms.adult_fee, terms.child_fees, age)
   }
 }
 
@@ -47,7 +27,7 @@ proof fn lowest_are_floors(checks: Checks, terms: Terms, lowest: Prices, day: In
   claim are_floors(checks, lowest, day)
 
   if checks.scheme is :flat(counting) and lowest is :flat(prices) {
-    fit.safe_prices_cover_costs(checks, terms, counting, prices, day)
+    flat.safe_flat_prices_cover_costs(checks.tariff, checks.room, terms, counting, prices, day)
     prove stated.is_enough(checks.tariff, checks.room, :room, prices.room.units, day)
     prove is_floor(checks, :room, prices.room.units, day)
   }
@@ -133,7 +113,7 @@ pub proof fn written_prices_cover_costs(
   if checks.scheme is :flat(counting) {
     prove stated.cents_in(written, :room) is not none
     if written is :flat(prices) {
-      enough_flat_cover_costs(checks, terms, counting, prices, day)
+      flat.enough_flat_prices_cover_costs(tariff, room, terms, counting, prices, day)
     }
   }
 
@@ -143,52 +123,10 @@ pub proof fn written_prices_cover_costs(
     prove stated.cents_in(written, :adults(most + 1)) is none
     prove stated.cents_in(written, :band(bands.size - 1)) is not none
     prove stated.cents_in(written, :band(bands.size)) is none
-    if written is :banded(prices) { enough_bands_cover_costs(checks, terms, bands, prices, day) }
+    if written is :banded(prices) {
+      banded.enough_banded_prices_cover_costs(tariff, room, terms, bands, prices, day)
+    }
   }
-}
-
-proof fn enough_flat_cover_costs(
-  checks: Checks,
-  terms: Terms,
-  counting: Counting,
-  prices: FlatPrices,
-  day: Int,
-) {
-  require checks.scheme == :flat(counting) and terms.apply_on(checks.tariff, checks.room, day)
-  require stated.are_each_enough(checks.tariff, checks.room, :flat(prices), day)
-  claim stated.covers_costs(checks.tariff, checks.room, :flat(prices), day)
-
-  prove stated.is_enough(checks.tariff, checks.room, :room, prices.room.units, day)
-  prove stated.is_enough(checks.tariff, checks.room, :extra(:adult), prices.extra_adult.units, day)
-  prove stated.is_enough(checks.tariff, checks.room, :extra(:child), prices.extra_child.units, day)
-
-  lowest = lowest_safe_prices(terms, counting)
-  prove prices.room >= lowest.room
-  fit.safe_prices_cover_costs(checks, terms, counting, prices, day)
-}
-
-proof fn enough_bands_cover_costs(
-  checks: Checks,
-  terms: Terms,
-  bands: AgeBands,
-  prices: BandedPrices,
-  day: Int,
-) {
-  require checks.scheme == :banded(bands) and terms.apply_on(checks.tariff, checks.room, day)
-  require prices.adults.size == most_adults(bands, checks.room)
-    and prices.children.size == bands.size
-  require stated.are_each_enough(checks.tariff, checks.room, :banded(prices), day)
-  claim stated.covers_costs(checks.tariff, checks.room, :banded(prices), day)
-
-  prove every at, price in prices.adults {
-    stated.is_enough(checks.tariff, checks.room, :adults(at + 1), price.units, day)
-  }
-
-  prove every band, charge in prices.children {
-    stated.is_enough(checks.tariff, checks.room, :band(band), charge.units, day)
-  }
-
-  fit.safe_bands_cover_costs(checks, terms, bands, prices, day)
 }
 
 // With a step or without, a band that the lodge and the park take free is written as 0.00.
