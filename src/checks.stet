@@ -2,7 +2,7 @@
 part proofs/checks
 
 import ./calendar { Calendar }
-import ./channel { Scheme }
+import ./channel { Prices, Scheme }
 import ./lodge { NightCost }
 import ./parties { Party, WeightedParty, are_all_for }
 import ./stated { Booking, LodgeNight }
@@ -80,4 +80,16 @@ pub fn Checks.costs_for(self, party: Party) -> List<NightCost> {
   }
 
   costs
+}
+
+// On each night that has these terms, the prices cover the lodge's costs and are fair.
+pub spec fn Checks.are_within_bounds(self, prices: Prices, terms: Int) -> Bool {
+  opaque
+  every night in @calendar.nights {
+    if night.terms == terms {
+      stated.covers_costs(@tariff, @room, prices, night.date.day_number())
+        and stated.are_each_enough(@tariff, @room, prices, night.date.day_number())
+        and stated.are_fair(@tariff, @room, prices, night.date.day_number())
+    }
+  }
 }

@@ -1,3 +1,5 @@
+import ./banded { BandedPrices }
+import ./flat { FlatPrices }
 import ./samples { as_flat, banded_camp, date, four_for_three, mara, mara_with, march }
 import ./tariff { Plan, Rate, Room, Season, Tariff }
 
@@ -46,12 +48,6 @@ test "a night that no long stay can include gets the full price" {
     `"2027-03-31", "to": "2027-03-31" }, { "from": "2027-04-04", "to": "2027-06-14" }`,
   )
   expect prices_on(tariff, tent, 1, "2027-04-02").room == 380
-}
-
-test "the median goes by the counts" {
-  expect median(Map()) is none
-  expect median(Map.of_pairs([(Money.units(9), 1), (Money.units(2), 2)])) == 0.02
-  expect median(Map.of_pairs([(Money.units(9), 2), (Money.units(2), 2)])) == 0.09
 }
 
 fn first_prices(tariff: Tariff) -> Prices { prices_for(Checks.of(tariff, tariff.rooms[0]), 0)[0] }

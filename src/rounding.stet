@@ -5,7 +5,6 @@ import ./banded { BandedPrices, lowest_banded_prices, most_adults }
 import ./calendar { Terms }
 import ./channel { Prices }
 import ./checks { Checks }
-import ./fit
 import ./flat { FlatPrices, lowest_flat_prices }
 import ./money { Money }
 import ./parties { Party }
@@ -31,7 +30,7 @@ pub spec fn are_all_written_for(checks: Checks, fitted: [Prices], written: [Pric
 // If the channel has no step, the prices are written as they were fitted.
 pub fn prices_to_write(checks: Checks, fitted: [Prices]) -> List<Prices> {
   proved require fitted.size == checks.calendar.terms.size
-  proved require every at, prices in fitted { fit.are_within_bounds(prices, checks, at) }
+  proved require every at, prices in fitted { checks.are_within_bounds(prices, at) }
   claim are_all_written_for(checks, fitted, result)
 
   step = checks.tariff.channel.round_to else return fitted

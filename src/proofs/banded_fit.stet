@@ -1,4 +1,4 @@
-part of fit
+part of banded_fit
 
 // On this night, the price for that many adults is between its floor and its ceiling.
 spec fn suits_adults(
@@ -118,30 +118,36 @@ proof fn charge_suits_band(
   claim suits_band(checks, bands, band, rooms, night, charge)
 }
 
-proof fn banded_are_within_bounds(
-  checks: Checks,
-  bands: AgeBands,
-  prices: BandedPrices,
-  night: Night,
-) {
-  require checks.scheme == :banded(bands) and checks.calendar.nights.has(night)
+// `at` is a position in the calendar's terms.
+proof fn banded_are_within_bounds(checks: Checks, bands: AgeBands, at: Size, prices: BandedPrices) {
+  require checks.scheme == :banded(bands) and at < checks.calendar.terms.size
   require prices.adults.size == most_adults(bands, checks.room)
     and prices.children.size == bands.size
-  require every at, price in prices.adults { suits_adults(checks, bands, at + 1, night, price) }
-  require every band, charge in prices.children {
-    suits_band(checks, bands, band, prices.adults, night, charge)
+  require every night in checks.calendar.nights {
+    if night.terms == at {
+      every others, price in prices.adults { suits_adults(checks, bands, others + 1, night, price) }
+        and every band, charge in prices.children {
+          suits_band(checks, bands, band, prices.adults, night, charge)
+        }
+    }
   }
 
-  spec day = night.date.day_number()
-  claim stated.covers_costs(checks.tariff, checks.room, :banded(prices), day)
-  claim stated.are_each_enough(checks.tariff, checks.room, :banded(prices), day)
-  claim stated.are_banded_prices_fair(checks.tariff, checks.room, bands, prices, day)
+  claim checks.are_within_bounds(:banded(prices), at)
 
-  terms = checks.calendar.terms[night.terms]
-  banded.safe_banded_prices_cover_costs(checks.tariff, checks.room, terms, bands, prices, day)
-
-  prove every adults in 1..checks.room.max_adults + 1 {
-    suits_adults(checks, bands, adults, night, prices.adults[adults - 1])
-      and stated.banded_night(prices, bands, Party { adults }) == prices.adults[adults - 1].units
+  terms = checks.calendar.terms[at]
+  prove every night in checks.calendar.nights {
+    if night.terms == at {
+      day = night.date.day_number()
+      stated.covers_costs(checks.tariff, checks.room, :banded(prices), day)
+        and stated.are_each_enough(checks.tariff, checks.room, :banded(prices), day)
+        and stated.are_banded_prices_fair(checks.tariff, checks.room, bands, prices, day)
+    }
+  } by {
+    day = night.date.day_number()
+    banded.safe_banded_prices_cover_costs(checks.tariff, checks.room, terms, bands, prices, day)
+    prove every adults in 1..checks.room.max_adults + 1 {
+      suits_adults(checks, bands, adults, night, prices.adults[adults - 1])
+        and stated.banded_night(prices, bands, Party { adults }) == prices.adults[adults - 1].units
+    }
   }
 }

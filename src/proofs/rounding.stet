@@ -71,7 +71,7 @@ proof fn rounding_is_as_stated(
   step: Step,
   written: Prices,
 ) {
-  require checks.tariff.channel.round_to == step and fit.are_within_bounds(fitted, checks, terms)
+  require checks.tariff.channel.round_to == step and checks.are_within_bounds(fitted, terms)
   require are_rounded_above(fitted, lowest, step, written)
   require every night in checks.calendar.nights {
     if night.terms == terms { are_floors(checks, lowest, night.date.day_number()) }

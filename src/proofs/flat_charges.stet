@@ -1,4 +1,4 @@
-part of charges
+part of flat_charges
 
 spec fn distance(targets: [Target], prices: FlatPrices, adult: Int, child: Int) -> Int {
   targets.sum(target => miss(target, prices, adult, child) * target.weight)

@@ -1,5 +1,5 @@
-// Finds the extra guest charges that bring one night's channel prices closest to the lodge's.
-part proofs/charges
+// Finds the extra guest charges that bring one night's flat prices closest to the lodge's.
+part proofs/flat_charges
 
 import ./flat { Extras, FlatPrices }
 import ./money { Money }
