@@ -16,11 +16,13 @@ import ./translation { Translation, are_rooms_of, rates_are_alike }
 // A longer closure may have the wrong year at one end.
 const longest_closure = 365
 
+// To add a kind, give it a case here, in `line` and in `is_due`, and a function for `all_for` to
+// call.
 pub type Warning =
   | high_minimum(room: Name, season: Name, minimum: Money, lowest_rate: Money)
   | no_open_date(offer: Name, range: Dates)
   | unearned(offer: Name)
-  | stray_closure(Dates)
+  | closure_outside_seasons(Dates)
   | zero_sharing(room: Name, season: Name)
   | small_percent(up_to_age: ChildAge, percent: Percent)
   | rounded_to_zero(room: Name, plan: Name)
@@ -32,7 +34,7 @@ pub fn Warning.line(self) -> Text {
       "{room}, {season}: the minimum of {shown(minimum)} is above the lowest rate, {shown(lowest)}"
     :no_open_date(offer, range) => "{offer}: no open date from {range.from} to {range.to}"
     :unearned(offer) => "{offer}: no checked stay earns it"
-    :stray_closure(range) => "Closed from {range.from} to {range.to}: outside the seasons"
+    :closure_outside_seasons(range) => "Closed from {range.from} to {range.to}: outside the seasons"
     :zero_sharing(room, season) => "{room}, {season}: the sharing rate is 0.00"
     :small_percent(age, percent) => "Children up to {age}: only {percent}% of the sharing rate"
     :rounded_to_zero(room, plan) => "{room}, {plan}: rounding takes a room price to 0.00"
@@ -40,41 +42,34 @@ pub fn Warning.line(self) -> Text {
   }
 }
 
-// The tariff calls for this warning, with just these names, amounts and dates.
-pub spec fn Warning.is_due(self, tariff: Tariff) -> Bool {
+// The tariff and its prices call for this warning, with just these names, amounts and dates.
+pub spec fn Warning.is_due(self, tariff: Tariff, rooms: [Translation]) -> Bool {
   opaque
   match self {
-    :high_minimum(..) => any room in tariff.rooms {
-      any season in tariff.seasons { @is_true_of(tariff, room, season) }
+    :high_minimum(..) => any room in tariff.rooms { @is_high_minimum_in(tariff, room) }
+    :no_open_date(..) | :unearned(_) => any offer in tariff.offers {
+      @is_slip_in_offer(tariff, offer)
     }
-    :no_open_date(name, range) => not stated.has_open_date(tariff, range)
-      and any offer in tariff.offers { offer.name == name and offer.dates.has(range) }
-    :unearned(name) => any offer in tariff.offers {
-      offer.name == name and not stated.is_earned(tariff, offer)
-    }
-    :stray_closure(range) => tariff.closed.has(range) and stated.is_outside_seasons(tariff, range)
-    :zero_sharing(room_name, season_name) => any room in tariff.rooms {
-      room.name == room_name and any season in tariff.seasons {
-        season.name == season_name and stated.has_zero_sharing(tariff, room, season)
-      }
-    }
+    :closure_outside_seasons(range) =>
+      tariff.closed.has(range) and stated.is_outside_seasons(tariff, range)
+    :zero_sharing(..) => any room in tariff.rooms { @is_zero_sharing_in(tariff, room) }
     :small_percent(age, percent) => any band in tariff.child_bands {
       band.up_to_age == age and band.percent == percent and stated.has_small_percent(band)
     }
-    :rounded_to_zero(..) => false  // The next function judges this, since it needs the prices.
+    :rounded_to_zero(..) => any room in rooms { @is_rounding_to_zero_in(room) }
     :long_closure(range) => tariff.closed.has(range) and stated.is_long_closure(tariff, range)
   }
 }
 
-pub spec fn Warning.is_due_to_rounding(self, room: Translation) -> Bool {
+pub spec fn Warning.is_high_minimum_in(self, tariff: Tariff, room: Room) -> Bool {
   opaque
-  any rate_plan in room.plans {
-    self == :rounded_to_zero(room.checks.room.name, rate_plan.plan.name)
-      and stated.is_rounded_to_zero(rate_plan)
-  }
+
+  claim if result { self is :high_minimum(..) }
+
+  any season in tariff.seasons { @is_high_minimum_of(tariff, room, season) }
 }
 
-pub spec fn Warning.is_true_of(self, tariff: Tariff, room: Room, season: Season) -> Bool {
+pub spec fn Warning.is_high_minimum_of(self, tariff: Tariff, room: Room, season: Season) -> Bool {
   self is :high_minimum(room_name, season_name, minimum, lowest)
     and room_name == room.name
     and season_name == season.name
@@ -84,43 +79,45 @@ pub spec fn Warning.is_true_of(self, tariff: Tariff, room: Room, season: Season)
     and stated.is_lowest_rate(tariff.child_bands, room, rate, lowest.units)
 }
 
-// The offer is named for each range with no open date, and if no checked stay earns it.
-pub spec fn mentions_offer(warnings: [Warning], tariff: Tariff, offer: Offer) -> Bool {
-  (stated.is_earned(tariff, offer) or warnings.has(:unearned(offer.name)))
-    and every range in offer.dates {
-      stated.has_open_date(tariff, range) or warnings.has(:no_open_date(offer.name, range))
-    }
-}
-
-// The room is named with each season whose minimum is above what some party would pay.
-pub spec fn mentions_room(warnings: [Warning], tariff: Tariff, room: Room) -> Bool {
-  every season in tariff.seasons {
-    if stated.has_high_minimum(tariff, room, season) {
-      any warning in warnings { warning.is_true_of(tariff, room, season) }
-    }
+pub spec fn Warning.is_slip_in_offer(self, tariff: Tariff, offer: Offer) -> Bool {
+  match self {
+    :no_open_date(name, range) =>
+      name == offer.name and offer.dates.has(range) and not stated.has_open_date(tariff, range)
+    :unearned(name) => name == offer.name and not stated.is_earned(tariff, offer)
+    else => false
   }
 }
 
-// The room is named with each open season whose sharing rate is 0.
-pub spec fn mentions_sharing(warnings: [Warning], tariff: Tariff, room: Room) -> Bool {
-  every season in tariff.seasons {
-    if stated.has_zero_sharing(tariff, room, season) {
-      warnings.has(:zero_sharing(room.name, season.name))
-    }
+pub spec fn Warning.is_zero_sharing_in(self, tariff: Tariff, room: Room) -> Bool {
+  opaque
+
+  claim if result { self is :zero_sharing(..) }
+
+  any season in tariff.seasons {
+    self == :zero_sharing(room.name, season.name) and stated.has_zero_sharing(tariff, room, season)
   }
 }
 
-pub spec fn mentions_percents(warnings: [Warning], tariff: Tariff) -> Bool {
-  every band in tariff.child_bands {
-    if stated.has_small_percent(band) { warnings.has(:small_percent(band.up_to_age, band.percent)) }
+pub spec fn Warning.is_rounding_to_zero_in(self, room: Translation) -> Bool {
+  opaque
+
+  claim if result { self is :rounded_to_zero(..) }
+
+  any rate_plan in room.plans {
+    self == :rounded_to_zero(room.checks.room.name, rate_plan.plan.name)
+      and stated.is_rounded_to_zero(rate_plan)
   }
 }
 
-pub spec fn mentions_rounding(warnings: [Warning], room: Translation) -> Bool {
-  every rate_plan in room.plans {
-    if stated.is_rounded_to_zero(rate_plan) {
-      warnings.has(:rounded_to_zero(room.checks.room.name, rate_plan.plan.name))
-    }
+// Each of these is of the kind and is due, and none of that kind is missing.
+spec fn are_just_those_due(
+  warnings: [Warning],
+  tariff: Tariff,
+  rooms: [Translation],
+  is_of_kind: fn(Warning) -> Bool,
+) -> Bool {
+  every warning: Warning {
+    warnings.has(warning) == (is_of_kind(warning) and warning.is_due(tariff, rooms))
   }
 }
 
@@ -128,63 +125,40 @@ pub spec fn mentions_rounding(warnings: [Warning], room: Translation) -> Bool {
 pub fn all_for(tariff: Tariff, rooms: [Translation]) -> List<Warning> {
   proved require are_rooms_of(tariff, rooms)
 
-  // There's no false alarm.
-  claim every warning in result {
-    warning.is_due(tariff) or any room in rooms { warning.is_due_to_rounding(room) }
-  }
+  // There's no false alarm, and no slip of these kinds goes unmentioned.
+  claim every warning: Warning { result.has(warning) == warning.is_due(tariff, rooms) }
 
-  // No slip of these kinds goes unmentioned.
-  claim every room in tariff.rooms { mentions_room(result, tariff, room) }
-  claim every offer in tariff.offers { mentions_offer(result, tariff, offer) }
-  claim every closure in tariff.closed {
-    if stated.is_outside_seasons(tariff, closure) { result.has(:stray_closure(closure)) }
-  }
-
-  claim every room in tariff.rooms { mentions_sharing(result, tariff, room) }
-  claim mentions_percents(result, tariff)
-  claim every room in rooms { mentions_rounding(result, room) }
-  claim every closure in tariff.closed {
-    if stated.is_long_closure(tariff, closure) { result.has(:long_closure(closure)) }
-  }
-
-  var found = List<Warning>()
-  for at, room in rooms {
-    invariant every done in 0..at { mentions_room(found, tariff, tariff.rooms[done]) }
-
-    found += about_room(room.checks)
-  }
-
-  // Every room has the same open dates and stays, so the first stands for the rest.
-  for at in 0..tariff.offers.size {
-    invariant every warning in found { warning.is_due(tariff) }
-    invariant every room in tariff.rooms { mentions_room(found, tariff, room) }
-    invariant every done in 0..at { mentions_offer(found, tariff, tariff.offers[done]) }
-
-    found += about_offer(rooms[0].checks, at)
-  }
-
-  rounded = rooms.flat_map(room => about_rounding(room))
-  prove every room in rooms { mentions_rounding(rounded, room) }
-  found
-    + about_closures(tariff)
-    + about_rates(tariff, rooms)
-    + rounded
-    + about_long_closures(tariff)
+  about_high_minimums(tariff, rooms)
+    + about_offers(tariff, rooms)
+    + about_closures_outside_seasons(tariff, rooms)
+    + about_zero_sharing(tariff, rooms)
+    + about_small_percents(tariff, rooms)
+    + about_rounding_to_zero(tariff, rooms)
+    + about_long_closures(tariff, rooms)
 }
 
-fn about_room(checks: Checks) -> List<Warning> {
-  proved require any room in checks.tariff.rooms { identical(room, checks.room) }
-  claim every warning in result { warning.is_due(checks.tariff) }
-  claim mentions_room(result, checks.tariff, checks.room)
+fn about_high_minimums(tariff: Tariff, rooms: [Translation]) -> List<Warning> {
+  proved require are_rooms_of(tariff, rooms)
+  claim are_just_those_due(result, tariff, rooms, one => one is :high_minimum(..))
 
-  checks.tariff.seasons.filter_map(season => about_minimum(checks, season))
+  rooms.flat_map(room => high_minimums_in(room.checks))
+}
+
+fn high_minimums_in(checks: Checks) -> List<Warning> {
+  claim every warning: Warning {
+    result.has(warning) == warning.is_high_minimum_in(checks.tariff, checks.room)
+  }
+
+  checks.tariff.seasons.filter_map(season => high_minimum_of(checks, season))
 }
 
 // A season's nights all have the same rate and minimum, so its first open one stands for the rest.
-fn about_minimum(checks: Checks, season: Season) -> Warning? {
+fn high_minimum_of(checks: Checks, season: Season) -> Warning? {
   proved require checks.tariff.seasons.has(season)
   claim (result is not none) == stated.has_high_minimum(checks.tariff, checks.room, season)
-  claim if result is some(warning) { warning.is_true_of(checks.tariff, checks.room, season) }
+  claim every warning: Warning {
+    (result == warning) == warning.is_high_minimum_of(checks.tariff, checks.room, season)
+  }
 
   proof season_has_one_rate(checks, season)
   night = try checks.calendar.nights.first_where(one => is_among(one.date, season.dates))
@@ -205,11 +179,31 @@ fn lowest_rate(checks: Checks, terms: Terms) -> Money {
   lowest
 }
 
+// These two kinds are found together, so that an offer's warnings stay together.
+fn about_offers(tariff: Tariff, rooms: [Translation]) -> List<Warning> {
+  proved require are_rooms_of(tariff, rooms)
+  claim are_just_those_due(result, tariff, rooms, one => one is :no_open_date(..) | :unearned(_))
+
+  // Every room has the same open dates and stays, so the first stands for the rest.
+  var found = List<Warning>()
+  for at in 0..tariff.offers.size {
+    invariant every warning: Warning {
+      found.has(warning)
+        == any done in 0..at { warning.is_slip_in_offer(tariff, tariff.offers[done]) }
+    }
+
+    found += slips_in_offer(rooms[0].checks, at)
+  }
+
+  found
+}
+
 // `at` is a position in the tariff's offers.
-fn about_offer(checks: Checks, at: Size) -> List<Warning> {
+fn slips_in_offer(checks: Checks, at: Size) -> List<Warning> {
   proved require at < checks.tariff.offers.size
-  claim every warning in result { warning.is_due(checks.tariff) }
-  claim mentions_offer(result, checks.tariff, checks.tariff.offers[at])
+  claim every warning: Warning {
+    result.has(warning) == warning.is_slip_in_offer(checks.tariff, checks.tariff.offers[at])
+  }
 
   offer = checks.tariff.offers[at]
   var found = offer.dates
@@ -233,19 +227,16 @@ fn is_earned(checks: Checks, at: Size) -> Bool {
   checks.calendar.nights.any(night => checks.calendar.terms[night.terms].offers.has(at))
 }
 
-fn about_closures(tariff: Tariff) -> List<Warning> {
-  claim every warning in result { warning.is_due(tariff) }
-  claim every closure in tariff.closed {
-    if stated.is_outside_seasons(tariff, closure) { result.has(:stray_closure(closure)) }
-  }
+fn about_closures_outside_seasons(tariff: Tariff, rooms: [Translation]) -> List<Warning> {
+  claim are_just_those_due(result, tariff, rooms, one => one is :closure_outside_seasons(_))
 
   tariff.closed
-    .filter(range => is_outside(tariff, range))
-    .map(range => Warning.stray_closure(range))
+    .filter(range => is_outside_seasons(tariff, range))
+    .map(range => Warning.closure_outside_seasons(range))
 }
 
 // A closure in a gap between seasons isn't outside them, since the tariff needs it there.
-fn is_outside(tariff: Tariff, closure: Dates) -> Bool {
+fn is_outside_seasons(tariff: Tariff, closure: Dates) -> Bool {
   claim result == stated.is_outside_seasons(tariff, closure)
 
   prove every season in tariff.seasons {
@@ -259,20 +250,17 @@ fn is_outside(tariff: Tariff, closure: Dates) -> Bool {
     or tariff.seasons.all(season => season.dates.all(range => range.to < closure.from))
 }
 
-fn about_rates(tariff: Tariff, rooms: [Translation]) -> List<Warning> {
+fn about_zero_sharing(tariff: Tariff, rooms: [Translation]) -> List<Warning> {
   proved require are_rooms_of(tariff, rooms)
-  claim every warning in result { warning.is_due(tariff) }
-  claim every room in tariff.rooms { mentions_sharing(result, tariff, room) }
-  claim mentions_percents(result, tariff)
+  claim are_just_those_due(result, tariff, rooms, one => one is :zero_sharing(..))
 
-  percents = tariff.child_bands
-    .filter(band => 0 < band.percent <= 1)
-    .map(band => Warning.small_percent(band.up_to_age, band.percent))
-  rooms.flat_map(room => about_sharing(room.checks)) + percents
+  rooms.flat_map(room => zero_sharing_in(room.checks))
 }
 
-fn about_sharing(checks: Checks) -> List<Warning> {
-  claim mentions_sharing(result, checks.tariff, checks.room)
+fn zero_sharing_in(checks: Checks) -> List<Warning> {
+  claim every warning: Warning {
+    result.has(warning) == warning.is_zero_sharing_in(checks.tariff, checks.room)
+  }
 
   checks.tariff.seasons
     .filter(season => has_zero_sharing(checks, season))
@@ -286,9 +274,22 @@ fn has_zero_sharing(checks: Checks, season: Season) -> Bool {
     and season.dates.any(range => has_open_date(checks, range))
 }
 
-fn about_rounding(room: Translation) -> List<Warning> {
-  claim every warning in result { warning.is_due_to_rounding(room) }
-  claim mentions_rounding(result, room)
+fn about_small_percents(tariff: Tariff, rooms: [Translation]) -> List<Warning> {
+  claim are_just_those_due(result, tariff, rooms, one => one is :small_percent(..))
+
+  tariff.child_bands
+    .filter(band => 0 < band.percent <= 1)
+    .map(band => Warning.small_percent(band.up_to_age, band.percent))
+}
+
+fn about_rounding_to_zero(tariff: Tariff, rooms: [Translation]) -> List<Warning> {
+  claim are_just_those_due(result, tariff, rooms, one => one is :rounded_to_zero(..))
+
+  rooms.flat_map(room => rounding_to_zero_in(room))
+}
+
+fn rounding_to_zero_in(room: Translation) -> List<Warning> {
+  claim every warning: Warning { result.has(warning) == warning.is_rounding_to_zero_in(room) }
 
   room.plans
     .filter(rate_plan => is_rounded_to_zero(rate_plan))
@@ -328,11 +329,8 @@ fn loses_room_price(unrounded: Prices, written: Prices) -> Bool {
   }
 }
 
-fn about_long_closures(tariff: Tariff) -> List<Warning> {
-  claim every warning in result { warning.is_due(tariff) }
-  claim every closure in tariff.closed {
-    if stated.is_long_closure(tariff, closure) { result.has(:long_closure(closure)) }
-  }
+fn about_long_closures(tariff: Tariff, rooms: [Translation]) -> List<Warning> {
+  claim are_just_those_due(result, tariff, rooms, one => one is :long_closure(_))
 
   tariff.closed
     .filter(range => is_long_closure(tariff, range))

@@ -27,6 +27,26 @@ proof fn listed_have_the_lowest(checks: Checks, rate: Rate, cents: Int) {
   }
 }
 
+// A high minimum always has a lowest rate to name, so some warning is due, and `all_for` gives it.
+pub proof fn high_minimums_have_a_warning(checks: Checks, season: Season) {
+  require checks.tariff.seasons.has(season)
+  require stated.has_high_minimum(checks.tariff, checks.room, season)
+  claim any warning: Warning {
+    warning.is_high_minimum_of(checks.tariff, checks.room, season)
+  }
+
+  season_has_one_rate(checks, season)
+  if checks.room.rates.get(season.name) is some(rate) {
+    rates = checks.parties.map(one => stated.party_rate(checks.tariff.child_bands, rate, one.party))
+    if rates.min() is some(lowest) {
+      listed_have_the_lowest(checks, rate, lowest)
+      prove 0 <= lowest < rate.minimum.units
+      due = Warning.high_minimum(checks.room.name, season.name, rate.minimum, Money.units(lowest))
+      prove due.is_high_minimum_of(checks.tariff, checks.room, season)
+    }
+  }
+}
+
 proof fn earned_if_a_night_helps(tariff: Tariff, offer: Offer) {
   claim stated.is_earned(tariff, offer) == any day: Int {
     stated.is_open(tariff, day) and stated.helps_earn(tariff, offer, day)
