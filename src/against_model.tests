@@ -164,9 +164,9 @@ pub fn expect_agreement(tariff: Tariff, examples: Size, unrounded_csv: Str, csv:
   unrounded = model.read_sheet(tariff, unrounded_csv)
   expect_one_price_a_night(tariff, sheet)
 
-  // Only the fit leaves out stray nights. The lodge's bills still go by the dates as they're
-  // written.
-  trimmed = model.without_stray_nights(tariff)
+  // Only the fit leaves out the nights that can't help to earn an offer. The lodge's bills still go
+  // by the dates as they're written.
+  trimmed = model.with_helping_nights_only(tariff)
   for room in tariff.rooms {
     for plan in 0..tariff.channel.plans.size { expect_fitted(trimmed, unrounded, room, plan) }
   }

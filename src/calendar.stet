@@ -1,6 +1,6 @@
 // Works out which nights the lodge is open, and what a room costs on each.
 import time { Date }
-import ./earning
+import ./earning { HelpingNights }
 import ./money { Amount, Money }
 import ./stated
 import ./tariff { BadTariff, ChildAge, Dates, FeeBand, Rate, Room, Tariff, is_among }
@@ -87,7 +87,7 @@ pub fn Calendar.of(tariff: Tariff, room: Room) -> Calendar {
   }
 
   dates = first.through(last)
-  earning_dates = earning.dates_by_offer(tariff, dates)
+  helping = earning.helping_nights_by_offer(tariff, dates)
   var nights = List<Night>(), positions = Map<Terms, Size>()
   for days, date in dates {
     invariant every night in nights { night.date.day_number() < first.day_number() + days }
@@ -104,7 +104,7 @@ pub fn Calendar.of(tariff: Tariff, room: Room) -> Calendar {
 
     if is_among(date, tariff.closed) { continue }
     next = positions.size
-    terms = terms_on(tariff, room, earning_dates, date)
+    terms = terms_on(tariff, room, helping, date)
     nights.push(Night { date, terms: positions.get_or_insert(terms, next) })
   }
 
@@ -113,8 +113,8 @@ pub fn Calendar.of(tariff: Tariff, room: Room) -> Calendar {
   Calendar { nights, terms: positions.keys() }
 }
 
-fn terms_on(tariff: Tariff, room: Room, earning_dates: [List<Dates>], date: Date) -> Terms {
-  proved require earning.are_earning_dates(tariff, earning_dates)
+fn terms_on(tariff: Tariff, room: Room, helping: [HelpingNights], date: Date) -> Terms {
+  proved require earning.are_helping_nights(tariff, helping)
   claim succeeds == stated.is_unambiguous(tariff, date.day_number())
   claim if succeeds { result.apply_on(tariff, room, date.day_number()) }
 
@@ -136,13 +136,13 @@ fn terms_on(tariff: Tariff, room: Room, earning_dates: [List<Dates>], date: Date
 
   // A night that can't help to earn an offer mustn't share the discount of those that can.
   var offers = List<Size>()
-  for at, offer in tariff.offers {
+  for at in 0..tariff.offers.size {
     invariant every position in offers { position < at }
     invariant every done in 0..at {
       offers.has(done) == stated.helps_earn(tariff, tariff.offers[done], date.day_number())
     }
 
-    if is_among(date, offer.dates) and is_among(date, earning_dates[at]) { offers.push(at) }
+    if helping[at].has(date) { offers.push(at) }
   }
 
   Terms { rate, adult_fee: fees.adult, child_fees: fees.children, offers }

@@ -7,7 +7,7 @@ import ./lodge { NightCost }
 import ./parties { Party, WeightedParty, are_all_for }
 import ./stated { Booking, LodgeNight }
 import ./stays { Stays, are_all_in }
-import ./tariff { Offer, Room, Tariff }
+import ./tariff { Room, Tariff }
 
 pub type Checks {
   pub readonly tariff: read Tariff,

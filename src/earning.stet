@@ -1,23 +1,44 @@
-// Finds the dates of the checked stays that earn each offer.
+// Finds the nights that help a checked stay to earn each offer.
 part proofs/earning
 
 import time { Date }
 import ./stated
 import ./tariff { Dates, Offer, Tariff, is_among }
 
-// For each offer, the ranges have just the dates that are in some checked stay that earns it.
-pub spec fn are_earning_dates(tariff: Tariff, by_offer: [List<Dates>]) -> Bool {
-  by_offer.size == tariff.offers.size
-    and every at, offer in tariff.offers { are_dates_for(tariff, offer, by_offer[at]) }
+// The nights that help to earn one offer. `stay_dates` are those of the checked stays that earn it.
+pub type HelpingNights { offer_dates: List<Dates>, stay_dates: List<Dates> }
+
+// A night has to be in both lists. A stay that earns the offer can run past the offer's dates, and
+// some of those dates may be in no such stay.
+pub fn HelpingNights.has(self, date: Date) -> Bool {
+  claim result == @includes(date.day_number())
+
+  is_among(date, @offer_dates) and is_among(date, @stay_dates)
+}
+
+pub spec fn HelpingNights.includes(self, day: Int) -> Bool {
+  stated.includes(@offer_dates, day) and stated.includes(@stay_dates, day)
+}
+
+// For each offer, these are just the nights that help to earn it.
+pub spec fn are_helping_nights(tariff: Tariff, by_offer: [HelpingNights]) -> Bool {
+  by_offer.size == tariff.offers.size and every at, offer in tariff.offers {
+    every day: Int {
+      by_offer[at].includes(day) == stated.helps_earn(tariff, offer, day)
+    }
+  }
 }
 
 // `dates` has every date from the first season's start to the last one's end.
-pub fn dates_by_offer(tariff: Tariff, dates: [Date]) -> List<List<Dates>> {
+pub fn helping_nights_by_offer(tariff: Tariff, dates: [Date]) -> List<HelpingNights> {
   proved require span_open_dates(tariff, dates)
-  claim are_earning_dates(tariff, result)
+  claim are_helping_nights(tariff, result)
 
   lengths = longest_stays(tariff, dates)
-  tariff.offers.map(offer => dates_for(tariff, offer, dates, lengths))
+  tariff.offers.map(offer => HelpingNights {
+    offer_dates: offer.dates,
+    stay_dates: earning_stay_dates(tariff, offer, dates, lengths),
+  })
 }
 
 // Returns the nights in the longest checked stay from each date, or 0 if there's none.
@@ -46,10 +67,11 @@ fn is_open(tariff: Tariff, date: Date) -> Bool {
   not is_among(date, tariff.closed) and tariff.seasons.any(season => is_among(date, season.dates))
 }
 
+// Returns the dates of the checked stays that earn the offer, even those outside its own dates.
 // A stay that earns an offer still earns it if it goes on, so only each date's longest is tried.
-fn dates_for(tariff: Tariff, offer: Offer, dates: [Date], lengths: [u8]) -> List<Dates> {
+fn earning_stay_dates(tariff: Tariff, offer: Offer, dates: [Date], lengths: [u8]) -> List<Dates> {
   proved require span_open_dates(tariff, dates) and are_longest(tariff, dates, lengths)
-  claim are_dates_for(tariff, offer, result)
+  claim are_earning_stay_dates(tariff, offer, result)
 
   spec first = first_day(dates)
   (from, to) = span_of(offer, dates)

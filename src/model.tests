@@ -47,7 +47,7 @@ pub fn every_stay(tariff: Tariff, days: [Day]) -> List<Stay> {
 }
 
 // The same tariff, with each offer's dates cut down to the nights that help a checked stay earn it.
-pub fn without_stray_nights(take tariff: Tariff) -> Tariff {
+pub fn with_helping_nights_only(take tariff: Tariff) -> Tariff {
   days = open_days(tariff, tariff.rooms[0])
   stays = every_stay(tariff, days)
     .filter(stay => tariff.channel.plans.any(plan => plan.min_stay <= stay.nights()))

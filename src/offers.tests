@@ -13,7 +13,7 @@ fn each_crowded_tariff(seed: u64) -> Tariff {
 
 test "a night that helps no stay earn an offer is priced as with no offers" (seed: u64) {
   tariff = each_crowded_tariff(seed)
-  helping = model.without_stray_nights(tariff).offers.flat_map(offer => offer.dates)
+  helping = model.with_helping_nights_only(tariff).offers.flat_map(offer => offer.dates)
   days =
     model.open_days(tariff, tariff.rooms[0]).filter(day => not model.has_date(helping, day.date))
   sheet = model.read_sheet(tariff, csv_for(tariff))
@@ -26,9 +26,9 @@ test "a night that helps no stay earn an offer is priced as with no offers" (see
   }
 }
 
-test "leaving an offer's stray nights out of its dates changes no price" (seed: u64) {
+test "cutting an offer down to the nights that help to earn it changes no price" (seed: u64) {
   tariff = each_crowded_tariff(seed)
-  expect csv_for(model.without_stray_nights(tariff)) == csv_for(tariff)
+  expect csv_for(model.with_helping_nights_only(tariff)) == csv_for(tariff)
 }
 
 test "no price depends on the order of the offers" (seed: u64) {

@@ -2,7 +2,7 @@
 part proofs/warnings
 
 import time
-import ./calendar { Terms, has_day }
+import ./calendar { Terms }
 import ./channel { Prices }
 import ./checks { Checks }
 import ./lodge { NightCost }

@@ -131,7 +131,7 @@ fn channel_items(tariff: Tariff, days: [Day], rows: [SheetRow], party: [Int]) ->
 // are those whose nights have the same conditions, apart from offers that they can't help to earn,
 // and none of them is earlier.
 fn read_stay(tariff: Tariff, room: Room, text: Str) -> List<Day> {
-  days = model.open_days(model.without_stray_nights(tariff), room)
+  days = model.open_days(model.with_helping_nights_only(tariff), room)
   (nights, some(rest)) = text.cut_text(" from ") else panic("a stay has an arrival")
   (arrival, others) = rest.cut_text(" or ")
   stays = model.every_stay(tariff, days)

@@ -1,4 +1,5 @@
-// Why leaving stray nights out of the offers changes none of the lodge's totals.
+// Why cutting each offer down to the nights that help to earn it changes none of the lodge's
+// totals.
 part of checks
 
 spec fn Checks.stay_for(self, booking: Booking) -> [LodgeNight] {

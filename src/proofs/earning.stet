@@ -1,6 +1,6 @@
 part of earning
 
-pub spec fn are_dates_for(tariff: Tariff, offer: Offer, ranges: [Dates]) -> Bool {
+spec fn are_earning_stay_dates(tariff: Tariff, offer: Offer, ranges: [Dates]) -> Bool {
   opaque
   every day: Int {
     stated.includes(ranges, day) == stated.is_in_earning_stay(tariff, offer, day)
