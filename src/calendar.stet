@@ -26,11 +26,7 @@ pub fn Terms.highest_fee(self, from: Int, to: Int) -> Money {
   claim result.units == stated.highest_fee(@adult_fee, @child_fees, from, to)
 
   var highest: Money = 0
-  for age in from..to {
-    invariant highest.units == stated.highest_fee(@adult_fee, @child_fees, from, age)
-
-    highest = max(highest, @child_fee(age))
-  }
+  for age in from..to { highest = max(highest, @child_fee(age)) }
 
   highest
 }

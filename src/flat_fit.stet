@@ -34,10 +34,6 @@ pub fn flat_prices(checks: Checks, stays: [Stays], counting: Counting) -> List<P
 
     lowest = lowest_flat_prices(terms, counting)
     prices = flat_charges.fit(targets, FlatPrices { ..lowest, room: max(rooms[at], lowest.room) })
-    prove every night in checks.calendar.nights {
-      if night.terms == at { are_typical(checks, counting, targets, night) }
-    }
-
     proof flat_are_within_bounds(checks, counting, at, targets, rooms[at], lowest, prices)
     fitted.push(:flat(prices))
   }

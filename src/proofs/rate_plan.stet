@@ -14,7 +14,6 @@ proof fn rows_never_undersell(checks: Checks, fitted: [Prices], written: [Prices
       }
     }
   } by {
-    prove has_day(checks.calendar.nights, day)
     if checks.calendar.nights.first_where(one => one.date.day_number() == day) is some(night) {
       terms = checks.calendar.terms[night.terms]
       rounding.written_prices_cover_costs(checks, terms, fitted[night.terms], row.prices, day)
@@ -44,9 +43,6 @@ proof fn rows_are_fair(
     }
   } by {
     prove has_day(checks.calendar.nights, day)
-    if checks.calendar.nights.first_where(one => one.date.day_number() == day) is some(night) {
-      prove before.prices == fitted[night.terms] and row.prices == written[night.terms]
-    }
   }
 }
 

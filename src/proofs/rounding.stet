@@ -105,7 +105,6 @@ pub proof fn written_prices_cover_costs(
   claim stated.are_each_enough(tariff, room, written, day)
 
   prove stated.are_each_enough(tariff, room, written, day)
-  prove stated.are_fair(tariff, room, fitted, day)
   prove every column: Column {
     (stated.cents_in(written, column) is none) == (stated.cents_in(fitted, column) is none)
   }

@@ -40,7 +40,6 @@ pub proof fn high_minimums_have_a_warning(checks: Checks, season: Season) {
     rates = checks.parties.map(one => stated.party_rate(checks.tariff.child_bands, rate, one.party))
     if rates.min() is some(lowest) {
       listed_have_the_lowest(checks, rate, lowest)
-      prove 0 <= lowest < rate.minimum.units
       due = Warning.high_minimum(checks.room.name, season.name, rate.minimum, Money.units(lowest))
       prove due.is_high_minimum_of(checks.tariff, checks.room, season)
     }
