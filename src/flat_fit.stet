@@ -3,9 +3,9 @@ part proofs/flat_fit
 
 import ./calendar { Night, Terms }
 import ./channel { Prices }
-import ./flat_charges { Target, is_needed }
 import ./checks { Checks }
 import ./flat { Counting, FlatPrices, are_included_fees, lowest_flat_prices }
+import ./flat_charges { Target, is_needed }
 import ./money { Money }
 import ./parties { Party }
 import ./stated { Extra }
@@ -19,24 +19,16 @@ pub fn flat_prices(checks: Checks, stays: [Stays], counting: Counting) -> List<P
 
   rooms = typical_prices(checks, stays, Party { adults: counting.included_guests })
   typical = checks.parties.map(weighted => typical_prices(checks, stays, weighted.party))
-
-  var fitted = List<Prices>()
-  for at, terms in checks.calendar.terms {
-    // Each night's prices stay between their floor and their ceiling.
-    invariant fitted.size == at
-      and every done, prices in fitted { checks.are_within_bounds(prices, done) }
-
+  List.filled_by(checks.calendar.terms.size, at => {
     targets = List.filled_by(checks.parties.size, party => Target {
       extras: counting.extras(checks.parties[party].party),
       price: typical[party][at],
       weight: checks.parties[party].weight,
     })
 
-    lowest = lowest_flat_prices(terms, counting)
+    lowest = lowest_flat_prices(checks.calendar.terms[at], counting)
     prices = flat_charges.fit(targets, FlatPrices { ..lowest, room: max(rooms[at], lowest.room) })
     proof flat_are_within_bounds(checks, counting, at, targets, rooms[at], lowest, prices)
-    fitted.push(:flat(prices))
-  }
-
-  fitted
+    Prices.flat(prices)
+  })
 }
