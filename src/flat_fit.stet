@@ -12,7 +12,8 @@ import ./stated { Extra }
 import ./stays { Stays }
 import ./typical { is_typical, typical_prices }
 
-pub fn flat_prices(checks: Checks, stays: [Stays], counting: Counting) -> List<Prices> {
+// On the largest rooms, this compiles to slightly faster code as a part of its one caller.
+pub inline fn flat_prices(checks: Checks, stays: [Stays], counting: Counting) -> List<Prices> {
   proved require checks.scheme == :flat(counting)
   claim result.size == checks.calendar.terms.size
   claim every at, prices in result { checks.are_within_bounds(prices, at) }
